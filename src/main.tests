@@ -1,0 +1,36 @@
+// These tests run the real main on a simulated machine. The scripts in test/ use real pipes and
+// processes.
+import server/scenarios { CommandResult, run_command }
+
+const good_plan = """
+  prompt-every 10s
+  fresh-for 20s
+  warn-after 45s
+  lapse-after 1m
+  person ann: operator safety
+  person bo: operator
+  stage warm-up: operator
+  stage overspeed ends-on-lapse: operator safety
+  """
+
+fn with_plans(scene: fn()) {
+  scenarios.run(main, autostart: false, files: [("good", good_plan), ("bad", "\nstage")], scene)
+}
+
+test "check lists a plan's stages" with scenarios {
+  with_plans(() => {
+    expect run_command("check good") == CommandResult {
+      stdout: "warm-up needs operator; a lapse pauses the script\n"
+        + "overspeed needs operator, safety; a lapse ends the script\n",
+    }
+  })
+}
+
+test "check says what's wrong with a plan" with scenarios {
+  with_plans(() => {
+    expect run_command("check gone")
+      == CommandResult { exit_code: 2, stderr: "attended: gone: no such file or folder\n" }
+    bad = run_command("check bad")
+    expect bad.exit_code == 2 and bad.stderr.starts_with("attended: bad: line 2: expected")
+  })
+}

@@ -1,0 +1,131 @@
+// The plan: who may fill which roles, which roles each stage needs, and how long an answer counts.
+import time
+
+pub data Plan { timing: Timing, people: List<Person>, stages: List<Stage> }
+
+// A prompt changes after `prompt_every`. The other three are ages of a confirmation.
+pub data Timing {
+  prompt_every: Duration,
+  fresh_for: Duration,
+  warn_after: Duration,
+  lapse_after: Duration,
+}
+
+pub data Person { name: Text, roles: List<Text> }
+
+// A role that's listed twice needs two people.
+pub data Stage { name: Text, roles: List<Text>, ends_on_lapse: Bool = false }
+
+pub data Invalid { message: Text }
+
+const timing_names: List<Text> = ["prompt-every", "fresh-for", "warn-after", "lapse-after"]
+
+type Draft {
+  times: Map<Text, Duration> = Map(),
+  people: List<Person> = [],
+  stages: List<Stage> = [],
+}
+
+pub fn parse(text: Str) -> Plan {
+  var draft = Draft {}
+  for index, line in text.trim_prefix("\u{feff}").lines() {
+    draft.add_line(line.cut('#').0) catch e {
+      fail Invalid { message: "line {index + 1}: {e.message}" }
+    }
+  }
+
+  if draft.stages.is_empty() { fail Invalid { message: "there are no stages" } }
+  Plan { timing: draft.timing(), people: draft.people, stages: draft.stages }
+}
+
+pub fn Plan.find_stage(self, name: Str) -> Int? { @stages.find_where(stage => stage.name == name) }
+
+fn Draft.add_line(edit self, line: Str) {
+  (head, roles) = line.cut(':')
+  match (head.words().list()[..], roles) {
+    ([], none) => {}
+    ([name, value], none) if timing_names.any(known => known == name) => @add_time(name, value)
+    (["person", name], some(words)) => @add_person(name, words)
+    (["stage", name], some(words)) => @add_stage(name, words, false)
+    (["stage", name, "ends-on-lapse"], some(words)) => @add_stage(name, words, true)
+    else => fail Invalid {
+      message: "expected `person NAME: ROLES`, `stage NAME: ROLES` or a time, as in `fresh-for 30s`",
+    }
+  }
+}
+
+fn Draft.add_time(edit self, name: Str, value: Str) {
+  if @times.has(name) { fail Invalid { message: "{name} is given twice" } }
+  if time.parse_duration(value) is some(duration) and duration > 0s {
+    @times[name] = duration
+  } else {
+    fail Invalid { message: "{name} has to be a length of time above zero, such as 30s" }
+  }
+}
+
+fn Draft.add_person(edit self, name: Str, roles: Str) {
+  check_name(name)
+  if @people.any(person => person.name == name) {
+    fail Invalid { message: "there's already a person named {name}" }
+  }
+
+  @people.push(Person { name, roles: parse_roles(roles) })
+}
+
+fn Draft.add_stage(edit self, name: Str, roles: Str, ends_on_lapse: Bool) {
+  check_name(name)
+  if @stages.any(stage => stage.name == name) {
+    fail Invalid { message: "there's already a stage named {name}" }
+  }
+
+  @stages.push(Stage { name, roles: parse_roles(roles), ends_on_lapse })
+}
+
+fn parse_roles(text: Str) -> List<Text> {
+  var roles = List<Text>()
+  for role in text.words() {
+    check_name(role)
+    roles.push(role)
+  }
+
+  if roles.is_empty() {
+    fail Invalid { message: "expected at least one role after the colon" }
+  }
+
+  roles
+}
+
+// Names become file names, and are printed on people's terminals.
+fn check_name(name: Str) {
+  if name.char_list().any(c => c is '/' | ',' | ':' or c.is_unsafe_to_print()) {
+    fail Invalid { message: "a name can't have a slash, a comma, a colon or a control character" }
+  }
+}
+
+fn Draft.time(self, name: Str) -> Duration {
+  @times.get(name) else fail Invalid { message: "{name} is missing" }
+}
+
+fn Draft.timing(self) -> Timing {
+  timing = Timing {
+    prompt_every: @time("prompt-every"),
+    fresh_for: @time("fresh-for"),
+    warn_after: @time("warn-after"),
+    lapse_after: @time("lapse-after"),
+  }
+
+  // A confirmation is as old as its prompt, so otherwise a right answer could arrive stale.
+  if timing.prompt_every > timing.fresh_for {
+    fail Invalid { message: "prompt-every can't be longer than fresh-for" }
+  }
+
+  if timing.fresh_for > timing.lapse_after {
+    fail Invalid { message: "fresh-for can't be longer than lapse-after" }
+  }
+
+  if timing.warn_after >= timing.lapse_after {
+    fail Invalid { message: "warn-after has to be shorter than lapse-after" }
+  }
+
+  timing
+}

@@ -1,0 +1,60 @@
+const times = "prompt-every 10s\nfresh-for 20s\nwarn-after 45s\nlapse-after 1m\n"
+const one_stage = "person ann: operator\nstage warm-up: operator\n"
+
+fn complaint(text: Str) -> Text {
+  _ = parse(text) catch e { return e.message }
+  "none"
+}
+
+test "a plan with every kind of line" {
+  rest = """
+    # The early shift
+    person ann: operator safety
+    person Zoë :operator  # new this week
+
+    stage warm-up: operator
+    stage overspeed ends-on-lapse: operator safety
+    """
+
+  expect parse(times + rest) == Plan {
+    timing: Timing { prompt_every: 10s, fresh_for: 20s, warn_after: 45s, lapse_after: 1m },
+    people: [
+      Person { name: "ann", roles: ["operator", "safety"] },
+      Person { name: "Zoë", roles: ["operator"] },
+    ],
+    stages: [
+      Stage { name: "warm-up", roles: ["operator"] },
+      Stage { name: "overspeed", roles: ["operator", "safety"], ends_on_lapse: true },
+    ],
+  }
+}
+
+test "a plan saved on Windows reads the same" {
+  expect parse("\u{feff}" + (times + one_stage).replace("\n", "\r\n")) == parse(times + one_stage)
+}
+
+test "a mistake is reported with its line" {
+  start = times + one_stage
+  expect complaint(start + "person ann: safety") == "line 7: there's already a person named ann"
+  expect complaint(start + "stage warm-up: safety")
+    == "line 7: there's already a stage named warm-up"
+  expect complaint(start + "stage idle:") == "line 7: expected at least one role after the colon"
+  expect complaint(start + "fresh-for 5s") == "line 7: fresh-for is given twice"
+  expect complaint(start + each("person ../bo: a", "person bo: a, b", "stage \u{1b}: a"))
+    .starts_with("line 7: a name can't have")
+  expect complaint(start + each("stage idle ends: a", "person bo", "fresh 5s", ":"))
+    .starts_with("line 7: expected `person")
+  expect complaint("fresh-for " + each("0s", "-1s", "soon"))
+    == "line 1: fresh-for has to be a length of time above zero, such as 30s"
+}
+
+test "a plan needs a stage, and four times that fit together" {
+  expect complaint(times) == "there are no stages"
+  expect complaint(one_stage) == "prompt-every is missing"
+  expect complaint(times.replace("10s", "21s") + one_stage)
+    == "prompt-every can't be longer than fresh-for"
+  expect complaint(times.replace("20s", "61s") + one_stage)
+    == "fresh-for can't be longer than lapse-after"
+  expect complaint(times.replace("45s", "60s") + one_stage)
+    == "warn-after has to be shorter than lapse-after"
+}
