@@ -1,5 +1,6 @@
 // The plan: who may fill which roles, which roles each stage needs, and how long an answer counts.
 import time
+import ./crew
 
 pub data Plan { timing: Timing, people: List<Person>, stages: List<Stage> }
 
@@ -35,6 +36,7 @@ pub fn parse(text: Str) -> Plan {
   }
 
   if draft.stages.is_empty() { fail Invalid { message: "there are no stages" } }
+  for stage in draft.stages { check_staffing(stage, draft.people) }
   Plan { timing: draft.timing(), people: draft.people, stages: draft.stages }
 }
 
@@ -99,6 +101,15 @@ fn parse_roles(text: Str) -> List<Text> {
 fn check_name(name: Str) {
   if name.char_list().any(c => c is '/' | ',' | ':' or c.is_unsafe_to_print()) {
     fail Invalid { message: "a name can't have a slash, a comma, a colon or a control character" }
+  }
+}
+
+fn check_staffing(stage: Stage, people: [Person]) {
+  everyone = List.filled_by(people.size, person => Size(person))
+  if crew.choose(stage.roles, people, everyone, []) is :short_of(roles) {
+    fail Invalid {
+      message: "stage {stage.name} can never start: nobody is left for {roles.join(", ")}",
+    }
   }
 }
 

@@ -58,3 +58,8 @@ test "a plan needs a stage, and four times that fit together" {
   expect complaint(times.replace("45s", "60s") + one_stage)
     == "warn-after has to be shorter than lapse-after"
 }
+
+test "a stage that everyone together can't cover is refused" {
+  expect complaint(times + "person ann: operator safety\nstage spin: operator safety")
+    == "stage spin can never start: nobody is left for safety"
+}
