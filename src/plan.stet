@@ -10,7 +10,7 @@ pub data Timing {
   fresh_for: Duration,
   warn_after: Duration,
   lapse_after: Duration,
-}
+} where fresh_for <= lapse_after
 
 pub data Person { name: Text, roles: List<Text> }
 
@@ -118,25 +118,23 @@ fn Draft.time(self, name: Str) -> Duration {
 }
 
 fn Draft.timing(self) -> Timing {
-  timing = Timing {
-    prompt_every: @time("prompt-every"),
-    fresh_for: @time("fresh-for"),
-    warn_after: @time("warn-after"),
-    lapse_after: @time("lapse-after"),
-  }
+  prompt_every = @time("prompt-every")
+  fresh_for = @time("fresh-for")
+  warn_after = @time("warn-after")
+  lapse_after = @time("lapse-after")
 
   // A confirmation is as old as its prompt, so otherwise a right answer could arrive stale.
-  if timing.prompt_every > timing.fresh_for {
+  if prompt_every > fresh_for {
     fail Invalid { message: "prompt-every can't be longer than fresh-for" }
   }
 
-  if timing.fresh_for > timing.lapse_after {
+  if fresh_for > lapse_after {
     fail Invalid { message: "fresh-for can't be longer than lapse-after" }
   }
 
-  if timing.warn_after >= timing.lapse_after {
+  if warn_after >= lapse_after {
     fail Invalid { message: "warn-after has to be shorter than lapse-after" }
   }
 
-  timing
+  Timing { prompt_every, fresh_for, warn_after, lapse_after }
 }

@@ -1,0 +1,162 @@
+// Decides when the script may run. It knows nothing of pipes, processes or clocks, so its rules can
+// be proved. `step` is the only way to change a Session.
+import ./crew { Post, Staffing, is_crew }
+import ./plan { Plan, Stage }
+import ./presence { Answer, Code, Presence }
+
+pub type Phase = waiting | running | paused | ended
+
+// People and stages are named by their positions in the plan.
+pub type Input =
+  | tick
+  | prompt(person: Size, digits: Int)
+  | answer(person: Size, Answer)
+  | request(stage: Size)
+
+pub type Cause = short_of(roles: List<Text>)
+
+pub type Event =
+  | requested(stage: Size)
+  | started(stage: Size, crew: List<Post>)
+  | handed_over(crew: List<Post>)
+  | lapsed(Cause)
+  | left(person: Size)
+  | reply(person: Size, Reply)
+
+pub type Reply = prompt | confirmed | wrong_code | unreadable
+
+pub type Session {
+  pub readonly plan: Plan,
+  pub readonly people: List<Presence>,
+  pub readonly now: Duration,
+  pub readonly phase: Phase = :waiting,
+  pub readonly stage: Size = 0,
+  pub readonly crew: List<Post> = [],
+  // The stage that's waiting for its crew. The current one stays in force meanwhile.
+  pub readonly next_stage: Size? = 0,
+}
+
+pub fn Session.new(take plan: Plan, now: Duration) -> Session {
+  claim result.phase is :waiting and every person in result.people { person.confirmed is none }
+
+  people = List.filled(plan.people.size, Presence.new())
+  Session { plan, people, now }
+}
+
+// Each role of the stage has its own qualified person, whose confirmation is younger than `age`.
+spec fn Session.is_covered(self, age: Duration) -> Bool {
+  @stage < @plan.stages.size
+    and is_crew(@crew, @plan.stages[@stage].roles, @plan.people)
+    and every post in @crew {
+      post.person < @people.size and @people[post.person].confirmed is some(at) and @now - at < age
+    }
+}
+
+// Moves the time on to `now`, takes one input, and returns what happened.
+pub fn Session.step(edit self, now: Duration, input: Input) -> List<Event> {
+  require now >= @now
+  claim @now == now and @plan == old @plan
+
+  // The script runs only while its stage is covered.
+  claim if @phase is :running { @is_covered(@plan.timing.lapse_after) }
+
+  // A stage starts only when its whole crew is fresh.
+  claim if @phase is :running and (old @phase is not :running or @stage != old @stage) {
+    @is_covered(@plan.timing.fresh_for)
+  }
+
+  // The time comes first, so that an answer that's too late can't hide a lapse.
+  var events = List<Event>()
+  @now = now
+  @keep_covered(edit events)
+
+  match input {
+    :tick => {}
+    :prompt(person, digits) => {
+      @people[person].issue_prompt(digits, now)
+      events.push(:reply(person, :prompt))
+    }
+    :answer(person, answer) => @take_answer(person, answer, edit events)
+    :request(stage) => @request(stage, edit events)
+  }
+
+  @keep_covered(edit events)
+  @start_next_stage(edit events)
+  events
+}
+
+pub fn Session.current_stage(self) -> read Stage { @plan.stages[@stage] }
+
+// Looks for a crew among the people whose confirmations are younger than `age`.
+fn Session.staff(self, stage: Size, age: Duration) -> Staffing {
+  claim if result is :complete(found) {
+    stage < @plan.stages.size
+      and is_crew(found, @plan.stages[stage].roles, @plan.people)
+      and every post in found {
+        post.person < @people.size and @people[post.person].is_confirmed_within(age, @now)
+      }
+  }
+
+  var candidates = List<Size>()
+  for index, person in @people {
+    if person.is_confirmed_within(age, @now) { candidates.push(index) }
+  }
+
+  // Whoever confirmed last has the most time left, so they're the first choice for a free role.
+  by_recency = candidates.sorted_by(index => -(@people[index].confirmed else 0s))
+  crew.choose(@plan.stages[stage].roles, @plan.people, by_recency, @crew)
+}
+
+fn Session.keep_covered(edit self, edit events: List<Event>) {
+  if @phase is not :running { return }
+  match @staff(@stage, @plan.timing.lapse_after) {
+    :complete(found) => if found != @crew {
+      @crew = found
+      events.push(:handed_over(found))
+    }
+    :short_of(roles) => @lapse(:short_of(roles), edit events)
+  }
+}
+
+// Nothing that was answered or shown before a lapse counts after it.
+fn Session.lapse(edit self, cause: Cause, edit events: List<Event>) {
+  @phase = if @current_stage().ends_on_lapse { :ended } else { :paused }
+  for edit person in @people { person.reset() }
+  events.push(:lapsed(cause))
+}
+
+fn Session.take_answer(edit self, person: Size, answer: Answer, edit events: List<Event>) {
+  match answer {
+    :confirm(code) | :restart(code) => _ = @confirm(person, code, edit events)
+    :leave => {
+      if @people[person].confirmed is not none { events.push(:left(person)) }
+      @people[person].reset()
+    }
+    :repeat_prompt => events.push(:reply(person, :prompt))
+    :unreadable => events.push(:reply(person, :unreadable))
+  }
+}
+
+fn Session.confirm(edit self, person: Size, code: Code, edit events: List<Event>) -> Bool {
+  is_right = @people[person].confirm(code, @now, @plan.timing)
+  events.push(:reply(person, if is_right { :confirmed } else { :wrong_code }))
+  is_right
+}
+
+// The script is launched in the first stage, so asking for the current one changes nothing.
+fn Session.request(edit self, stage: Size, edit events: List<Event>) {
+  if stage == @stage { return }
+  @next_stage = stage
+  events.push(:requested(stage))
+}
+
+fn Session.start_next_stage(edit self, edit events: List<Event>) {
+  if @phase is :paused | :ended { return }
+  stage = @next_stage else return
+  :complete(found) = @staff(stage, @plan.timing.fresh_for) else return
+  @phase = :running
+  @stage = stage
+  @crew = found
+  @next_stage = none
+  events.push(:started(stage, found))
+}
