@@ -10,7 +10,7 @@ pub data Timing {
   fresh_for: Duration,
   warn_after: Duration,
   lapse_after: Duration,
-} where fresh_for <= lapse_after
+} where prompt_every <= fresh_for <= lapse_after
 
 pub data Person { name: Text, roles: List<Text> }
 

@@ -20,10 +20,18 @@ pub type Event =
   | started(stage: Size, crew: List<Post>)
   | handed_over(crew: List<Post>)
   | lapsed(Cause)
+  | restarted(person: Size, crew: List<Post>)
   | left(person: Size)
   | reply(person: Size, Reply)
 
-pub type Reply = prompt | confirmed | wrong_code | unreadable
+pub type Reply =
+  | prompt
+  | confirmed
+  | wrong_code
+  | unreadable
+  | not_paused
+  | may_not_restart
+  | restart_short_of(roles: List<Text>)
 
 pub type Session {
   pub readonly plan: Plan,
@@ -65,6 +73,47 @@ pub fn Session.step(edit self, now: Duration, input: Input) -> List<Event> {
     @is_covered(@plan.timing.fresh_for)
   }
 
+  // Only a restart that answers an open prompt resumes a paused script. An ended one stays ended.
+  claim if old @phase is :paused and @phase is not :paused {
+    input is :answer(person, :restart(code)) and (old @people)[person].prompt?.code == code
+  }
+
+  claim if old @phase is :ended { @phase is :ended }
+  claim if old @phase is not :waiting { @phase is not :waiting }
+
+  // A lapse wipes every confirmation.
+  claim if old @phase is :running and @phase is not :running {
+    every person in @people { person.confirmed is none }
+  }
+
+  // No input hides a lapse. If the script runs on, earlier answers covered it until now.
+  claim if old @phase is :running and @phase is :running {
+    any posts: List<Post> {
+      Session { ..old self, now, crew: posts }.is_covered(@plan.timing.lapse_after)
+    }
+  }
+
+  // Attendance is extended only by a person's own answer to their open prompt, given in time, and
+  // that code is then spent for good.
+  claim @people.size == old @people.size and every index, person in @people {
+    was = (old @people)[index]
+    person.confirmed is none
+      or person.confirmed == was.confirmed
+      or (was.prompt is some(open)
+        and (input == :answer(index, :confirm(open.code))
+          or input == :answer(index, :restart(open.code)))
+        and now - open.issued < @plan.timing.prompt_every
+        and person.confirmed == open.issued
+        and person.is_spent(open.code))
+  }
+
+  // A spent code is never good again.
+  claim every index, person in @people {
+    every code: Code {
+      if (old @people)[index].is_spent(code) { person.is_spent(code) }
+    }
+  }
+
   // The time comes first, so that an answer that's too late can't hide a lapse.
   var events = List<Event>()
   @now = now
@@ -76,11 +125,20 @@ pub fn Session.step(edit self, now: Duration, input: Input) -> List<Event> {
       @people[person].issue_prompt(digits, now)
       events.push(:reply(person, :prompt))
     }
-    :answer(person, answer) => @take_answer(person, answer, edit events)
+    :answer(person, :confirm(code)) => _ = @confirm(person, code, edit events)
+    :answer(person, :restart(code)) => {
+      if @confirm(person, code, edit events) { events.push(@restart(person)) }
+    }
+    :answer(person, :leave) => {
+      if @people[person].confirmed is not none { events.push(:left(person)) }
+      @people[person].reset()
+      @keep_covered(edit events)
+    }
+    :answer(person, :repeat_prompt) => events.push(:reply(person, :prompt))
+    :answer(person, :unreadable) => events.push(:reply(person, :unreadable))
     :request(stage) => @request(stage, edit events)
   }
 
-  @keep_covered(edit events)
   @start_next_stage(edit events)
   events
 }
@@ -108,6 +166,8 @@ fn Session.staff(self, stage: Size, age: Duration) -> Staffing {
 }
 
 fn Session.keep_covered(edit self, edit events: List<Event>) {
+  claim if @phase is :running { @is_covered(@plan.timing.lapse_after) }
+
   if @phase is not :running { return }
   match @staff(@stage, @plan.timing.lapse_after) {
     :complete(found) => if found != @crew {
@@ -120,27 +180,45 @@ fn Session.keep_covered(edit self, edit events: List<Event>) {
 
 // Nothing that was answered or shown before a lapse counts after it.
 fn Session.lapse(edit self, cause: Cause, edit events: List<Event>) {
+  claim @phase is :paused | :ended
+  claim self == Session { ..old self, phase: @phase, people: @people }
+  claim @people.size == old @people.size and every index, person in @people {
+    person.confirmed is none and person.prompt is none and every code: Code {
+      if (old @people)[index].is_spent(code) { person.is_spent(code) }
+    }
+  }
+
   @phase = if @current_stage().ends_on_lapse { :ended } else { :paused }
   for edit person in @people { person.reset() }
   events.push(:lapsed(cause))
-}
-
-fn Session.take_answer(edit self, person: Size, answer: Answer, edit events: List<Event>) {
-  match answer {
-    :confirm(code) | :restart(code) => _ = @confirm(person, code, edit events)
-    :leave => {
-      if @people[person].confirmed is not none { events.push(:left(person)) }
-      @people[person].reset()
-    }
-    :repeat_prompt => events.push(:reply(person, :prompt))
-    :unreadable => events.push(:reply(person, :unreadable))
-  }
 }
 
 fn Session.confirm(edit self, person: Size, code: Code, edit events: List<Event>) -> Bool {
   is_right = @people[person].confirm(code, @now, @plan.timing)
   events.push(:reply(person, if is_right { :confirmed } else { :wrong_code }))
   is_right
+}
+
+// A restart that's refused isn't remembered, or a later confirmation would resume the script.
+fn Session.restart(edit self, person: Size) -> Event {
+  claim self == old self
+    or (old @phase is :paused
+      and self == Session { ..old self, phase: :running, crew: @crew }
+      and @is_covered(@plan.timing.fresh_for))
+
+  if @phase is not :paused { return :reply(person, :not_paused) }
+  if not @plan.people[person].roles.any(role => @current_stage().roles.has(role)) {
+    return :reply(person, :may_not_restart)
+  }
+
+  match @staff(@stage, @plan.timing.fresh_for) {
+    :short_of(roles) => :reply(person, :restart_short_of(roles))
+    :complete(found) => {
+      @phase = :running
+      @crew = found
+      :restarted(person, found)
+    }
+  }
 }
 
 // The script is launched in the first stage, so asking for the current one changes nothing.

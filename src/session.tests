@@ -102,3 +102,61 @@ test "a stage can end the script at a lapse" {
   _ = session.step(1m, :tick)
   expect session.phase is :ended
 }
+
+fn Session.ask_to_restart(edit self, person: Size, now: Duration) -> List<Event> {
+  code = @ask(person, now)
+  @step(now, :answer(person, :restart(code)))
+}
+
+// Spin had bo and ann, and lapsed at 1m.
+fn paused_in_spin() -> Session {
+  var session = warming_up()
+  _ = session.attend(ann, 0s)
+  _ = session.step(0s, :request(spin))
+  _ = session.step(1m, :tick)
+  session
+}
+
+test "confirmations don't resume the script until someone restarts it" {
+  var session = paused_in_spin()
+  for person in [ann, bo, cy] { _ = session.attend(person, 61s) }
+  expect session.phase is :paused
+  expect session.ask_to_restart(bo, 62s).has(:restarted(bo, [operator(bo), safety(ann)]))
+  expect session.phase is :running
+}
+
+test "a restart that's refused isn't remembered" {
+  var session = paused_in_spin()
+  expect session.ask_to_restart(bo, 61s).has(:reply(bo, :restart_short_of(["safety"])))
+  _ = session.attend(ann, 62s)
+  expect session.phase is :paused
+}
+
+test "a restart needs fresh confirmations" {
+  var session = paused_in_spin()
+  _ = session.attend(ann, 61s)
+  expect session.ask_to_restart(bo, 81s).has(:reply(bo, :restart_short_of(["safety"])))
+}
+
+test "someone with no role in the stage can't restart it" {
+  var session = paused_in_spin()
+  for person in [ann, bo] { _ = session.attend(person, 61s) }
+  expect session.ask_to_restart(cy, 62s).has(:reply(cy, :may_not_restart))
+}
+
+test "a restart can't be given ahead of the lapse, or with a code from before it" {
+  var session = warming_up()
+  expect session.ask_to_restart(bo, 0s).has(:reply(bo, :not_paused))
+  code = session.ask(bo, 59s)
+  _ = session.step(1m, :tick)
+  expect session.step(1m, :answer(bo, :restart(code))) == [:reply(bo, :wrong_code)]
+}
+
+test "a stage that was requested before a lapse starts only after the restart" {
+  var session = warming_up()
+  _ = session.step(1s, :request(spin))
+  for person in [ann, bo] { _ = session.attend(person, 61s) }
+  expect session.phase is :paused and session.stage == 0
+  _ = session.ask_to_restart(ann, 62s)
+  expect session.phase is :running and session.stage == spin
+}
