@@ -123,9 +123,10 @@ fn Draft.timing(self) -> Timing {
   warn_after = @time("warn-after")
   lapse_after = @time("lapse-after")
 
-  // A confirmation is as old as its prompt, so otherwise a right answer could arrive stale.
-  if prompt_every > fresh_for {
-    fail Invalid { message: "prompt-every can't be longer than fresh-for" }
+  // A confirmation is as old as its prompt, so otherwise a right answer could arrive stale, or
+  // already past its warning.
+  if prompt_every > min(fresh_for, warn_after) {
+    fail Invalid { message: "prompt-every can't be longer than fresh-for or warn-after" }
   }
 
   if fresh_for > lapse_after {

@@ -52,7 +52,9 @@ test "a plan needs a stage, and four times that fit together" {
   expect complaint(times) == "there are no stages"
   expect complaint(one_stage) == "prompt-every is missing"
   expect complaint(times.replace("10s", "21s") + one_stage)
-    == "prompt-every can't be longer than fresh-for"
+    == "prompt-every can't be longer than fresh-for or warn-after"
+  expect complaint(times.replace("45s", "9s") + one_stage)
+    == "prompt-every can't be longer than fresh-for or warn-after"
   expect complaint(times.replace("20s", "61s") + one_stage)
     == "fresh-for can't be longer than lapse-after"
   expect complaint(times.replace("45s", "60s") + one_stage)

@@ -22,6 +22,8 @@ pub type Event =
   | lapsed(Cause)
   | restarted(person: Size, crew: List<Post>)
   | left(person: Size)
+  | aging(person: Size, time_left: Duration)
+  | expired(person: Size)
   | reply(person: Size, Reply)
 
 pub type Reply =
@@ -115,7 +117,7 @@ pub fn Session.step(edit self, now: Duration, input: Input) -> List<Event> {
   }
 
   // The time comes first, so that an answer that's too late can't hide a lapse.
-  var events = List<Event>()
+  var events = @warnings_until(now)
   @now = now
   @keep_covered(edit events)
 
@@ -144,6 +146,22 @@ pub fn Session.step(edit self, now: Duration, input: Input) -> List<Event> {
 }
 
 pub fn Session.current_stage(self) -> read Stage { @plan.stages[@stage] }
+
+// Returns a warning for each confirmation that passes one of the plan's ages on the way to `later`.
+fn Session.warnings_until(self, later: Duration) -> List<Event> {
+  timing = @plan.timing
+  var events = List<Event>()
+  for index, person in @people {
+    at = person.confirmed else continue
+    if @now - at < timing.lapse_after <= later - at {
+      events.push(:expired(index))
+    } else if @now - at < timing.warn_after <= later - at {
+      events.push(:aging(index, at + timing.lapse_after - later))
+    }
+  }
+
+  events
+}
 
 // Looks for a crew among the people whose confirmations are younger than `age`.
 fn Session.staff(self, stage: Size, age: Duration) -> Staffing {

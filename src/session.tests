@@ -160,3 +160,115 @@ test "a stage that was requested before a lapse starts only after the restart" {
   _ = session.ask_to_restart(ann, 62s)
   expect session.phase is :running and session.stage == spin
 }
+
+test "each confirmation gets one warning as it ages, and one when it runs out" {
+  var session = warming_up()
+  expect session.step(44s, :tick).is_empty()
+  expect session.step(45s, :tick) == [:aging(bo, 15s)]
+  expect session.step(46s, :tick).is_empty()
+  _ = session.attend(bo, 50s)
+  expect session.step(100s, :tick) == [:aging(bo, 10s)]
+  expect session.step(110s, :tick) == [:expired(bo), :lapsed(:short_of(["operator"]))]
+}
+
+// The rest of this file compares a Session with a slow model of the test's plan.
+type Who = Int where 0 <= it <= 2
+type StageNumber = Int where 0 <= it <= 2
+type Seconds = Int where 0 <= it <= 70
+
+type Action =
+  | wait(Seconds)
+  | show_prompt(Who)
+  | answer(Who, restart: Bool)
+  | attend(Who, restart: Bool)
+  | replay(Who, which: u8, restart: Bool)
+  | leave(Who)
+  | request(StageNumber)
+
+type Model {
+  second: Int = 0,
+  phase: Phase = :waiting,
+  stage: Int = 0,
+  wanted: Int? = 0,
+  shown_at: [Int?; 3] = [none; 3],
+  seen_at: [Int?; 3] = [none; 3],
+}
+
+fn Model.is_staffed(self, stage: Int, seconds: Int) -> Bool {
+  here = @seen_at.map(seen => seen is some(at) and @second < at + seconds)
+  if stage == spin { here[ann] and here[bo] } else { here[ann] or here[bo] }
+}
+
+fn Model.settle(edit self) {
+  if @phase is :running and not @is_staffed(@stage, 60) {
+    @phase = if @stage == overspeed { :ended } else { :paused }
+    (@shown_at, @seen_at) = ([none; 3], [none; 3])
+  }
+
+  if @phase is :waiting | :running and @wanted is some(stage) and @is_staffed(stage, 20) {
+    (@phase, @stage, @wanted) = (:running, stage, none)
+  }
+}
+
+// The person sends the last code that they were shown.
+fn Model.answer(edit self, who: Who, restart: Bool) {
+  shown = @shown_at[who] else return
+  if @second >= shown + 10 { return }
+  (@seen_at[who], @shown_at[who]) = (shown, none)
+  if restart and @phase is :paused and who != cy and @is_staffed(@stage, 20) { @phase = :running }
+}
+
+fn Model.act(edit self, action: Action) {
+  match action {
+    :wait(seconds) => for _ in 0..seconds {
+      @second += 1
+      @settle()
+    }
+    :show_prompt(who) => @shown_at[who] = @second
+    :answer(who, restart) => @answer(who, restart)
+    :attend(who, restart) => {
+      @shown_at[who] = @second
+      @answer(who, restart)
+    }
+    :replay(_, _, _) => {}
+    :leave(who) => (@shown_at[who], @seen_at[who]) = (none, none)
+    :request(stage) => if stage != @stage { @wanted = stage }
+  }
+
+  @settle()
+}
+
+fn Session.send(edit self, who: Who, code: Code?, restart: Bool, now: Duration) {
+  sent = code else return
+  _ = @step(now, :answer(who, if restart { :restart(sent) } else { :confirm(sent) }))
+}
+
+test "a session agrees with a model that looks at every second" (actions: List<Action>) {
+  var session = new_session(), model = Model {}, now = 0s
+  var codes = List.filled(3, List<Code>())
+  for action in actions {
+    model.act(action)
+    match action {
+      // The session isn't told, so the next input has to notice what the wait has done.
+      :wait(seconds) => {
+        now += 1s * seconds
+        continue
+      }
+      :show_prompt(who) => codes[who].push(session.ask(who, now))
+      :answer(who, restart) => session.send(who, codes[who].last(), restart, now)
+      :attend(who, restart) => {
+        codes[who].push(session.ask(who, now))
+        session.send(who, codes[who].last(), restart, now)
+      }
+      :replay(who, which, restart) => if codes[who].size > 1 {
+        session.send(who, codes[who][Int(which) % (codes[who].size - 1)], restart, now)
+      }
+      :leave(who) => _ = session.step(now, :answer(who, :leave))
+      :request(stage) => _ = session.step(now, :request(stage))
+    }
+
+    _ = session.step(now, :tick)
+    expect session.phase == model.phase and session.stage == model.stage
+    expect session.people.map(person => person.confirmed?.seconds()) == model.seen_at
+  }
+}
