@@ -1,0 +1,107 @@
+const plan_text = """
+  prompt-every 10s
+  fresh-for 20s
+  warn-after 45s
+  lapse-after 1m
+  person ann: operator safety
+  person bo: operator
+  person cy: operator
+  stage warm-up: operator
+  stage spin: operator safety
+  """
+
+const ann: Size = 0
+const bo: Size = 1
+const cy: Size = 2
+
+fn operator(person: Size) -> Post { Post { role: "operator", person } }
+fn safety(person: Size) -> Post { Post { role: "safety", person } }
+
+// The whole report of a run that ends at 5m, with its dates cut down to minutes and seconds.
+fn report_of(events: [(Duration, Event)]) -> Text {
+  var report = Report.new(plan.parse(plan_text), Moment.epoch()), text = ""
+  for (now, event) in events { text += report.record(now, event) }
+  text += report.finish(5m, "done")
+  text.replace("1970-01-01T00:", "").replace(".000Z", "").trim_end()
+}
+
+test "a report shows every handover: at a new stage, during one, and across a pause" {
+  report = report_of([
+    (1s, :started(0, [operator(ann)])),
+    (10s, :requested(1)),
+    (20s, :started(1, [operator(bo), safety(ann)])),
+    (30s, :left(bo)),
+    (30s, :handed_over([operator(cy), safety(ann)])),
+    (40s, :reply(bo, :wrong_code)),
+    (45s, :aging(ann, 15s)),
+    (1m, :expired(ann)),
+    (1m, :lapsed(:short_of(["safety"]))),
+    (2m, :restarted(ann, [operator(bo), safety(ann)])),
+  ])
+
+  expect report == """
+    00:01  stage warm-up started: ann as operator
+    00:10  stage spin is waiting for fresh confirmations: operator, safety
+    00:20  stage spin started: bo as operator, ann as safety
+    00:20  handover in stage spin: operator from ann to bo
+    00:30  bo left
+    00:30  handover in stage spin: operator from bo to cy
+    00:45  warning: ann's confirmation runs out in 15s
+    01:00  ann's confirmation ran out
+    01:00  LAPSE in stage spin: nobody is attending as safety; the script is paused
+    02:00  ann restarted stage spin: bo as operator, ann as safety
+    02:00  handover in stage spin: operator from cy to bo
+    05:00  run ended: done
+
+    Coverage
+      warm-up
+        00:01 to 00:20  ann as operator (19s)
+      spin
+        00:20 to 00:30  bo as operator (10s)
+        00:20 to 01:00  ann as safety (40s)
+        00:30 to 01:00  cy as operator (30s)
+        02:00 to 05:00  bo as operator (3m0s)
+        02:00 to 05:00  ann as safety (3m0s)
+    Handovers
+      00:20  handover in stage spin: operator from ann to bo
+      00:30  handover in stage spin: operator from bo to cy
+      02:00  handover in stage spin: operator from cy to bo
+    """
+}
+
+test "a run that never started says so" {
+  expect report_of([])
+    == "05:00  run ended: done\n\nCoverage\n  no stage started\nHandovers\n  none"
+}
+
+type Who = Int where 0 <= it <= 2
+type Action = wait(u8) | attend(Who) | restart(Who) | leave(Who) | request(spin: Bool)
+
+fn input_for(action: Action, run: session.Session) -> session.Input {
+  match action {
+    :wait(_) => :tick
+    :attend(who) => :answer(who, :confirm(run.people[who].prompt?.code else panic("no prompt")))
+    :restart(who) => :answer(who, :restart(run.people[who].prompt?.code else panic("no prompt")))
+    :leave(who) => :answer(who, :leave)
+    :request(spin) => :request(if spin { 1 } else { 0 })
+  }
+}
+
+test "a report's open shifts are always the crew that the script runs under" (
+  actions: List<Action>,
+) {
+  var run = session.Session.new(plan.parse(plan_text), 0s), now = 0s
+  var report = Report.new(run.plan, Moment.epoch())
+  for action in actions {
+    if action is :wait(seconds) { now += 1s * Int(seconds % 70) }
+    var events = List<Event>()
+    if action is :attend(who) | :restart(who) { events = run.step(now, :prompt(who, 0)) }
+    events += run.step(now, input_for(action, run))
+    for event in events { _ = report.record(now, event) }
+
+    open = report.visits.flat_map(visit => visit.shifts.filter(shift => shift.end is none))
+    on_duty = if run.phase is :running { run.crew } else { [] }
+    expect open.size == on_duty.size and open.all(shift => on_duty.has(shift.post))
+    if run.phase is :running { expect report.visit().stage == run.stage }
+  }
+}
