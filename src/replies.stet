@@ -1,0 +1,50 @@
+// Words what each person is told about their own prompts and answers.
+import ./report { length }
+import ./session { Reply, Session }
+
+pub fn text(run: Session, person: Size, reply: Reply) -> Text {
+  match reply {
+    :prompt => prompt(run, person)
+    :confirmed => "confirmed\n"
+    :wrong_code => "refused: that code is old, used or mistyped\n" + prompt(run, person)
+    :unreadable => "refused: send CODE, restart CODE or leave\n" + prompt(run, person)
+    :not_paused => "not restarted: the script isn't paused\n"
+    :may_not_restart => "not restarted: you have no role in stage {run.current_stage().name}\n"
+    :restart_short_of(roles) => {
+      "not restarted: nobody is freshly confirmed as {roles.join(", ")}; try again once they are\n"
+    }
+  }
+}
+
+// Each prompt says how things stand, since it may be the first line that its reader sees. There's
+// nothing to show between one prompt and the next.
+fn prompt(run: Session, person: Size) -> Text {
+  presence = run.people[person]
+  open = presence.prompt else return ""
+  if not presence.has_open_prompt(run.now, run.plan.timing) { return "" }
+
+  var parts = List<Text>()
+  stage = run.current_stage().name
+  parts.push(match run.phase {
+    :waiting => "stage {stage} is waiting"
+    :running => "stage {stage} is running"
+    :paused => "stage {stage} is PAUSED until someone sends: restart CODE"
+    :ended => "stage {stage} has ended"
+  })
+
+  if run.phase is :running {
+    if run.next_stage is some(next) { parts.push("{run.plan.stages[next].name} is waiting") }
+    if run.crew.first_where(post => post.person == person) is some(post) {
+      parts.push("you are {post.role}")
+    }
+  }
+
+  lapse_after = run.plan.timing.lapse_after
+  if presence.confirmed is some(at) and presence.is_confirmed_within(lapse_after, run.now) {
+    parts.push("your confirmation has {length(at + lapse_after - run.now)} left")
+  } else {
+    parts.push("you aren't confirmed")
+  }
+
+  "prompt {open.code} ({parts.join("; ")})\n"
+}
