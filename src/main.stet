@@ -1,15 +1,24 @@
 import cli
+import exec
 import io
+import sockets
 import system
 import ./plan { Plan }
+import ./runner { Outcome }
 
 // Runs a script only while the required people keep confirming that they're there.
 type Attended =
+  // run a script, with its pipes and report in FOLDER (put -- before a script that takes options)
+  | run(plan: cli.File, folder: cli.File, script: cli.Setting, arguments: List<Text>)
   | check(plan: cli.File)  // read a plan, and list its stages
 
 Attended is cli.Cli
 
+// A run exits with its script's code, so its own are the ones that timeout(1) uses.
 const bad_usage: u8 = 2
+const ended_by_lapse: u8 = 124
+const run_failed: u8 = 125
+const cannot_start: u8 = 127
 
 fn complain(exit_code: u8, message: Str) -> u8 {
   io.report(exit_code, "attended: {system.unquoted_line(message)}")
@@ -32,9 +41,48 @@ fn check_plan(path: Path) -> u8 {
   0
 }
 
+fn exit_code(outcome: Outcome) -> u8 {
+  match outcome {
+    :exited(code) => u8(code)
+    :killed(signal) => u8(128 + signal)
+    :lapsed => ended_by_lapse
+    :signaled(signal) => signal.exit_code()
+    :cannot_start(_) => cannot_start
+    :unknown_stage(_) | :broken(_) => run_failed
+  }
+}
+
+fn run_script(plan_path: Path, folder: Path, command: Command) -> u8 {
+  checked = read_plan(plan_path) catch e { return complain(bad_usage, e.message) }
+
+  // Nobody should have to turn up and confirm, only to learn that the script's name was mistyped.
+  exec.check_exists(command) catch e {
+    return complain(cannot_start, Outcome.cannot_start("{e}").describe())
+  }
+
+  outcome = {
+    io.make_folders(folder)
+    _lock = io.lock("{folder}/", 0s) catch io.Error { reason: :busy, .. } {
+      return complain(run_failed, "another run is using {folder.display()}")
+    }
+
+    sockets.receive_signals([:int, :term, :hup, :quit], signals => {
+      runner.run(checked, folder, command, signals)
+    })
+  } catch e {
+    return complain(run_failed, "{e}")
+  }
+
+  if outcome is :signaled(signal) { Signals.exit_with_signal(signal) }
+  exit_code(outcome)
+}
+
 fn main() -> u8 {
   command = cli.read<Attended>("attended") catch e { return cli.report(e) }
   match command {
+    :run(file, folder, script, arguments) => {
+      run_script(file.path(), folder.path(), exec.any_program(script.setting(), arguments))
+    }
     :check(file) => check_plan(file.path())
   }
 }

@@ -147,6 +147,13 @@ pub fn Session.step(edit self, now: Duration, input: Input) -> List<Event> {
 
 pub fn Session.current_stage(self) -> read Stage { @plan.stages[@stage] }
 
+// Returns when the first of the crew's confirmations runs out, while the script is running.
+pub fn Session.next_expiry(self) -> Duration? {
+  if @phase is not :running { return none }
+  oldest = try @crew.filter_map(post => @people[post.person].confirmed).min()
+  oldest + @plan.timing.lapse_after
+}
+
 // Returns a warning for each confirmation that passes one of the plan's ages on the way to `later`.
 fn Session.warnings_until(self, later: Duration) -> List<Event> {
   timing = @plan.timing

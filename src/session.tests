@@ -65,7 +65,7 @@ test "the earlier stage still has to be attended while the next one waits" {
 test "a lapse comes exactly when the confirmation runs out" {
   var session = warming_up()
   _ = session.step(1m - 1us, :tick)
-  expect session.phase is :running
+  expect session.phase is :running and session.next_expiry() == 1m
   expect session.step(1m, :tick).has(:lapsed(:short_of(["operator"])))
   expect session.phase is :paused
 }

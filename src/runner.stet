@@ -1,0 +1,193 @@
+// The event loop. It tells the Session what has happened, and makes the script do as it decides.
+import error
+import exec
+import io
+import printf
+import sockets
+import tasks
+import unix
+import ./desk { Desk }
+import ./lines { Line }
+import ./plan { Plan }
+import ./presence
+import ./replies
+import ./report { Report }
+import ./script { Script }
+import ./session { Event, Input, Session }
+
+// The longest that the loop waits before it looks at the time, the signals and the script.
+const tick = 50ms
+
+pub type Outcome =
+  | exited(Int)
+  | killed(Int)
+  | lapsed
+  | unknown_stage(Text)
+  | signaled(unix.SignalKind)
+  | cannot_start(Text)
+  | broken(Text)
+
+pub fn Outcome.describe(self) -> Text {
+  match self {
+    :exited(code) => "the script exited with code {code}"
+    :killed(signal) => "the script was killed by signal {signal}"
+    :lapsed => "the script was ended by a lapse"
+    :unknown_stage(name) => "the script asked for a stage that isn't in the plan: {name}"
+    :signaled(signal) => "stopped by signal {signal.number}"
+    :cannot_start(reason) => "the script can't be run: {reason}"
+    :broken(reason) => "an error: {reason}"
+  }
+}
+
+type Runner {
+  session: Session,
+  report: Report,
+  report_path: Path,
+  desks: List<Desk>,
+  script: Script? = none,
+  // The stage that the script is waiting to be granted.
+  asked: Size? = none,
+}
+
+// Unlike the monotonic clock, this one runs on while the machine is asleep.
+fn read_clock() -> Duration { 1us * (Process.read_clock(:since_boot) / 1000) }
+
+pub fn run(plan: Plan, folder: Path, command: Command, signals: sockets.SignalQueue) -> Outcome {
+  now = read_clock()
+  var runner = Runner {
+    session: Session.new(plan, now),
+    report: Report.new(plan, Clock.now() - now),
+    report_path: "{folder}/report.txt",
+    desks: plan.people.map(person => Desk.open(folder, person.name)),
+  }
+
+  words = printf.replace_control_chars(command.words().join(" "))
+  runner.announce(runner.report.line(now, "run began: {words}"))
+  runner.publish([:requested(0)])
+
+  outcome = runner.supervise(command, signals) catch e {
+    match e {
+      script.CannotStart(failure) => Outcome.cannot_start(failure.reason)
+      io.Error(failure) => :broken(failure.unquoted())
+      error.Error(failure) => :broken("{failure}")
+    }
+  }
+
+  if runner.script is some(started) { started.kill() }
+  runner.announce(runner.report.finish(runner.session.now, outcome.describe()) + "\n") catch e {
+    io.print_error("attended: {outcome.describe()}")
+    fail e
+  }
+
+  outcome
+}
+
+fn Runner.supervise(edit self, command: Command, signals: sockets.SignalQueue) -> Outcome {
+  loop {
+    for person in 0..@desks.size {
+      for answer in @desks[person].receive() { _ = @step(:answer(person, answer)) }
+      if not @session.people[person].has_open_prompt(@session.now, @session.plan.timing) {
+        _ = @step(:prompt(person, Random.below(presence.digits_limit)))
+      }
+    }
+
+    if @next_request() is some(line) {
+      name = stage_name(line)
+      stage = @session.plan.find_stage(name) else return :unknown_stage(name)
+      @asked = stage
+      _ = @step(:request(stage))
+    }
+
+    // Publishing takes time, so the script is only let go straight after a step that had no news.
+    while @step(:tick) {}
+    if @session.phase is :ended { return :lapsed }
+    if signals.next(wait: 0s) is some(signal) { return :signaled(signal) }
+    if @script_outcome() is some(outcome) { return outcome }
+    if @session.phase is :running { @release(command) }
+    @wait()
+  }
+}
+
+fn stage_name(line: Line) -> Text {
+  match line {
+    :whole(bytes) => printf.replace_control_chars(bytes.trim().utf8_lossy())
+    :too_long => "(a very long name)"
+  }
+}
+
+fn Runner.takes_requests(self) -> Bool { @session.phase is :running and @asked is none }
+
+fn Runner.next_request(edit self) -> Line? {
+  if @takes_requests() and edit @script is some(started) { started.next_request() } else { none }
+}
+
+fn Runner.script_outcome(self) -> Outcome? {
+  match try (try @script).ending() {
+    :exited(code) => :exited(code)
+    :killed(signal) => :killed(signal)
+    :gone | :timed_out => :broken("the script's exit status was lost")
+  }
+}
+
+// Returns whether there was any news.
+fn Runner.step(edit self, input: Input) -> Bool {
+  // Each expiry is dealt with at its own time, so a late look doesn't add to anyone's coverage.
+  now = read_clock()
+  var has_news = false
+  while @session.next_expiry() is some(expiry) and expiry < now {
+    if @apply(expiry, :tick) { has_news = true }
+  }
+
+  @apply(now, input) or has_news
+}
+
+fn Runner.apply(edit self, now: Duration, input: Input) -> Bool {
+  events = @session.step(now, input)
+
+  // The script stops before anything is written, since a write may be slow or fail.
+  if @session.phase is not :running and edit @script is some(started) { started.pause() }
+  @publish(events)
+  not events.is_empty()
+}
+
+fn Runner.release(edit self, command: Command) {
+  if @script is none { @script = Script.start(command) }
+  edit started = @script else panic("the script was just started")
+  started.resume()
+  if @asked == @session.stage {
+    started.grant(@session.current_stage().name)
+    @asked = none
+  }
+}
+
+fn Runner.publish(edit self, events: [Event]) {
+  var news = ""
+  for event in events { news += @report.record(@session.now, event) }
+  if not news.is_empty() { @announce(news) }
+
+  for event in events {
+    if event is :reply(person, reply) { @desks[person].say(replies.text(@session, person, reply)) }
+    if event is :aging(person, _) { @desks[person].say(replies.text(@session, person, :prompt)) }
+  }
+}
+
+// Puts lines in the report, and once they're on the disk, shows them to everyone.
+fn Runner.announce(self, news: Str) {
+  io.append_lines(@report_path, news, wait: 5s)
+  for each_desk in @desks { each_desk.say(news) }
+  io.print_error(news.trim_end())
+}
+
+fn Runner.wait(self) {
+  var targets = @desks.map(each_desk => each_desk.awaited())
+  if @takes_requests() and @script?.awaited() is some(requests) { targets.push(requests) }
+  limit = if @session.next_expiry() is some(expiry) {
+    min(expiry - read_clock(), tick)
+  } else {
+    tick
+  }
+
+  if tasks.limit_waits(limit, () => Exec.wait_for_any(targets)) is :unknown {
+    _ = tasks.sleep(limit)
+  }
+}

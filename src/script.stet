@@ -1,0 +1,97 @@
+// The script's process. It asks for a stage by writing its name on descriptor 3, and reads
+// "granted NAME" from descriptor 4.
+import error
+import exec
+import net
+import unix
+import ./lines { Inbox, Line }
+
+pub type Script {
+  child: exec.Child,
+  requests: Inbox,
+  replies: net.Conn,
+  unread_requests: Deque<Line> = Deque(),
+  unsent_reply: List<u8> = [],
+  is_paused: Bool = false,
+}
+
+pub data CannotStart { reason: Text }
+
+pub fn Script.start(command: Command) -> Script {
+  (requests, their_requests) = new_pipe()
+  (their_replies, replies) = new_pipe()
+  options = exec.Start {
+    output: :inherit,
+    error: :inherit,
+    extra_fds: [their_requests.id(), their_replies.id()],
+    input_permit: exec.any_input(),
+    // Whatever the script starts is killed when it ends, or when this program does.
+    group: :tree(0s),
+  }
+
+  match exec.start(command, options) {
+    :started(child) => Script { child, requests: Inbox.new(requests), replies }
+    :not_runnable => fail CannotStart { reason: "it isn't a program, and has no #! line" }
+    :failed(reason) => fail CannotStart { reason: "{reason}" }
+  }
+}
+
+pub fn new_pipe() -> (net.Conn, net.Conn) {
+  match Exec.pipe() {
+    :ok(read_end, write_end) => (read_end, write_end)
+    :failed(reason) => fail error.other("can't make a pipe: {reason}")
+  }
+}
+
+pub fn Script.pause(edit self) {
+  if not @is_paused { @signal(:stop) }
+  @is_paused = true
+}
+
+pub fn Script.resume(edit self) {
+  if @is_paused { @signal(:cont) }
+  @is_paused = false
+}
+
+fn Script.signal(self, signal: unix.SignalKind) {
+  if Exec.signal(@child, signal, true) is :failed(reason) and reason is not :missing {
+    fail error.other("can't signal the script: {reason}")
+  }
+}
+
+// There's no grace period, since a cleanup handler would run with nobody watching.
+pub fn Script.kill(self) { _ = exec.stop(@child, :kill, 0s) }
+
+pub fn Script.ending(self) -> exec.StopResult? {
+  if Exec.has_ended(@child) { exec.wait_for_end(@child) } else { none }
+}
+
+// What to wait for before calling `next_request` again, if anything can come.
+pub fn Script.awaited(self) -> exec.Awaited? {
+  if @requests.is_closed or not @unsent_reply.is_empty() { return none }
+  :readable(@requests.pipe.id())
+}
+
+// A script that doesn't read its replies gets no further, once their pipe is full.
+pub fn Script.next_request(edit self) -> Line? {
+  @send_reply()
+  if not @unsent_reply.is_empty() { return none }
+  if @unread_requests.is_empty() {
+    for line in @requests.receive() { @unread_requests.push_back(line) }
+  }
+
+  @unread_requests.pop_front()
+}
+
+pub fn Script.grant(edit self, stage: Str) {
+  @unsent_reply.extend("granted {stage}\n")
+  @send_reply()
+}
+
+fn Script.send_reply(edit self) {
+  if @unsent_reply.is_empty() { return }
+  match Net.write_some(@replies, @unsent_reply) {
+    :sent(count) => @unsent_reply.remove_range(0, count)
+    :closed | :secured => @unsent_reply.clear()  // The script has closed its end.
+  }
+}

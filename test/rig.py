@@ -1,0 +1,152 @@
+"""Runs the built program on real pipes and processes, and plays the people. The tests import it."""
+import os
+import re
+import select
+import subprocess
+import sys
+import tempfile
+import time
+
+PROGRAM = os.environ["PROGRAM"]
+PATIENCE = 30  # Seconds to wait for something that should take a moment.
+
+CAST = """
+person ann: operator safety
+person bo: operator
+stage warm-up: operator
+stage spin: operator safety
+stage overspeed ends-on-lapse: operator
+"""
+LONG = "prompt-every 1m\nfresh-for 2m\nwarn-after 4m\nlapse-after 5m\n" + CAST
+SHORT = "prompt-every 2s\nfresh-for 3s\nwarn-after 3s\nlapse-after 4s\n" + CAST
+
+# What every test's script can use. `work FILE` keeps adding to a file, to show that it's running.
+PRELUDE = """#!/bin/sh
+stage() { echo "$1" >&3; read -r reply <&4; [ "$reply" = "granted $1" ] || exit 99; }
+work() { while :; do echo >> "$1"; sleep 0.02; done; }
+"""
+
+started = []
+
+
+def start(*arguments, **options):
+    process = subprocess.Popen([PROGRAM, *arguments], **options)
+    started.append(process)
+    return process
+
+
+def eventually(what, test):
+    deadline = time.monotonic() + PATIENCE
+    while not test():
+        assert time.monotonic() < deadline, f"timed out waiting for {what}"
+        time.sleep(0.01)
+
+
+def read(path):
+    if not os.path.exists(path):
+        return ""
+    with open(path) as file:
+        return file.read()
+
+
+def write(path, text, mode=0o644):
+    with open(path, "w") as file:
+        file.write(text)
+    os.chmod(path, mode)
+
+
+def expect_working(*files):
+    for file in files:
+        before = len(read(file))
+        eventually(f"{file} to grow", lambda: len(read(file)) > before)
+
+
+def expect_still(*files):
+    time.sleep(0.1)  # A signal takes a moment to arrive.
+    before = [read(file) for file in files]
+    time.sleep(0.5)
+    assert [read(file) for file in files] == before, "the script is still running"
+
+
+class Listener:
+    """Reads lines from a descriptor, with a time limit."""
+
+    def __init__(self, descriptor):
+        self.descriptor, self.unread = descriptor, b""
+
+    def hear(self, pattern):
+        deadline = time.monotonic() + PATIENCE
+        while True:
+            while b"\n" in self.unread:
+                line, self.unread = self.unread.split(b"\n", 1)
+                if found := re.search(pattern, line.decode()):
+                    return found
+            left = max(deadline - time.monotonic(), 0)
+            assert select.select([self.descriptor], [], [], left)[0], f"never heard {pattern}"
+            chunk = os.read(self.descriptor, 1 << 16)
+            assert chunk, f"the pipe closed before {pattern}"
+            self.unread += chunk
+
+
+class Person(Listener):
+    def __init__(self, name):
+        self.answers = os.open(f"run/{name}.answers", os.O_WRONLY)
+        super().__init__(os.open(f"run/{name}.prompts", os.O_RDONLY))
+
+    def send(self, line):
+        os.write(self.answers, f"{line}\n".encode())
+
+    def code(self):
+        """Returns the open prompt's code, which comes with the reply to any nonsense."""
+        self.send("?")
+        self.hear("^refused: send CODE")
+        return self.hear(r"^prompt (\S+)")[1]
+
+    def confirm(self, word=""):
+        """Returns the code that was accepted. A prompt may change just before it's answered."""
+        for _ in range(5):
+            code = self.code()
+            self.send(f"{word} {code}")
+            if self.hear("^(confirmed|refused)")[1] == "confirmed":
+                return code
+        raise AssertionError("every answer was refused")
+
+    def restart(self):
+        return self.confirm("restart")
+
+
+class Run:
+    def __init__(self, plan, script, *arguments, **options):
+        write("plan", plan)
+        write("script", PRELUDE + script + "\n", 0o755)
+        self.earlier = len(read("run/report.txt"))
+        options.setdefault("stderr", open("console", "w"))
+        self.process = start("run", "plan", "run", "--", "./script", *arguments, **options)
+        self.reports("run began")
+
+    def report(self):
+        return read("run/report.txt")[self.earlier:]
+
+    def reports(self, text, times=1):
+        eventually(f"'{text}' in the report", lambda: self.report().count(text) >= times)
+
+    def expect_exit(self, code):
+        assert self.process.wait(PATIENCE) == code, f"it exited with {self.process.returncode}"
+
+
+def run_tests(names):
+    """Runs each function whose name begins with test_, in a folder of its own."""
+    top = os.getcwd()
+    for name, test in list(names.items()):
+        if name.startswith("test_"):
+            os.chdir(tempfile.mkdtemp(dir=top))
+            try:
+                test()
+            except BaseException:
+                print(f"{name} failed. The console had:\n{read('console')[-3000:]}", file=sys.stderr)
+                raise
+            finally:
+                while started:
+                    process = started.pop()
+                    process.kill()
+                    process.wait()
