@@ -145,7 +145,7 @@ fn Runner.apply(edit self, now: Duration, input: Input) -> Bool {
   events = @session.step(now, input)
 
   // The script stops before anything is written, since a write may be slow or fail.
-  if @session.phase is not :running and edit @script is some(started) { started.pause() }
+  if @session.phase is not :running and edit @script is some(started) { started.pause(now) }
   @publish(events)
   not events.is_empty()
 }

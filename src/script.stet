@@ -3,16 +3,22 @@
 import error
 import exec
 import net
-import unix
 import ./lines { Inbox, Line }
+import ./processes { Pid }
+
+// How often a paused script is stopped again, in case something else has continued it.
+const stop_again_every = 250ms
 
 pub type Script {
   child: exec.Child,
+  // The script's parent, a helper of std's that also adopts its orphans. It's none if the script
+  // ended before it could be looked up.
+  pub readonly keeper: Pid?,
   requests: Inbox,
   replies: net.Conn,
   unread_requests: Deque<Line> = Deque(),
   unsent_reply: List<u8> = [],
-  is_paused: Bool = false,
+  last_stopped: Duration? = none,
 }
 
 pub data CannotStart { reason: Text }
@@ -30,7 +36,10 @@ pub fn Script.start(command: Command) -> Script {
   }
 
   match exec.start(command, options) {
-    :started(child) => Script { child, requests: Inbox.new(requests), replies }
+    :started(child) => {
+      keeper = if Pid.of(Exec.pid(child)) is some(pid) { processes.parent_of(pid) } else { none }
+      Script { child, keeper, requests: Inbox.new(requests), replies }
+    }
     :not_runnable => fail CannotStart { reason: "it isn't a program, and has no #! line" }
     :failed(reason) => fail CannotStart { reason: "{reason}" }
   }
@@ -43,20 +52,17 @@ pub fn new_pipe() -> (net.Conn, net.Conn) {
   }
 }
 
-pub fn Script.pause(edit self) {
-  if not @is_paused { @signal(:stop) }
-  @is_paused = true
+pub fn Script.pause(edit self, now: Duration) {
+  if @last_stopped is some(at) and now - at < stop_again_every { return }
+  @last_stopped = now
+
+  // This stops most scripts at once. The search that follows reports any failure.
+  _ = Exec.signal(@child, :stop, true)
+  if @keeper is some(root) { processes.stop_below(root) }
 }
 
 pub fn Script.resume(edit self) {
-  if @is_paused { @signal(:cont) }
-  @is_paused = false
-}
-
-fn Script.signal(self, signal: unix.SignalKind) {
-  if Exec.signal(@child, signal, true) is :failed(reason) and reason is not :missing {
-    fail error.other("can't signal the script: {reason}")
-  }
+  if @last_stopped.take() is not none and @keeper is some(root) { processes.continue_below(root) }
 }
 
 // There's no grace period, since a cleanup handler would run with nobody watching.
