@@ -7,9 +7,11 @@ pub type Line = whole(List<u8>) | too_long
 const read_bytes = 512
 const max_line_bytes = 1 << 16
 
-type Splitter { partial: List<u8> = [], is_too_long: Bool = false }
+pub type Splitter { partial: List<u8> = [], is_too_long: Bool = false }
 
-fn Splitter.add(edit self, bytes: [u8]) -> List<Line> {
+pub fn Splitter.new() -> Splitter { Splitter {} }
+
+pub fn Splitter.add(edit self, bytes: [u8]) -> List<Line> {
   var lines = List<Line>()
   for byte in bytes {
     if byte == '\n' {

@@ -4,13 +4,16 @@ import io
 import sockets
 import system
 import ./plan { Plan }
+import ./processes
 import ./runner { Outcome }
+import ./watchdog
 
 // Runs a script only while the required people keep confirming that they're there.
 type Attended =
   // run a script, with its pipes and report in FOLDER (put -- before a script that takes options)
   | run(plan: cli.File, folder: cli.File, script: cli.Setting, arguments: List<Text>)
-  | check(plan: cli.File)  // read a plan, and list its stages
+  | check(plan: cli.File)            // read a plan, and list its stages
+  | watchdog(keeper: processes.Pid)  // only for run to start
 
 Attended is cli.Cli
 
@@ -66,7 +69,7 @@ fn run_script(plan_path: Path, folder: Path, command: Command) -> u8 {
       return complain(run_failed, "another run is using {folder.display()}")
     }
 
-    sockets.receive_signals([:int, :term, :hup, :quit], signals => {
+    sockets.receive_signals([:int, :term, :hup, :quit, :tstp], signals => {
       runner.run(checked, folder, command, signals)
     })
   } catch e {
@@ -84,5 +87,9 @@ fn main() -> u8 {
       run_script(file.path(), folder.path(), exec.any_program(script.setting(), arguments))
     }
     :check(file) => check_plan(file.path())
+    :watchdog(keeper) => {
+      watchdog.watch(keeper) catch e { return complain(run_failed, "{e}") }
+      0
+    }
   }
 }

@@ -115,6 +115,8 @@ fn Report.describe(self, posts: [Post]) -> Text {
 fn explain(cause: Cause) -> Text {
   match cause {
     :short_of(roles) => "nobody is attending as {roles.join(", ")}"
+    :suspended => "Ctrl-Z was pressed"
+    :stalled => "the wrapper stalled, and its watchdog stepped in"
   }
 }
 

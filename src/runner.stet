@@ -6,6 +6,7 @@ import printf
 import sockets
 import tasks
 import unix
+import ./boot_clock { tick }
 import ./desk { Desk }
 import ./lines { Line }
 import ./plan { Plan }
@@ -14,9 +15,7 @@ import ./replies
 import ./report { Report }
 import ./script { Script }
 import ./session { Event, Input, Session }
-
-// The longest that the loop waits before it looks at the time, the signals and the script.
-const tick = 50ms
+import ./watchdog { Watchdog }
 
 pub type Outcome =
   | exited(Int)
@@ -45,15 +44,13 @@ type Runner {
   report_path: Path,
   desks: List<Desk>,
   script: Script? = none,
+  watchdog: Watchdog? = none,
   // The stage that the script is waiting to be granted.
   asked: Size? = none,
 }
 
-// Unlike the monotonic clock, this one runs on while the machine is asleep.
-fn read_clock() -> Duration { 1us * (Process.read_clock(:since_boot) / 1000) }
-
 pub fn run(plan: Plan, folder: Path, command: Command, signals: sockets.SignalQueue) -> Outcome {
-  now = read_clock()
+  now = boot_clock.now()
   var runner = Runner {
     session: Session.new(plan, now),
     report: Report.new(plan, Clock.now() - now),
@@ -84,6 +81,14 @@ pub fn run(plan: Plan, folder: Path, command: Command, signals: sockets.SignalQu
 
 fn Runner.supervise(edit self, command: Command, signals: sockets.SignalQueue) -> Outcome {
   loop {
+    if signals.next(wait: 0s) is some(signal) {
+      // Ctrl-Z would suspend the wrapper alone, so it pauses the script instead.
+      if signal is not :tstp { return :signaled(signal) }
+      _ = @step(:interrupt(:suspended))
+    }
+
+    if edit @watchdog is some(watching) and watching.has_acted() { _ = @step(:interrupt(:stalled)) }
+
     for person in 0..@desks.size {
       for answer in @desks[person].receive() { _ = @step(:answer(person, answer)) }
       if not @session.people[person].has_open_prompt(@session.now, @session.plan.timing) {
@@ -101,7 +106,6 @@ fn Runner.supervise(edit self, command: Command, signals: sockets.SignalQueue) -
     // Publishing takes time, so the script is only let go straight after a step that had no news.
     while @step(:tick) {}
     if @session.phase is :ended { return :lapsed }
-    if signals.next(wait: 0s) is some(signal) { return :signaled(signal) }
     if @script_outcome() is some(outcome) { return outcome }
     if @session.phase is :running { @release(command) }
     @wait()
@@ -132,7 +136,7 @@ fn Runner.script_outcome(self) -> Outcome? {
 // Returns whether there was any news.
 fn Runner.step(edit self, input: Input) -> Bool {
   // Each expiry is dealt with at its own time, so a late look doesn't add to anyone's coverage.
-  now = read_clock()
+  now = boot_clock.now()
   var has_news = false
   while @session.next_expiry() is some(expiry) and expiry < now {
     if @apply(expiry, :tick) { has_news = true }
@@ -145,19 +149,32 @@ fn Runner.apply(edit self, now: Duration, input: Input) -> Bool {
   events = @session.step(now, input)
 
   // The script stops before anything is written, since a write may be slow or fail.
-  if @session.phase is not :running and edit @script is some(started) { started.pause(now) }
+  if @session.phase is not :running and edit @script is some(started) {
+    started.pause(now)
+    @update_watchdog()
+  }
+
   @publish(events)
   not events.is_empty()
 }
 
 fn Runner.release(edit self, command: Command) {
-  if @script is none { @script = Script.start(command) }
+  if @script is none {
+    @script = Script.start(command)
+    if @script?.keeper is some(keeper) { @watchdog = Watchdog.start(keeper) }
+  }
+
+  @update_watchdog()
   edit started = @script else panic("the script was just started")
   started.resume()
   if @asked == @session.stage {
     started.grant(@session.current_stage().name)
     @asked = none
   }
+}
+
+fn Runner.update_watchdog(edit self) {
+  if edit @watchdog is some(watching) { watching.set_deadline(@session.next_expiry()) }
 }
 
 fn Runner.publish(edit self, events: [Event]) {
@@ -182,7 +199,7 @@ fn Runner.wait(self) {
   var targets = @desks.map(each_desk => each_desk.awaited())
   if @takes_requests() and @script?.awaited() is some(requests) { targets.push(requests) }
   limit = if @session.next_expiry() is some(expiry) {
-    min(expiry - read_clock(), tick)
+    min(expiry - boot_clock.now(), tick)
   } else {
     tick
   }

@@ -12,8 +12,9 @@ pub type Input =
   | prompt(person: Size, digits: Int)
   | answer(person: Size, Answer)
   | request(stage: Size)
+  | interrupt(Cause)
 
-pub type Cause = short_of(roles: List<Text>)
+pub type Cause = short_of(roles: List<Text>) | suspended | stalled
 
 pub type Event =
   | requested(stage: Size)
@@ -139,6 +140,7 @@ pub fn Session.step(edit self, now: Duration, input: Input) -> List<Event> {
     :answer(person, :repeat_prompt) => events.push(:reply(person, :prompt))
     :answer(person, :unreadable) => events.push(:reply(person, :unreadable))
     :request(stage) => @request(stage, edit events)
+    :interrupt(cause) => if @phase is :running { @lapse(cause, edit events) }
   }
 
   @start_next_stage(edit events)

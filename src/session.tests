@@ -96,6 +96,13 @@ test "leaving with nobody to take over is a lapse" {
   expect session.step(1s, :answer(bo, :leave)) == [:left(bo), :lapsed(:short_of(["operator"]))]
 }
 
+test "an interruption is a lapse, but only while the script is running" {
+  var session = warming_up()
+  expect session.step(1s, :interrupt(:suspended)) == [:lapsed(:suspended)]
+  _ = session.attend(bo, 2s)
+  expect session.step(3s, :interrupt(:stalled)).is_empty() and session.phase is :paused
+}
+
 test "a stage can end the script at a lapse" {
   var session = warming_up()
   _ = session.step(1s, :request(overspeed))

@@ -1,0 +1,90 @@
+#!/usr/bin/env python3
+"""The script halts even when the wrapper itself can't act."""
+import fcntl
+import os
+import re
+import signal
+import time
+from rig import (LONG, SHORT, Person, Run, eventually, expect_still, expect_working, read,
+                 run_tests)
+
+
+def start_working(plan, **options):
+    run, bo = Run(plan, "work out", **options), Person("bo")
+    bo.confirm()
+    expect_working("out")
+    return run, bo
+
+
+def watchdog_of(run):
+    """Returns its pid, or none until it has started."""
+    for pid in filter(str.isdigit, os.listdir("/proc")):
+        try:
+            parent = int(read(f"/proc/{pid}/stat").rpartition(")")[2].split()[1])
+            if parent == run.process.pid and "watchdog" in read(f"/proc/{pid}/cmdline"):
+                return int(pid)
+        except (OSError, IndexError, UnicodeError):
+            pass  # That process has just ended.
+
+
+def test_ctrl_z_is_a_lapse():
+    run, bo = start_working(LONG)
+    run.process.send_signal(signal.SIGTSTP)
+    run.reports("LAPSE in stage warm-up: Ctrl-Z was pressed")
+    expect_still("out")
+    bo.restart()
+    expect_working("out")
+
+
+def test_a_stopped_wrapper_leaves_no_script_running_and_accepts_no_late_answer():
+    run, bo = start_working(SHORT)
+    code = bo.code()
+    run.process.send_signal(signal.SIGSTOP)
+    bo.send(f"restart {code}")
+    time.sleep(5)
+    expect_still("out")
+
+    run.process.send_signal(signal.SIGCONT)
+    bo.hear("^refused: that code is old")
+    expect_still("out")
+    bo.restart()
+    expect_working("out")
+    run.process.terminate()
+    run.expect_exit(-signal.SIGTERM)
+    assert float(re.search(r"bo as operator \((.*)s\)", run.report())[1]) <= 4
+
+
+def test_a_stall_is_a_lapse_even_if_someone_could_have_taken_over():
+    plan = SHORT.replace("lapse-after 4s", "lapse-after 8s")
+    run, bo = start_working(plan)
+    time.sleep(5)
+    Person("ann").confirm()
+    run.process.send_signal(signal.SIGSTOP)
+    time.sleep(4)
+    expect_still("out")
+    run.process.send_signal(signal.SIGCONT)
+    run.reports("LAPSE")
+    expect_still("out")
+    bo.restart()
+    expect_working("out")
+
+
+def test_a_console_that_nobody_reads_leaves_no_script_running():
+    unread, console = os.pipe()
+    start_working(SHORT, stderr=console)
+    filler = os.open(f"/proc/self/fd/{console}", os.O_WRONLY | os.O_NONBLOCK)
+    os.write(filler, b"." * fcntl.fcntl(filler, fcntl.F_GETPIPE_SZ))
+    time.sleep(5)
+    expect_still("out")
+
+
+def test_the_run_ends_if_its_watchdog_does():
+    run, _ = start_working(LONG)
+    eventually("the watchdog", lambda: watchdog_of(run))
+    os.kill(watchdog_of(run), signal.SIGKILL)
+    run.expect_exit(125)
+    expect_still("out")
+    assert "the watchdog has ended" in run.report()
+
+
+run_tests(globals())
