@@ -3,6 +3,7 @@ import exec
 import io
 import sockets
 import system
+import ./console
 import ./plan { Plan }
 import ./processes
 import ./runner { Outcome }
@@ -12,8 +13,9 @@ import ./watchdog
 type Attended =
   // run a script, with its pipes and report in FOLDER (put -- before a script that takes options)
   | run(plan: cli.File, folder: cli.File, script: cli.Setting, arguments: List<Text>)
-  | check(plan: cli.File)            // read a plan, and list its stages
-  | watchdog(keeper: processes.Pid)  // only for run to start
+  | attend(folder: cli.File, name: Text)  // show a person's prompts, and send what they type
+  | check(plan: cli.File)                 // read a plan, and list its stages
+  | watchdog(keeper: processes.Pid)       // only for run to start
 
 Attended is cli.Cli
 
@@ -85,6 +87,10 @@ fn main() -> u8 {
   match command {
     :run(file, folder, script, arguments) => {
       run_script(file.path(), folder.path(), exec.any_program(script.setting(), arguments))
+    }
+    :attend(folder, name) => {
+      console.attend(folder.path(), name) catch e { return complain(bad_usage, "{e}") }
+      0
     }
     :check(file) => check_plan(file.path())
     :watchdog(keeper) => {
