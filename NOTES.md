@@ -15,3 +15,32 @@
 4. An old or repeated answer never extends anyone's attendance.
 5. After a lapse, confirmations alone never resume my script. Someone has to ask for a restart.
 6. The report shows who covered each stage, and every handover.
+
+## Other rules
+- A confirmation's age counts from when its prompt was issued, so holding an answer back gains
+  nothing. A new prompt follows each right answer, and a wrong one leaves the prompt open.
+- A plan gives all four times. `prompt-every` is at most `fresh-for` and `warn-after`, `fresh-for`
+  is at most `lapse-after`, and `warn-after` is less than it.
+- A plan is refused if everyone together couldn't cover one of its stages. Names can't have a slash,
+  a comma, a colon or a control character.
+- Roles are assigned automatically. People keep theirs where possible, and a free one goes to
+  whoever answered the most recent prompt. Taking over needs a confirmation that still counts, but
+  not a fresh one.
+- A role that changes hands at a new stage, or across a pause, is reported as a handover too.
+- After the first, stages may come in any order and may repeat. Asking for the current stage is
+  granted at once. Asking for one that isn't in the plan ends the run.
+- A lapse withdraws every open prompt, so the whole crew confirms again. A restart that's refused
+  counts as a confirmation, and has to be sent again.
+- Ctrl-Z at the wrapper is a lapse. Ctrl-C, or the wrapper's death, kills the script.
+- If the wrapper is stopped or stuck, a watchdog process pauses the script half a second after the
+  crew's first confirmation runs out, and that's a lapse. A `leave` isn't heard meanwhile.
+- Pausing is by SIGSTOP, so the script's own timers run on, and a restart continues all its
+  processes. If something else continues them, they're stopped again in about a quarter of a second.
+- The run ends if one of the script's processes can't be paused (as under sudo), if the report can't
+  be written, or if the watchdog dies.
+- The script's standard input is empty, and whatever it leaves running is killed when it exits.
+- A folder serves one run at a time. Each run adds to its report.txt, with times in UTC. A run that's
+  killed outright leaves its events there, but no summary.
+- New pipes are private to the wrapper's user. Existing ones keep their owner and mode, so they can
+  be given to each person's account. Everyone sees the report's lines, and a prompt pipe that fills
+  up loses its unread ones.

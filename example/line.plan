@@ -1,0 +1,12 @@
+prompt-every 20s   # how long each prompt can be answered
+fresh-for    40s   # how recent a confirmation has to be, to start or restart a stage
+warn-after   45s   # the age at which it draws a warning
+lapse-after  60s   # the age at which it stops counting
+
+person ann: operator safety
+person bo:  operator
+person cy:  safety
+
+stage warm-up: operator
+stage conveyor: operator safety
+stage overspeed ends-on-lapse: operator safety
