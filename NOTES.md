@@ -36,6 +36,8 @@
   crew's first confirmation runs out, and that's a lapse. A `leave` isn't heard meanwhile.
 - Pausing is by SIGSTOP, so the script's own timers run on, and a restart continues all its
   processes. If something else continues them, they're stopped again in about a quarter of a second.
+- A pause stops parents before their children, so that a shell doesn't skip a stopped job. On an
+  overloaded machine that can delay the children by up to half a second.
 - The run ends if one of the script's processes can't be paused (as under sudo), if the report can't
   be written, or if the watchdog dies.
 - The script's standard input is empty, and whatever it leaves running is killed when it exits.

@@ -2,12 +2,17 @@
 // since common tools such as timeout(1) and setsid(1) leave it.
 import error
 import io
+import tasks
 import unix
+import ./boot_clock
 
 pub type Pid = Int where it > 1
 
+// The longest that a pause waits, in all, for parents to stop. After that, halting comes first.
+const patience = 500ms
+
 // With its start time, a pid can't be taken for a later process's.
-type Entry { pid: Pid, parent: Int, start_time: Int }
+type Entry { pid: Pid, parent: Int, start_time: Int, is_active: Bool = true }
 
 // Reads /proc/PID/stat. The name in its parentheses may have spaces and parentheses of its own.
 fn parse_stat(pid: Pid, stat: [u8]) -> Entry? {
@@ -16,6 +21,7 @@ fn parse_stat(pid: Pid, stat: [u8]) -> Entry? {
     pid,
     parent: try (try fields.get(1)).to_int(),
     start_time: try (try fields.get(19)).to_int(),
+    is_active: (try fields.get(0)) == "R" or (try fields.get(0)) == "S",
   }
 }
 
@@ -65,13 +71,27 @@ fn send(entry: Entry, signal: unix.SignalKind) {
 pub fn stop_below(root: Pid) {
   // A process may start another before its signal comes, so look again until there are no more.
   var stopped = Set<(Int, Int)>()
+  deadline = boot_clock.now() + patience
   loop {
     known = stopped.size
     for entry in list_below(root) {
-      if stopped.add((entry.pid, entry.start_time)) { send(entry, :stop) }
+      if not stopped.add((entry.pid, entry.start_time)) { continue }
+      if entry.parent != root and Pid.of(entry.parent) is some(parent) {
+        wait_until_stopped(parent, deadline)
+      }
+
+      send(entry, :stop)
     }
 
     if stopped.size == known { return }
+  }
+}
+
+// A signal only takes effect when its process next gets a CPU. A shell that's waiting for a job
+// would first notice that the job had stopped.
+fn wait_until_stopped(pid: Pid, deadline: Duration) {
+  while look_up(pid) is some(entry) and entry.is_active and boot_clock.now() < deadline {
+    _ = tasks.sleep(200us)
   }
 }
 

@@ -1,6 +1,7 @@
 test "a process's name can't pass for its other fields" {
   stat = "77 (a) S 1 (b) S 42 77 9 0 -1 4194304 76 134 1 0 0 0 0 0 20 0 1 0 50302 2654208 389\n"
   expect parse_stat(77, stat) == Entry { pid: 77, parent: 42, start_time: 50302 }
+  expect parse_stat(77, stat.replace("S 42", "T 42"))?.is_active == false
   expect parse_stat(77, "77 (sh) S 42") is none
 }
 

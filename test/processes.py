@@ -2,8 +2,10 @@
 """Everything that the script starts is paused, resumed and ended with it."""
 import os
 import signal
+import subprocess
 import time
-from rig import LONG, PRELUDE, Person, Run, expect_still, expect_working, read, run_tests, write
+from rig import (LONG, PRELUDE, Person, Run, expect_still, expect_working, read, run_tests, started,
+                 write)
 
 # Workers in the script's group, in a group of their own, and orphaned in a session of their own.
 FAMILY = """
@@ -43,9 +45,18 @@ def test_a_script_that_something_else_continues_is_stopped_again():
 
 def test_a_shell_with_job_control_does_not_skip_a_paused_command():
     write("worker", PRELUDE + 'work "$1"\n', 0o755)
-    run, bo = Run(LONG, "exec bash -c 'set -m; ./worker out; echo > skipped'"), Person("bo")
+    script = "echo $$ > pid; exec bash -c 'set -m; ./worker out; echo > skipped'"
+    run, bo = Run(LONG, script), Person("bo")
     bo.confirm()
-    for lapses in range(1, 6):
+    expect_working("out")
+
+    # The shell has to compete for one CPU, so it's slow to notice its own signal.
+    rivals = [subprocess.Popen(["sh", "-c", "while :; do :; done"]) for _ in range(3)]
+    started.extend(rivals)
+    for pid in [int(read("pid"))] + [rival.pid for rival in rivals]:
+        os.sched_setaffinity(pid, [min(os.sched_getaffinity(0))])
+
+    for lapses in range(1, 31):
         expect_working("out")
         bo.send("leave")
         run.reports("LAPSE", lapses)
