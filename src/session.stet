@@ -48,7 +48,8 @@ pub type Session {
 }
 
 pub fn Session.new(take plan: Plan, now: Duration) -> Session {
-  claim result.phase is :waiting and every person in result.people { person.confirmed is none }
+  claim result.phase is :waiting and result.stage == 0 and result.next_stage == 0
+  claim every person in result.people { person.confirmed is none and person.prompt is none }
 
   people = List.filled(plan.people.size, Presence.new())
   Session { plan, people, now }
@@ -76,18 +77,43 @@ pub fn Session.step(edit self, now: Duration, input: Input) -> List<Event> {
     @is_covered(@plan.timing.fresh_for)
   }
 
-  // Only a restart that answers an open prompt resumes a paused script. An ended one stays ended.
+  // The stage changes only to the one that was asked for, and only as it starts.
+  claim if @stage != old @stage {
+    @phase is :running and (input == :request(@stage) or old @next_stage == @stage)
+  }
+
+  claim if @next_stage is some(next) { input == :request(next) or old @next_stage == next }
+
+  // Only a restart resumes a paused script. It has to answer an open prompt in time, and come from
+  // someone who can fill one of the stage's roles.
   claim if old @phase is :paused and @phase is not :paused {
-    input is :answer(person, :restart(code)) and (old @people)[person].prompt?.code == code
+    @phase is :running
+      and input is :answer(person, :restart(code))
+      and (old @people)[person].prompt is some(open)
+      and open.code == code
+      and now - open.issued < @plan.timing.prompt_every
+      and any role in @plan.people[person].roles { @plan.stages[old @stage].roles.has(role) }
   }
 
   claim if old @phase is :ended { @phase is :ended }
-  claim if old @phase is not :waiting { @phase is not :waiting }
+  claim if old @phase is :waiting { @phase is :waiting | :running }
 
-  // A lapse wipes every confirmation.
+  // A lapse ends the script if its stage says so, and otherwise pauses it.
   claim if old @phase is :running and @phase is not :running {
-    every person in @people { person.confirmed is none }
+    if @plan.stages[old @stage].ends_on_lapse { @phase is :ended } else { @phase is :paused }
   }
+
+  // A lapse wipes every confirmation, and every code that was shown before it.
+  claim if old @phase is :running and @phase is not :running {
+    every index, person in @people {
+      person.confirmed is none
+        and if (old @people)[index].prompt is some(open) { person.is_spent(open.code) }
+    }
+  }
+
+  // An interruption always halts the script, and someone who leaves stops counting at once.
+  claim if old @phase is :running and input is :interrupt(_) { @phase is not :running }
+  claim if input is :answer(person, :leave) { @people[person].confirmed is none }
 
   // No input hides a lapse. If the script runs on, earlier answers covered it until now.
   claim if old @phase is :running and @phase is :running {
@@ -108,6 +134,14 @@ pub fn Session.step(edit self, now: Duration, input: Input) -> List<Event> {
         and now - open.issued < @plan.timing.prompt_every
         and person.confirmed == open.issued
         and person.is_spent(open.code))
+  }
+
+  // A prompt is never given more time. A new one dates from now, and spends the one before it.
+  claim every index, person in @people {
+    was = (old @people)[index]
+    person.prompt == was.prompt
+      or ((if person.prompt is some(open) { open.issued == now })
+        and (if was.prompt is some(open) { person.is_spent(open.code) }))
   }
 
   // A spent code is never good again.
@@ -207,7 +241,7 @@ fn Session.keep_covered(edit self, edit events: List<Event>) {
 
 // Nothing that was answered or shown before a lapse counts after it.
 fn Session.lapse(edit self, cause: Cause, edit events: List<Event>) {
-  claim @phase is :paused | :ended
+  claim if @current_stage().ends_on_lapse { @phase is :ended } else { @phase is :paused }
   claim self == Session { ..old self, phase: @phase, people: @people }
   claim @people.size == old @people.size and every index, person in @people {
     person.confirmed is none and person.prompt is none and every code: Code {
@@ -230,6 +264,7 @@ fn Session.confirm(edit self, person: Size, code: Code, edit events: List<Event>
 fn Session.restart(edit self, person: Size) -> Event {
   claim self == old self
     or (old @phase is :paused
+      and (any role in @plan.people[person].roles { @current_stage().roles.has(role) })
       and self == Session { ..old self, phase: :running, crew: @crew }
       and @is_covered(@plan.timing.fresh_for))
 

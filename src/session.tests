@@ -145,6 +145,15 @@ test "a restart needs fresh confirmations" {
   expect session.ask_to_restart(bo, 81s).has(:reply(bo, :restart_short_of(["safety"])))
 }
 
+test "a restart is refused once its prompt has run out, even if there's no new one yet" {
+  var session = warming_up()
+  _ = session.step(1m, :tick)
+  code = session.ask(bo, 61s)
+  _ = session.attend(ann, 70s)
+  expect session.step(71s, :answer(bo, :restart(code))) == [:reply(bo, :wrong_code)]
+  expect session.phase is :paused
+}
+
 test "someone with no role in the stage can't restart it" {
   var session = paused_in_spin()
   for person in [ann, bo] { _ = session.attend(person, 61s) }
