@@ -183,8 +183,32 @@ pub fn Session.step(edit self, now: Duration, input: Input) -> List<Event> {
 
 pub fn Session.current_stage(self) -> read Stage { @plan.stages[@stage] }
 
-// Returns when the first of the crew's confirmations runs out, while the script is running.
+spec fn Session.expiry_of(self, person: Size) -> Duration? {
+  (try (try @people.get(person)).confirmed) + @plan.timing.lapse_after
+}
+
+// Returns when the first of the crew's confirmations runs out, while the script is running. The
+// watchdog's deadline comes from this.
 pub fn Session.next_expiry(self) -> Duration? {
+  claim (result is not none)
+    == (@phase is :running and any post in @crew { @people[post.person].confirmed is not none })
+
+  // It's when one of them runs out, and none runs out sooner.
+  claim if result is some(expiry) {
+    (any post in @crew { @expiry_of(post.person) == expiry }) and every post in @crew {
+      if @expiry_of(post.person) is some(own) { expiry <= own }
+    }
+  }
+
+  // So a script that's halted then has never run with a role uncovered.
+  claim if result is some(expiry) and @is_covered(@plan.timing.lapse_after) {
+    every later: Duration {
+      if @now <= later < expiry {
+        Session { ..self, now: later }.is_covered(@plan.timing.lapse_after)
+      }
+    }
+  }
+
   if @phase is not :running { return none }
   oldest = try @crew.filter_map(post => @people[post.person].confirmed).min()
   oldest + @plan.timing.lapse_after

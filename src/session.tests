@@ -70,6 +70,18 @@ test "a lapse comes exactly when the confirmation runs out" {
   expect session.phase is :paused
 }
 
+test "the next expiry is that of the crew's oldest confirmation, and nobody else's" {
+  (first, second) = each((ann, bo), (bo, ann))
+  var session = new_session()
+  for (person, now) in [(cy, 0s), (first, 1s), (second, 5s)] { _ = session.attend(person, now) }
+  _ = session.step(5s, :request(spin))
+  expect session.crew.size == 2 and session.next_expiry() == 61s
+  _ = session.attend(first, 30s)
+  expect session.next_expiry() == 65s
+  _ = session.step(65s, :tick)
+  expect session.phase is :paused and session.next_expiry() is none
+}
+
 test "an answer that arrives just after a lapse doesn't hide it" {
   var session = warming_up()
   code = session.ask(bo, 59s)

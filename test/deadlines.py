@@ -1,0 +1,37 @@
+#!/usr/bin/env python3
+"""The watchdog has the right deadline when people's confirmations are of different ages."""
+import signal
+import time
+from rig import CAST, Person, Run, expect_still, expect_working, run_tests
+
+# There's time for one confirmation to be much older than another, and no warning comes between.
+LAPSE_AFTER = 8
+PLAN = f"prompt-every 6s\nfresh-for 8s\nwarn-after 7.9s\nlapse-after {LAPSE_AFTER}s\n" + CAST
+
+
+def let_ann_fall_behind():
+    """Both confirm, and later only bo does. Returns bo, and a time when ann has run out."""
+    ann, bo = Person("ann"), Person("bo")
+    bo.confirm()
+    ann.confirm()
+    ann_runs_out = time.monotonic() + LAPSE_AFTER
+    expect_working("out")
+    time.sleep(LAPSE_AFTER / 2)
+    bo.confirm()
+    bo.confirm()  # A confirmation is as old as its prompt, so it takes a second one to be new.
+    return bo, ann_runs_out
+
+
+def expect_halt_at(moment):
+    time.sleep(max(moment + 1 - time.monotonic(), 0))
+    expect_still("out")
+
+
+def test_the_watchdog_goes_by_the_first_of_the_crew_to_run_out():
+    run = Run(PLAN, "stage spin; work out")
+    _, ann_runs_out = let_ann_fall_behind()
+    run.process.send_signal(signal.SIGSTOP)
+    expect_halt_at(ann_runs_out)
+
+
+run_tests(globals())
