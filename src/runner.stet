@@ -148,11 +148,10 @@ fn Runner.step(edit self, input: Input) -> Bool {
 fn Runner.apply(edit self, now: Duration, input: Input) -> Bool {
   events = @session.step(now, input)
 
-  // The script stops before anything is written, since a write may be slow or fail.
-  if @session.phase is not :running and edit @script is some(started) {
-    started.pause(now)
-    @update_watchdog()
-  }
+  // These come before anything is written, since a write may be slow or fail. Even while the script
+  // runs on, a new crew may have less time left than the old one.
+  if @session.phase is not :running and edit @script is some(started) { started.pause(now) }
+  @update_watchdog()
 
   @publish(events)
   not events.is_empty()
@@ -162,9 +161,9 @@ fn Runner.release(edit self, command: Command) {
   if @script is none {
     @script = Script.start(command)
     if @script?.keeper is some(keeper) { @watchdog = Watchdog.start(keeper) }
+    @update_watchdog()
   }
 
-  @update_watchdog()
   edit started = @script else panic("the script was just started")
   started.resume()
   if @asked == @session.stage {

@@ -1,4 +1,5 @@
 """Runs the built program on real pipes and processes, and plays the people. The tests import it."""
+import contextlib
 import os
 import re
 import select
@@ -53,6 +54,14 @@ def write(path, text, mode=0o644):
     with open(path, "w") as file:
         file.write(text)
     os.chmod(path, mode)
+
+
+def clog(pipe):
+    """Fills a pipe, so that whoever writes to it next gets stuck."""
+    filler = os.open(f"/proc/self/fd/{pipe}", os.O_WRONLY | os.O_NONBLOCK)
+    with contextlib.suppress(BlockingIOError):
+        while True:
+            os.write(filler, b".")
 
 
 def expect_working(*files):

@@ -1,11 +1,10 @@
 #!/usr/bin/env python3
 """The script halts even when the wrapper itself can't act."""
-import fcntl
 import os
 import re
 import signal
 import time
-from rig import (LONG, SHORT, Person, Run, eventually, expect_still, expect_working, read,
+from rig import (LONG, SHORT, Person, Run, clog, eventually, expect_still, expect_working, read,
                  run_tests)
 
 
@@ -72,8 +71,7 @@ def test_a_stall_is_a_lapse_even_if_someone_could_have_taken_over():
 def test_a_console_that_nobody_reads_leaves_no_script_running():
     unread, console = os.pipe()
     start_working(SHORT, stderr=console)
-    filler = os.open(f"/proc/self/fd/{console}", os.O_WRONLY | os.O_NONBLOCK)
-    os.write(filler, b"." * fcntl.fcntl(filler, fcntl.F_GETPIPE_SZ))
+    clog(console)
     time.sleep(5)
     expect_still("out")
 
