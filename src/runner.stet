@@ -135,6 +135,11 @@ fn Runner.script_outcome(self) -> Outcome? {
 
 // Returns whether there was any news.
 fn Runner.step(edit self, input: Input) -> Bool {
+  // The session is brought up to a time that was just read, and from the clock that can't be set.
+  claim if succeeds {
+    any boot_clock.now returned time { @session.now == time }
+  }
+
   // Each expiry is dealt with at its own time, so a late look doesn't add to anyone's coverage.
   now = boot_clock.now()
   var has_news = false

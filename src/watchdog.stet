@@ -58,6 +58,8 @@ pub fn Watchdog.has_acted(edit self) -> Bool {
 
 // The watchdog's own loop, which lasts until the wrapper has gone.
 pub fn watch(keeper: Pid) {
+  claim never uses Clock.now
+
   var splitter = Splitter.new(), deadline: Duration? = none
   loop {
     match tasks.limit_waits(boot_clock.tick, () => Stdin.read(4096)) {
