@@ -60,7 +60,15 @@ fn list_below(root: Pid) -> List<Entry> {
   descendants(root, all)
 }
 
+// Each signal so far has reached its process, unless that had already ended.
+pub spec fn no_signal_was_refused() -> Bool {
+  every ProcessControl.signal_exact(_, _, _) returned sent { sent is :done | :failed(:missing) }
+}
+
 fn send(entry: Entry, signal: unix.SignalKind) {
+  claim ProcessControl.signal_exact(entry.pid, entry.start_time, signal) called
+  claim succeeds == no_signal_was_refused()
+
   sent = ProcessControl.signal_exact(entry.pid, entry.start_time, signal)
   if sent is :failed(reason) and reason is not :missing {
     fail error.other("can't signal the script's process {entry.pid}: {reason}")
@@ -68,23 +76,43 @@ fn send(entry: Entry, signal: unix.SignalKind) {
 }
 
 // Parents stop first and continue last, so that a shell never sees its job stopped and moves on.
+// If one can't be stopped, the rest are before this fails, since the watchdog can do no more.
 pub fn stop_below(root: Pid) {
+  // It succeeds only if each process that it found at its last look has been stopped, or has ended.
+  claim if succeeds {
+    no_signal_was_refused() and last list_below(root) returned found and every entry in found {
+      ProcessControl.signal_exact(entry.pid, entry.start_time, :stop) called
+    }
+  }
+
   // A process may start another before its signal comes, so look again until there are no more.
-  var stopped = Set<(Int, Int)>()
+  var signaled = Set<(Int, Int)>(), refusal: error.Error? = none
   deadline = boot_clock.now() + patience
   loop {
-    known = stopped.size
-    for entry in list_below(root) {
-      if not stopped.add((entry.pid, entry.start_time)) { continue }
+    invariant refusal is not none or no_signal_was_refused()
+    invariant every key in signaled { ProcessControl.signal_exact(key.0, key.1, :stop) called }
+
+    known = signaled.size
+    found = list_below(root)
+    for at, entry in found {
+      invariant refusal is not none or no_signal_was_refused()
+      invariant every key in signaled { ProcessControl.signal_exact(key.0, key.1, :stop) called }
+      invariant every done in found[..at] { signaled.has((done.pid, done.start_time)) }
+      invariant last list_below(root) returned listed and listed == found
+
+      if not signaled.add((entry.pid, entry.start_time)) { continue }
       if entry.parent != root and Pid.of(entry.parent) is some(parent) {
         wait_until_stopped(parent, deadline)
       }
 
-      send(entry, :stop)
+      send(entry, :stop) catch e { refusal = e }
     }
 
-    if stopped.size == known { return }
+    // One that can't be stopped might go on starting others forever.
+    if signaled.size == known or (refusal is not none and boot_clock.now() >= deadline) { break }
   }
+
+  if refusal is some(failure) { fail failure }
 }
 
 // A signal only takes effect when its process next gets a CPU. A shell that's waiting for a job
@@ -96,5 +124,7 @@ fn wait_until_stopped(pid: Pid, deadline: Duration) {
 }
 
 pub fn continue_below(root: Pid) {
+  claim if succeeds { no_signal_was_refused() }
+
   for entry in list_below(root).reversed() { send(entry, :cont) }
 }

@@ -1,3 +1,6 @@
+import system { FakeDisk }
+import unix { FakeProcess }
+
 test "a process's name can't pass for its other fields" {
   stat = "77 (a) S 1 (b) S 42 77 9 0 -1 4194304 76 134 1 0 0 0 0 0 20 0 1 0 50302 2654208 389\n"
   expect parse_stat(77, stat) == Entry { pid: 77, parent: 42, start_time: 50302 }
@@ -12,4 +15,104 @@ fn pids_below(root: Pid, parents: [(Pid, Int)]) -> List<Int> {
 
 test "descendants are found parents first, whatever their pids" {
   expect pids_below(50, [(3, 7), (7, 60), (40, 1), (50, 40), (55, 40), (60, 50)]) == [60, 7, 3]
+}
+
+const keeper: Pid = 50
+
+// The script is 60, and has started 61 and 62. 70 is someone else's.
+const family: List<(Int, Int)> = [(50, 1), (60, 50), (61, 60), (62, 60), (70, 1)]
+
+fn stat_file(pid: Int, parent: Int) -> List<u8> {
+  concat(["{pid} (sh) T {parent} 0 0 0 0 0 0 0 0 0 0 0 0 0 0 0 0 0 {pid * 100}\n"])
+}
+
+fn proc_folder() -> FakeDisk {
+  var disk = FakeDisk.new()
+  for (pid, parent) in family { disk.files["/proc/{pid}/stat"] = stat_file(pid, parent) }
+  disk
+}
+
+with Fs, Disk, FileInfo, FileControl = proc_folder(), Process, ProcessControl = FakeProcess.new()
+
+// Has the system give these answers to the next signals.
+fn answer_signals(answers: [ProcessControl.signal_exact]) {
+  for answer in answers { ProcessControl.signal_exact.answer_next(answer) }
+}
+
+fn pids_sent(signal: unix.SignalKind) -> List<Int> {
+  ProcessControl.signal_exact.calls.filter_map(call => {
+    if call.args.what == signal { call.args.pid } else { none }
+  })
+}
+
+test "only the script's processes are signaled: parents stop first, and continue last" {
+  answer_signals(List.filled(6, :done))
+  stop_below(keeper)
+  continue_below(keeper)
+  expect pids_sent(:stop) == [60, 61, 62] and pids_sent(:cont) == [62, 61, 60]
+  expect ProcessControl.signal_exact.calls.all(call => call.args.start_time == call.args.pid * 100)
+}
+
+test "a process that has just ended needs no signal" {
+  answer_signals([:done, :failed(:missing), :done])
+  expect stop_below(keeper) succeeds
+  expect pids_sent(:stop) == [60, 61, 62]
+}
+
+test "a process that can't be stopped is a failure, and the others are still stopped" {
+  refused = each(0..3)
+  answer_signals(List.filled_by(3, at => if at == refused { :failed(:denied) } else { :done }))
+  var complaint = ""
+  stop_below(keeper) catch e { complaint = "{e}" }
+  expect complaint.contains("can't signal the script's process {60 + refused}")
+  expect pids_sent(:stop) == [60, 61, 62]
+}
+
+test "a process that can't be continued is a failure" {
+  answer_signals([:failed(:denied)])
+  expect continue_below(keeper) fails _
+}
+
+// Each signal takes 10 ms, and meanwhile process 62 starts another, until it has started enough.
+type Breeder { to_start: Int, refuses: Bool, last_pid: Int = 100 }
+
+Breeder is ProcessControl {
+  forward signal,
+    signal_group,
+    wait_for_exit,
+    set_resource_limit,
+    nice,
+    set_affinity,
+    lock_memory,
+    umask
+
+  fn signal_exact(
+    edit self,
+    pid: Int,
+    _start_time: Int,
+    _what: unix.SignalKind,
+  ) -> ProcessControl.signal_exact {
+    Process.time_asleep += 10ms
+    if @to_start > 0 {
+      (@to_start, @last_pid) = (@to_start - 1, @last_pid + 1)
+      Fs.write_file("/proc/{@last_pid}/stat", stat_file(@last_pid, 62))
+    }
+
+    if pid == 62 and @refuses { :failed(:denied) } else { :done }
+  }
+}
+
+test "processes that start during a pause are stopped too" {
+  with ProcessControl = Breeder { to_start: 5, refuses: false } {
+    stop_below(keeper)
+    expect pids_sent(:stop).sorted() == [60, 61, 62, 101, 102, 103, 104, 105]
+  }
+}
+
+test "a process that can't be stopped can't keep a pause going by starting others" {
+  with ProcessControl = Breeder { to_start: Int.max_value(), refuses: true } {
+    began = boot_clock.now()
+    expect stop_below(keeper) fails _
+    expect boot_clock.now() - began < 1s
+  }
 }
