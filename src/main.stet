@@ -3,11 +3,26 @@ import exec
 import io
 import sockets
 import system
+import unix
 import ./console
 import ./plan { Plan }
 import ./processes
 import ./runner { Outcome }
+import ./script { Script }
+import ./session { Session }
 import ./watchdog
+
+// The script is launched, continued or granted a stage only if the latest step left it running, and
+// had no news. So the news is in the report, and no slow write has come since the decision.
+claim before Script.start(_) { runner.may_run() }
+claim before ProcessControl.signal_exact(_, _, signal) { signal is :stop or runner.may_run() }
+claim before Script.grant(_, _) { runner.may_run() }
+
+// It's granted only the stage that's in force, and only if that's the one that it last asked for.
+claim before Script.grant(_, name) {
+  (last Session.step(run, _, _) returned _ and run.plan.stages.get(run.stage)?.name == name)
+    and (last Plan.find_stage(_, asked) returned _ and asked == name)
+}
 
 // Runs a script only while the required people keep confirming that they're there.
 type Attended =
@@ -85,8 +100,8 @@ fn run_script(plan_path: Path, folder: Path, command: Command) -> u8 {
 fn main() -> u8 {
   command = cli.read<Attended>("attended") catch e { return cli.report(e) }
   match command {
-    :run(file, folder, script, arguments) => {
-      run_script(file.path(), folder.path(), exec.any_program(script.setting(), arguments))
+    :run(file, folder, program, arguments) => {
+      run_script(file.path(), folder.path(), exec.any_program(program.setting(), arguments))
     }
     :attend(folder, name) => {
       console.attend(folder.path(), name) catch e { return complain(bad_usage, "{e}") }

@@ -40,7 +40,12 @@ pub fn parse(text: Str) -> Plan {
   Plan { timing: draft.timing(), people: draft.people, stages: draft.stages }
 }
 
-pub fn Plan.find_stage(self, name: Str) -> Int? { @stages.find_where(stage => stage.name == name) }
+pub fn Plan.find_stage(self, name: Str) -> Int? {
+  claim (result is not none) == any stage in @stages { stage.name == name }
+  claim if result is some(found) { 0 <= found < @stages.size and @stages[found].name == name }
+
+  @stages.find_where(stage => stage.name == name)
+}
 
 fn Draft.add_line(edit self, line: Str) {
   (head, roles) = line.cut(':')

@@ -49,6 +49,27 @@ type Runner {
   asked: Size? = none,
 }
 
+pub spec fn may_run() -> Bool {
+  last Session.step(decided, _, _) returned events
+    and decided.phase is :running
+    and events.is_empty()
+}
+
+spec fn had_no_news() -> Bool { last Session.step returned events and events.is_empty() }
+
+// The session is as its latest step left it.
+spec fn Runner.is_current(self) -> Bool {
+  last Session.step(decided, _, _) returned _ and identical(decided, @session)
+}
+
+spec fn Runner.remembers_request(self) -> Bool {
+  if @asked is some(stage) {
+    stage < @session.plan.stages.size
+      and last Plan.find_stage(_, name) returned _
+      and @session.plan.stages[stage].name == name
+  }
+}
+
 pub fn run(plan: Plan, folder: Path, command: Command, signals: sockets.SignalQueue) -> Outcome {
   now = boot_clock.now()
   var runner = Runner {
@@ -80,7 +101,11 @@ pub fn run(plan: Plan, folder: Path, command: Command, signals: sockets.SignalQu
 }
 
 fn Runner.supervise(edit self, command: Command, signals: sockets.SignalQueue) -> Outcome {
+  proved require @asked is none
+
   loop {
+    invariant @remembers_request()
+
     if signals.next(wait: 0s) is some(signal) {
       // Ctrl-Z would suspend the wrapper alone, so it pauses the script instead.
       if signal is not :tstp { return :signaled(signal) }
@@ -135,6 +160,12 @@ fn Runner.script_outcome(self) -> Outcome? {
 
 // Returns whether there was any news.
 fn Runner.step(edit self, input: Input) -> Bool {
+  claim if succeeds {
+    @is_current() and if not result { had_no_news() }
+  }
+
+  claim @session.plan == old @session.plan and @asked == old @asked
+
   // The session is brought up to a time that was just read, and from the clock that can't be set.
   claim if succeeds {
     any boot_clock.now returned time { @session.now == time }
@@ -163,6 +194,12 @@ fn Runner.apply(edit self, now: Duration, input: Input) -> Bool {
 }
 
 fn Runner.release(edit self, command: Command) {
+  // A script that's waiting for the stage that has started is granted it, and just once.
+  claim if succeeds {
+    Script.grant.calls.size == if old @asked == @session.stage { 1 } else { 0 }
+      and @asked == if old @asked == @session.stage { none } else { old @asked }
+  }
+
   if @script is none {
     @script = Script.start(command)
     if @script?.keeper is some(keeper) { @watchdog = Watchdog.start(keeper) }
