@@ -11,6 +11,7 @@ import ./desk { Desk }
 import ./lines { Line }
 import ./plan { Plan }
 import ./presence
+import ./processes
 import ./replies
 import ./report { Report }
 import ./script { Script }
@@ -48,6 +49,8 @@ type Runner {
   // The stage that the script is waiting to be granted.
   asked: Size? = none,
 }
+  // The script has a watchdog, unless it ended before one could be started.
+  claim @script?.keeper is none or @watchdog is not none
 
 pub spec fn may_run() -> Bool {
   last Session.step(decided, _, _) returned events
@@ -68,6 +71,12 @@ spec fn Runner.remembers_request(self) -> Bool {
       and last Plan.find_stage(_, name) returned _
       and @session.plan.stages[stage].name == name
   }
+}
+
+// The script is paused unless the session lets it run, and the watchdog has the crew's deadline.
+spec fn Runner.is_guarded(self) -> Bool {
+  (if @session.phase is not :running and @script is some(started) { started.is_paused() })
+    and (if @watchdog is some(watching) { @session.is_next_expiry(watching.deadline) })
 }
 
 pub fn run(plan: Plan, folder: Path, command: Command, signals: sockets.SignalQueue) -> Outcome {
@@ -103,7 +112,15 @@ pub fn run(plan: Plan, folder: Path, command: Command, signals: sockets.SignalQu
 fn Runner.supervise(edit self, command: Command, signals: sockets.SignalQueue) -> Outcome {
   proved require @asked is none
 
+  // The script is guarded before anything that could take long, and one that's ended isn't kept.
+  claim before Runner.announce(runner, _) { runner.is_guarded() }
+  claim before Runner.wait(runner) { runner.is_guarded() and runner.session.phase is not :ended }
+
+  // The run doesn't go on after a pause has failed.
+  claim before Runner.wait(_) { processes.stop_below never failed }
+
   loop {
+    invariant processes.stop_below never failed
     invariant @remembers_request()
 
     if signals.next(wait: 0s) is some(signal) {
@@ -160,6 +177,7 @@ fn Runner.script_outcome(self) -> Outcome? {
 
 // Returns whether there was any news.
 fn Runner.step(edit self, input: Input) -> Bool {
+  claim if succeeds { @is_guarded() and processes.stop_below never failed }
   claim if succeeds {
     @is_current() and if not result { had_no_news() }
   }
@@ -175,6 +193,8 @@ fn Runner.step(edit self, input: Input) -> Bool {
   now = boot_clock.now()
   var has_news = false
   while @session.next_expiry() is some(expiry) and expiry < now {
+    invariant processes.stop_below never failed
+
     if @apply(expiry, :tick) { has_news = true }
   }
 
@@ -182,6 +202,8 @@ fn Runner.step(edit self, input: Input) -> Bool {
 }
 
 fn Runner.apply(edit self, now: Duration, input: Input) -> Bool {
+  claim if succeeds { @is_guarded() and processes.stop_below never failed }
+
   events = @session.step(now, input)
 
   // These come before anything is written, since a write may be slow or fail. Even while the script
@@ -194,6 +216,8 @@ fn Runner.apply(edit self, now: Duration, input: Input) -> Bool {
 }
 
 fn Runner.release(edit self, command: Command) {
+  claim if succeeds and @session.phase is :running { @is_guarded() }
+
   // A script that's waiting for the stage that has started is granted it, and just once.
   claim if succeeds {
     Script.grant.calls.size == if old @asked == @session.stage { 1 } else { 0 }
@@ -201,11 +225,12 @@ fn Runner.release(edit self, command: Command) {
   }
 
   if @script is none {
-    @script = Script.start(command)
-    if @script?.keeper is some(keeper) { @watchdog = Watchdog.start(keeper) }
-    @update_watchdog()
+    launched = Script.start(command)  // If the watchdog can't start, dropping this kills it.
+    if launched.keeper is some(keeper) { @watchdog = Watchdog.start(keeper) }
+    @script = launched
   }
 
+  @update_watchdog()
   edit started = @script else panic("the script was just started")
   started.resume()
   if @asked == @session.stage {
@@ -219,6 +244,8 @@ fn Runner.update_watchdog(edit self) {
 }
 
 fn Runner.publish(edit self, events: [Event]) {
+  claim identical(self, Runner { ..old self, report: @report })
+
   var news = ""
   for event in events { news += @report.record(@session.now, event) }
   if not news.is_empty() { @announce(news) }

@@ -52,7 +52,17 @@ pub fn new_pipe() -> (net.Conn, net.Conn) {
   }
 }
 
+pub spec fn Script.is_paused(self) -> Bool { @last_stopped is not none }
+
 pub fn Script.pause(edit self, now: Duration) {
+  claim @is_paused() and @keeper == old @keeper
+
+  // It's only taken to be paused already if it was stopped a moment ago.
+  claim if succeeds and @keeper is some(root) {
+    processes.stop_below(root) returned _
+      or (old @last_stopped is some(at) and now - at < stop_again_every)
+  }
+
   if @last_stopped is some(at) and now - at < stop_again_every { return }
   @last_stopped = now
 
@@ -62,6 +72,8 @@ pub fn Script.pause(edit self, now: Duration) {
 }
 
 pub fn Script.resume(edit self) {
+  claim not @is_paused() and @keeper == old @keeper
+
   if @last_stopped.take() is not none and @keeper is some(root) { processes.continue_below(root) }
 }
 

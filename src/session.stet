@@ -187,18 +187,21 @@ spec fn Session.expiry_of(self, person: Size) -> Duration? {
   (try (try @people.get(person)).confirmed) + @plan.timing.lapse_after
 }
 
-// Returns when the first of the crew's confirmations runs out, while the script is running. The
-// watchdog's deadline comes from this.
-pub fn Session.next_expiry(self) -> Duration? {
-  claim (result is not none)
-    == (@phase is :running and any post in @crew { @people[post.person].confirmed is not none })
+// While the script is running, it's when one of the crew runs out, and none of them does sooner.
+pub spec fn Session.is_next_expiry(self, time: Duration?) -> Bool {
+  expiry = time
+    else return @phase is not :running or every post in @crew { @expiry_of(post.person) is none }
 
-  // It's when one of them runs out, and none runs out sooner.
-  claim if result is some(expiry) {
-    (any post in @crew { @expiry_of(post.person) == expiry }) and every post in @crew {
+  @phase is :running
+    and (any post in @crew { @expiry_of(post.person) == expiry })
+    and every post in @crew {
       if @expiry_of(post.person) is some(own) { expiry <= own }
     }
-  }
+}
+
+// The watchdog's deadline comes from this.
+pub fn Session.next_expiry(self) -> Duration? {
+  claim @is_next_expiry(result)
 
   // So a script that's halted then has never run with a role uncovered.
   claim if result is some(expiry) and @is_covered(@plan.timing.lapse_after) {

@@ -19,7 +19,8 @@ pub type Watchdog {
   _child: exec.Child,
   deadlines: net.Conn,
   alarms: Inbox,
-  deadline: Duration? = none,
+  // The last one that it was sent.
+  pub readonly deadline: Duration? = none,
 }
 
 pub fn Watchdog.start(keeper: Pid) -> Watchdog {
@@ -40,6 +41,9 @@ pub fn Watchdog.start(keeper: Pid) -> Watchdog {
 }
 
 pub fn Watchdog.set_deadline(edit self, deadline: Duration?) {
+  claim if succeeds { @deadline == deadline }
+  claim if @deadline != old @deadline { Net.write_some returned :sent(_) }
+
   if deadline == @deadline { return }
   line = if deadline is some(at) { "{at.micros()}\n" } else { "\n" }
   if Net.write_some(@deadlines, line) != :sent(line.size) {
@@ -59,6 +63,9 @@ pub fn Watchdog.has_acted(edit self) -> Bool {
 // The watchdog's own loop, which lasts until the wrapper has gone.
 pub fn watch(keeper: Pid) {
   claim never uses Clock.now
+
+  // It never says that it has stopped the script unless it has.
+  claim before io.write_stdout(_) { last processes.stop_below(keeper) returned _ }
 
   var splitter = Splitter.new(), deadline: Duration? = none
   loop {
