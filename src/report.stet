@@ -58,6 +58,12 @@ pub fn Report.record(edit self, now: Duration, event: Event) -> Text {
   }
 }
 
+pub fn Report.record_all(edit self, now: Duration, events: [Event]) -> Text {
+  var lines = ""
+  for event in events { lines += @record(now, event) }
+  lines
+}
+
 // Returns the report's last line, and the summary.
 pub fn Report.finish(self, now: Duration, outcome: Str) -> Text {
   var text = @line(now, "run ended: {outcome}") + "\nCoverage\n"

@@ -43,6 +43,8 @@ type Runner {
   session: Session,
   report: Report,
   report_path: Path,
+  // Lines of the report that have yet to be written.
+  news: Text = "",
   desks: List<Desk>,
   script: Script? = none,
   watchdog: Watchdog? = none,
@@ -90,7 +92,7 @@ pub fn run(plan: Plan, folder: Path, command: Command, signals: sockets.SignalQu
 
   words = printf.replace_control_chars(command.words().join(" "))
   runner.announce(runner.report.line(now, "run began: {words}"))
-  runner.publish([:requested(0)])
+  runner.announce(runner.report.record(now, :requested(0)))
 
   outcome = runner.supervise(command, signals) catch e {
     match e {
@@ -101,7 +103,8 @@ pub fn run(plan: Plan, folder: Path, command: Command, signals: sockets.SignalQu
   }
 
   if runner.script is some(started) { started.kill() }
-  runner.announce(runner.report.finish(runner.session.now, outcome.describe()) + "\n") catch e {
+  summary = runner.report.finish(runner.session.now, outcome.describe())
+  runner.announce("{runner.news}{summary}\n") catch e {
     io.print_error("attended: {outcome.describe()}")
     fail e
   }
@@ -204,7 +207,9 @@ fn Runner.step(edit self, input: Input) -> Bool {
 fn Runner.apply(edit self, now: Duration, input: Input) -> Bool {
   claim if succeeds { @is_guarded() and processes.stop_below never failed }
 
+  // The events are recorded at once, so that the report has them even if what follows fails.
   events = @session.step(now, input)
+  @news += @report.record_all(now, events)
 
   // These come before anything is written, since a write may be slow or fail. Even while the script
   // runs on, a new crew may have less time left than the old one.
@@ -244,10 +249,9 @@ fn Runner.update_watchdog(edit self) {
 }
 
 fn Runner.publish(edit self, events: [Event]) {
-  claim identical(self, Runner { ..old self, report: @report })
+  claim identical(self, Runner { ..old self, news: @news })
 
-  var news = ""
-  for event in events { news += @report.record(@session.now, event) }
+  news = replace(edit @news, "")
   if not news.is_empty() { @announce(news) }
 
   for event in events {

@@ -1,0 +1,58 @@
+#!/usr/bin/env python3
+"""The run ends if the system refuses to pause one of the script's processes."""
+import ctypes
+import errno
+import os
+import signal
+import struct
+import subprocess
+from rig import LONG, PRELUDE, Person, Run, expect_still, expect_working, run_tests, write
+
+PR_SET_NO_NEW_PRIVS, PR_SET_SECCOMP, SECCOMP_MODE_FILTER = 38, 22, 2
+LOAD, JUMP_IF_EQUAL, RETURN = 0x20, 0x15, 0x06
+CALL_NUMBER, SECOND_ARGUMENT = 0, 24
+ALLOW, FAIL_WITH = 0x7FFF0000, 0x50000
+PIDFD_SEND_SIGNAL = 424
+
+
+def refuse_stops():
+    """Has the kernel deny this process's SIGSTOPs by pidfd, as it would for a child under sudo."""
+    steps = [
+        (LOAD, 0, 0, CALL_NUMBER),
+        (JUMP_IF_EQUAL, 0, 3, PIDFD_SEND_SIGNAL),
+        (LOAD, 0, 0, SECOND_ARGUMENT),
+        (JUMP_IF_EQUAL, 0, 1, signal.SIGSTOP),
+        (RETURN, 0, 0, FAIL_WITH | errno.EPERM),
+        (RETURN, 0, 0, ALLOW),
+    ]
+    code = ctypes.create_string_buffer(b"".join(struct.pack("HBBI", *step) for step in steps))
+    program = struct.pack("HP", len(steps), ctypes.addressof(code))
+    prctl = ctypes.CDLL(None).prctl
+    assert prctl(PR_SET_NO_NEW_PRIVS, 1, 0, 0, 0) == 0
+    assert prctl(PR_SET_SECCOMP, SECCOMP_MODE_FILTER, program, 0, 0) == 0
+
+
+def can_refuse_stops():
+    try:
+        os.close(os.pidfd_open(os.getpid()))
+        return subprocess.run(["true"], preexec_fn=refuse_stops).returncode == 0
+    except (OSError, subprocess.SubprocessError):
+        return False
+
+
+def test_a_script_that_cannot_be_paused_is_killed():
+    write("worker", PRELUDE + 'work "$1"\n', 0o755)
+    run, bo = Run(LONG, "setsid ./worker out & wait", preexec_fn=refuse_stops), Person("bo")
+    bo.confirm()
+    expect_working("out")
+    bo.send("leave")
+    run.expect_exit(125)
+    expect_still("out")
+    assert "run ended: an error: can't signal the script's process" in run.report()
+    assert "bo left" in run.report() and "LAPSE in stage warm-up" in run.report(), run.report()
+
+
+if can_refuse_stops():
+    run_tests(globals())
+else:
+    write(os.environ["SKIP_FILE"], "this kernel has no pidfds, or no seccomp filters")
