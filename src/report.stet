@@ -1,31 +1,38 @@
 // Words a run's report: a line for each event as it happens, and a summary at the end.
 import time
+import ./coverage { Change, Coverage }
 import ./crew { Post }
 import ./plan { Plan }
 import ./session { Cause, Event }
-
-// A stretch of time for which one person held one role.
-type Shift { post: Post, start: Duration, end: Duration? = none }
-
-// A script may enter a stage more than once.
-type Visit { stage: Size, shifts: List<Shift> = [] }
 
 pub type Report {
   plan: Plan,
   // The date when the session's clock was at zero. Dates are counted from it, so they stay in order
   // even if the machine's date is set during the run.
   origin: Moment,
-  crew: List<Post> = [],
-  visits: List<Visit> = [],
-  handovers: List<Text> = [],
+  pub readonly coverage: Coverage,
 }
 
-pub fn Report.new(take plan: Plan, origin: Moment) -> Report { Report { plan, origin } }
+pub fn Report.new(take plan: Plan, origin: Moment) -> Report {
+  Report { plan, origin, coverage: Coverage.new() }
+}
 
 pub fn Report.line(self, now: Duration, message: Str) -> Text { "{@date(now)}  {message}\n" }
 
 // Returns the lines to add to the report for this event.
 pub fn Report.record(edit self, now: Duration, event: Event) -> Text {
+  known = @coverage.changes.size
+  @coverage.record(now, event)
+  @event_line(now, event) + @coverage.changes[known..].map(change => @change_line(change)).join("")
+}
+
+pub fn Report.record_all(edit self, now: Duration, events: [Event]) -> Text {
+  var lines = ""
+  for event in events { lines += @record(now, event) }
+  lines
+}
+
+fn Report.event_line(self, now: Duration, event: Event) -> Text {
   match event {
     :requested(stage) => {
       wanted = @plan.stages[stage]
@@ -34,19 +41,13 @@ pub fn Report.record(edit self, now: Duration, event: Event) -> Text {
         "stage {wanted.name} is waiting for fresh confirmations: {wanted.roles.join(", ")}",
       )
     }
-    :started(stage, posts) => {
-      @end_shifts(now, [])
-      @visits.push(Visit { stage })
-      @line(now, "stage {@stage_name()} started: {@describe(posts)}") + @take_over(now, posts)
-    }
-    :handed_over(posts) => @take_over(now, posts)
+    :started(_, posts) => @line(now, "stage {@stage_name()} started: {@describe(posts)}")
+    :handed_over(_) => ""  // Each role that changed hands gets its own line.
     :restarted(person, posts) => {
-      message = "{@name(person)} restarted stage {@stage_name()}: {@describe(posts)}"
-      @line(now, message) + @take_over(now, posts)
+      @line(now, "{@name(person)} restarted stage {@stage_name()}: {@describe(posts)}")
     }
     :lapsed(cause) => {
-      @end_shifts(now, [])
-      action = if @plan.stages[@visit().stage].ends_on_lapse { "ended" } else { "paused" }
+      action = if @plan.stages[@coverage.stage()].ends_on_lapse { "ended" } else { "paused" }
       @line(now, "LAPSE in stage {@stage_name()}: {explain(cause)}; the script is {action}")
     }
     :left(person) => @line(now, "{@name(person)} left")
@@ -58,17 +59,11 @@ pub fn Report.record(edit self, now: Duration, event: Event) -> Text {
   }
 }
 
-pub fn Report.record_all(edit self, now: Duration, events: [Event]) -> Text {
-  var lines = ""
-  for event in events { lines += @record(now, event) }
-  lines
-}
-
 // Returns the report's last line, and the summary.
 pub fn Report.finish(self, now: Duration, outcome: Str) -> Text {
   var text = @line(now, "run ended: {outcome}") + "\nCoverage\n"
-  if @visits.is_empty() { text += "  no stage started\n" }
-  for visit in @visits {
+  if @coverage.visits.is_empty() { text += "  no stage started\n" }
+  for visit in @coverage.visits {
     text += "  {@plan.stages[visit.stage].name}\n"
     for shift in visit.shifts {
       end = shift.end else now
@@ -77,40 +72,20 @@ pub fn Report.finish(self, now: Duration, outcome: Str) -> Text {
     }
   }
 
-  text + "Handovers\n" + if @handovers.is_empty() { "  none\n" } else { @handovers.join("") }
+  text += "Handovers\n"
+  if @coverage.changes.is_empty() { text += "  none\n" }
+  for change in @coverage.changes { text += "  {@change_line(change)}" }
+  text
 }
 
-// Begins the shifts of a new crew, and returns a line for each role that changed hands.
-fn Report.take_over(edit self, now: Duration, posts: [Post]) -> Text {
-  @end_shifts(now, posts)
-  edit shifts = @visit().shifts
-  for post in posts {
-    if not shifts.any(shift => shift.post == post and shift.end is none) {
-      shifts.push(Shift { post, start: now })
-    }
-  }
-
-  var lines = ""
-  for handover in crew.handovers(@crew, posts) {
-    people = "from {@name(handover.outgoing)} to {@name(handover.incoming)}"
-    line = @line(now, "handover in stage {@stage_name()}: {handover.role} {people}")
-    @handovers.push("  {line}")
-    lines += line
-  }
-
-  @crew = copy posts
-  lines
+fn Report.change_line(self, change: Change) -> Text {
+  stage = @plan.stages[change.stage].name
+  handover = change.handover
+  people = "from {@name(handover.outgoing)} to {@name(handover.incoming)}"
+  @line(change.time, "handover in stage {stage}: {handover.role} {people}")
 }
 
-fn Report.end_shifts(edit self, now: Duration, staying: [Post]) {
-  if @visits.is_empty() { return }
-  for edit shift in @visit().shifts {
-    if shift.end is none and not staying.has(shift.post) { shift.end = now }
-  }
-}
-
-fn Report.visit(self) -> edit Visit { @visits[@visits.size - 1] }
-fn Report.stage_name(self) -> Str { @plan.stages[@visit().stage].name }
+fn Report.stage_name(self) -> Str { @plan.stages[@coverage.stage()].name }
 fn Report.name(self, person: Size) -> Str { @plan.people[person].name }
 fn Report.date(self, now: Duration) -> Text { time.format_ms(@origin + now) }
 

@@ -99,9 +99,9 @@ test "a report's open shifts are always the crew that the script runs under" (
     events += run.step(now, input_for(action, run))
     for event in events { _ = report.record(now, event) }
 
-    open = report.visits.flat_map(visit => visit.shifts.filter(shift => shift.end is none))
+    open = report.coverage.visits.flat_map(visit => visit.shifts.filter(shift => shift.end is none))
     on_duty = if run.phase is :running { run.crew } else { [] }
     expect open.size == on_duty.size and open.all(shift => on_duty.has(shift.post))
-    if run.phase is :running { expect report.visit().stage == run.stage }
+    if run.phase is :running { expect report.coverage.stage() == run.stage }
   }
 }
