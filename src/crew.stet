@@ -99,11 +99,56 @@ fn shift(edit holders: [Size?], newcomer: Size, first_seat: Int, moves_to: Map<I
 
 pub data Handover { role: Text, outgoing: Size, incoming: Size }
 
+// The role really did pass from the one to the other.
+pub spec fn Handover.is_between(self, before: [Post], after: [Post]) -> Bool {
+  gone = Post { role: @role, person: @outgoing }
+  come = Post { role: @role, person: @incoming }
+  before.has(gone) and not after.has(gone) and after.has(come) and not before.has(come)
+}
+
+// Each of these happened, and none is missing: there's no role that someone gave up and someone
+// took with neither of them named.
+pub spec fn are_handovers(found: [Handover], before: [Post], after: [Post]) -> Bool {
+  (every handover in found { handover.is_between(before, after) }) and every gone in before {
+    every come in after {
+      if gone.role == come.role and not after.has(gone) and not before.has(come) {
+        names_outgoing(found, gone) or names_incoming(found, come)
+      }
+    }
+  }
+}
+
+spec fn names_outgoing(found: [Handover], post: Post) -> Bool {
+  any handover in found {
+    handover.role == post.role and handover.outgoing == post.person
+  }
+}
+
+spec fn names_incoming(found: [Handover], post: Post) -> Bool {
+  any handover in found {
+    handover.role == post.role and handover.incoming == post.person
+  }
+}
+
 // Returns each role that one person gave up and another took. A role that only one of the crews
 // has isn't handed over.
 pub fn handovers(before: [Post], after: [Post]) -> List<Handover> {
+  claim are_handovers(result, before, after)
+
   var found = List<Handover>(), arrivals = after.filter(post => not before.has(post))
-  for post in before {
+  for seat, post in before {
+    invariant every handover in found { handover.is_between(before, after) }
+    invariant every come in arrivals { after.has(come) and not before.has(come) }
+    invariant every come in after {
+      before.has(come) or arrivals.has(come) or names_incoming(found, come)
+    }
+
+    invariant every gone in before[..seat] {
+      after.has(gone)
+        or names_outgoing(found, gone)
+        or every come in arrivals { come.role != gone.role }
+    }
+
     if after.has(post) { continue }
     at = arrivals.find_where(arrival => arrival.role == post.role) else continue
     incoming = arrivals.remove(at).person

@@ -70,3 +70,28 @@ test "a long chain of moves is found" {
     choose(List.filled_by(51, n => "r{n}"), people, everyone, []) else panic("short")
   expect crew[0].person == 50 and crew[50].person == 49
 }
+
+// The role that each of five people fills, if any.
+fn crew_of(roles: [Role?; 5]) -> List<Post> {
+  var posts = List<Post>()
+  for person, filled in roles {
+    if filled is some(role) { posts.push(Post { role: role.name, person }) }
+  }
+
+  posts
+}
+
+test "each role has as many handovers as can be paired, and nobody is in two" (
+  was: [Role?; 5],
+  now: [Role?; 5],
+) {
+  found = handovers(crew_of(was), crew_of(now))
+  for role in Role.all {
+    gone = [0, 1, 2, 3, 4].count(person => was[person] == role and now[person] != role)
+    come = [0, 1, 2, 3, 4].count(person => was[person] != role and now[person] == role)
+    expect found.count(handover => handover.role == role.name) == min(gone, come)
+  }
+
+  expect Set.of(found.map(handover => handover.outgoing)).size == found.size
+  expect Set.of(found.map(handover => handover.incoming)).size == found.size
+}
