@@ -21,14 +21,23 @@ pub fn Report.line(self, now: Duration, message: Str) -> Text { "{@date(now)}  {
 
 // Returns the lines to add to the report for this event.
 pub fn Report.record(edit self, now: Duration, event: Event) -> Text {
+  claim @coverage.duty() == (old @coverage).duty().after(event)
+
   known = @coverage.changes.size
   @coverage.record(now, event)
   @event_line(now, event) + @coverage.changes[known..].map(change => @change_line(change)).join("")
 }
 
 pub fn Report.record_all(edit self, now: Duration, events: [Event]) -> Text {
+  claim @coverage.duty() == (old @coverage).duty().after_all(events)
+
   var lines = ""
-  for event in events { lines += @record(now, event) }
+  for done, event in events {
+    invariant @coverage.duty() == (old @coverage).duty().after_all(events[..done])
+
+    lines += @record(now, event)
+  }
+
   lines
 }
 

@@ -7,6 +7,7 @@ import sockets
 import tasks
 import unix
 import ./boot_clock { tick }
+import ./coverage { Coverage }
 import ./desk { Desk }
 import ./lines { Line }
 import ./plan { Plan }
@@ -53,6 +54,9 @@ type Runner {
 }
   // The script has a watchdog, unless it ended before one could be started.
   claim @script?.keeper is none or @watchdog is not none
+
+  // The report always has the session's stage and crew, and knows whether the script may run.
+  claim @report.coverage.duty() == @session.duty()
 
 pub spec fn may_run() -> Bool {
   last Session.step(decided, _, _) returned events
@@ -193,6 +197,8 @@ fn Runner.step(edit self, input: Input) -> Bool {
   }
 
   // Each expiry is dealt with at its own time, so a late look doesn't add to anyone's coverage.
+  claim before Runner.apply(runner, time, _) { runner.session.crew_lasts_until(time) }
+
   now = boot_clock.now()
   var has_news = false
   while @session.next_expiry() is some(expiry) and expiry < now {
@@ -206,6 +212,7 @@ fn Runner.step(edit self, input: Input) -> Bool {
 
 fn Runner.apply(edit self, now: Duration, input: Input) -> Bool {
   claim if succeeds { @is_guarded() and processes.stop_below never failed }
+  claim before Coverage.record(_, time, _) { time == now }
 
   // The events are recorded at once, so that the report has them even if what follows fails.
   events = @session.step(now, input)

@@ -49,6 +49,7 @@ pub type Session {
 
 pub fn Session.new(take plan: Plan, now: Duration) -> Session {
   claim result.phase is :waiting and result.stage == 0 and result.next_stage == 0
+  claim result.crew.is_empty()
   claim every person in result.people { person.confirmed is none and person.prompt is none }
 
   people = List.filled(plan.people.size, Presence.new())
@@ -62,6 +63,28 @@ spec fn Session.is_covered(self, age: Duration) -> Bool {
     and every post in @crew {
       post.person < @people.size and @people[post.person].confirmed is some(at) and @now - at < age
     }
+}
+
+// What a report has to know. The crew is the latest one, even while the script isn't running.
+pub spec data Duty { stage: Size, crew: List<Post>, is_running: Bool }
+
+pub spec fn Session.duty(self) -> Duty {
+  Duty { stage: @stage, crew: @crew, is_running: @phase is :running }
+}
+
+// What an event tells its reader.
+pub spec fn Duty.after(self, event: Event) -> Duty {
+  match event {
+    :started(stage, posts) => Duty { stage, crew: posts, is_running: true }
+    :handed_over(posts) | :restarted(_, posts) => Duty { ..self, crew: posts, is_running: true }
+    :lapsed(_) => Duty { ..self, is_running: false }
+    :requested(_) | :left(_) | :aging(_, _) | :expired(_) | :reply(_, _) => self
+  }
+}
+
+pub spec fn Duty.after_all(self, events: [Event]) -> Duty {
+  last = events.last() else return self
+  @after_all(events[..events.size - 1]).after(last)
 }
 
 // Moves the time on to `now`, takes one input, and returns what happened.
@@ -151,6 +174,9 @@ pub fn Session.step(edit self, now: Duration, input: Input) -> List<Event> {
     }
   }
 
+  // No change of stage or crew, and no halt or restart, goes without its event.
+  claim (old self).duty().after_all(result) == @duty()
+
   // The time comes first, so that an answer that's too late can't hide a lapse.
   var events = @warnings_until(now)
   @now = now
@@ -199,6 +225,13 @@ pub spec fn Session.is_next_expiry(self, time: Duration?) -> Bool {
     }
 }
 
+// Nobody who is on duty runs out before this time.
+pub spec fn Session.crew_lasts_until(self, time: Duration) -> Bool {
+  @phase is not :running or every post in @crew {
+    if @expiry_of(post.person) is some(expiry) { time <= expiry }
+  }
+}
+
 // The watchdog's deadline comes from this.
 pub fn Session.next_expiry(self) -> Duration? {
   claim @is_next_expiry(result)
@@ -219,9 +252,13 @@ pub fn Session.next_expiry(self) -> Duration? {
 
 // Returns a warning for each confirmation that passes one of the plan's ages on the way to `later`.
 fn Session.warnings_until(self, later: Duration) -> List<Event> {
+  claim @duty().after_all(result) == @duty()
+
   timing = @plan.timing
   var events = List<Event>()
   for index, person in @people {
+    invariant @duty().after_all(events) == @duty()
+
     at = person.confirmed else continue
     if @now - at < timing.lapse_after <= later - at {
       events.push(:expired(index))
@@ -270,6 +307,7 @@ fn Session.keep_covered(edit self, edit events: List<Event>) {
 fn Session.lapse(edit self, cause: Cause, edit events: List<Event>) {
   claim if @current_stage().ends_on_lapse { @phase is :ended } else { @phase is :paused }
   claim self == Session { ..old self, phase: @phase, people: @people }
+  claim events == old events + [:lapsed(cause)]
   claim @people.size == old @people.size and every index, person in @people {
     person.confirmed is none and person.prompt is none and every code: Code {
       if (old @people)[index].is_spent(code) { person.is_spent(code) }
