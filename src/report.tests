@@ -105,3 +105,75 @@ test "a report's open shifts are always the crew that the script runs under" (
     if run.phase is :running { expect report.coverage.stage() == run.stage }
   }
 }
+
+// Adds up the lengths that a summary gives for each person, in each role of each stage.
+fn times_in(summary: Str) -> Map<Text, Duration> {
+  var totals = Map<Text, Duration>(), stage = ""
+  for line in summary.lines() {
+    match line.words().list()[..] {
+      [name] => stage = name
+      [_, "to", _, person, "as", role, length] => {
+        spent = time.parse_duration(length.trim_chars(brackets)) else panic("not a length")
+        if spent > 0s { totals.get_or_insert("{stage} {person} {role}", 0s) += spent }
+      }
+      else => {}
+    }
+  }
+
+  totals
+}
+
+const brackets = ascii_set("()")
+
+fn handovers_in(text: Str) -> List<Text> {
+  text.lines().filter_map(line => copy try line.cut_text("handover in stage ").1)
+}
+
+const names: List<Text> = ["ann", "bo", "cy"]
+
+// No stage of this plan has a role twice.
+fn role_changes(before: [Post], after: [Post]) -> List<Text> {
+  before.filter_map(post => {
+    successor = try after.first_where(other => other.role == post.role)
+    if successor.person == post.person { return none }
+    "{post.role} from {names[post.person]} to {names[successor.person]}"
+  })
+}
+
+test "the written report has everyone's time on duty, and each handover in both its parts" (
+  actions: List<Action>,
+) {
+  var run = session.Session.new(plan.parse(plan_text), 0s), now = 0s
+  var report = Report.new(run.plan, Moment.epoch()), text = ""
+  var times = Map<Text, Duration>(), handovers = List<Text>()
+  var stage = "", last_crew = List<Post>()
+  for action in [Action.attend(bo), :attend(ann), :attend(cy)] + actions {
+    seconds = if action is :wait(count) { Int(count % 70) } else { 0 }
+    for second in 0..max(seconds, 1) {
+      if second < seconds {
+        now += 1s
+        for post in if run.phase is :running { run.crew } else { [] } {
+          key = "{run.current_stage().name} {names[post.person]} {post.role}"
+          times.get_or_insert(key, 0s) += 1s
+        }
+      }
+
+      if action is :attend(who) | :restart(who) { _ = run.step(now, :prompt(who, 0)) }
+      events = run.step(now, input_for(action, run))
+      text += report.record_all(now, events)
+
+      // One step may have two crews, as when a restart lets the next stage start too.
+      for event in events {
+        if event is :started(number, _) { stage = run.plan.stages[number].name }
+        if event is :started(_, posts) | :handed_over(posts) | :restarted(_, posts) {
+          handovers += role_changes(last_crew, posts).map(change => "{stage}: {change}")
+          last_crew = posts
+        }
+      }
+    }
+  }
+
+  summary = report.finish(now, "done")
+  expect times_in(summary) == times
+  expect handovers_in(text) == handovers and handovers_in(summary) == handovers
+}
