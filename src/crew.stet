@@ -16,6 +16,10 @@ pub spec fn is_crew(crew: [Post], roles: [Text], people: [Person]) -> Bool {
   }
 }
 
+spec fn can_stay(crew: [Post], roles: [Text], people: [Person], candidates: [Size]) -> Bool {
+  is_crew(crew, roles, people) and every post in crew { candidates.has(post.person) }
+}
+
 // Fills the roles from the candidates, if there's any way to. Those who held a role in `previous`
 // keep it unless they're needed elsewhere, and otherwise earlier candidates come first.
 pub fn choose(roles: [Text], people: [Person], candidates: [Size], previous: [Post]) -> Staffing {
@@ -23,9 +27,18 @@ pub fn choose(roles: [Text], people: [Person], candidates: [Size], previous: [Po
     is_crew(crew, roles, people) and every post in crew { candidates.has(post.person) }
   }
 
+  // A crew that's all still there is kept as it is.
+  claim if can_stay(previous, roles, people, candidates) {
+    result is :complete(crew) and crew == previous
+  }
+
   holders = search(roles, people, candidates, previous)
   var crew = List<Post>(), unfilled = List<Text>()
   for seat, role in roles {
+    invariant if can_stay(previous, roles, people, candidates) {
+      unfilled.is_empty() and crew == previous[..seat]
+    }
+
     if holders[seat] is some(person) {
       crew.push(Post { role, person })
     } else {
@@ -53,10 +66,20 @@ fn is_acceptable(crew: [Post], roles: [Text], people: [Person], candidates: [Siz
   true
 }
 
+spec fn are_seated(holders: [Size?], crew: [Post]) -> Bool {
+  holders.size == crew.size and every seat, post in crew { holders[seat] == post.person }
+}
+
 // Returns the holder of each role, with as few left empty as possible.
 fn search(roles: [Text], people: [Person], candidates: [Size], previous: [Post]) -> List<Size?> {
+  claim if can_stay(previous, roles, people, candidates) { are_seated(result, previous) }
+
   var holders = List<Size?>()
-  for role in roles {
+  for seat, role in roles {
+    invariant if can_stay(previous, roles, people, candidates) {
+      are_seated(holders, previous[..seat])
+    }
+
     kept = previous.first_where(post => {
       post.role == role and candidates.has(post.person) and not holders.has(post.person)
     })
@@ -65,6 +88,8 @@ fn search(roles: [Text], people: [Person], candidates: [Size], previous: [Post])
   }
 
   for seat in 0..roles.size {
+    invariant if can_stay(previous, roles, people, candidates) { are_seated(holders, previous) }
+
     if holders[seat] is none { fill(edit holders, seat, roles, people, candidates) }
   }
 

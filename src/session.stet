@@ -145,6 +145,21 @@ pub fn Session.step(edit self, now: Duration, input: Input) -> List<Event> {
     }
   }
 
+  // A crew that's still confirming is never halted, unless one of them leaves or it's interrupted.
+  claim if old @phase is :running and @phase is not :running {
+    input is :interrupt(_)
+      or (input is :answer(person, :leave) and any post in old @crew { post.person == person })
+      or not Session { ..old self, now }.is_covered(@plan.timing.lapse_after)
+  }
+
+  // A right answer in time does count, unless a lapse has come first.
+  claim if input is :answer(person, :confirm(code)) | :answer(person, :restart(code))
+      and (old @people)[person].prompt is some(open)
+      and open.code == code
+      and now - open.issued < @plan.timing.prompt_every {
+    @people[person].confirmed == open.issued or (old @phase is :running and @phase is not :running)
+  }
+
   // Attendance is extended only by a person's own answer to their open prompt, given in time, and
   // that code is then spent for good.
   claim @people.size == old @people.size and every index, person in @people {
@@ -280,8 +295,14 @@ fn Session.staff(self, stage: Size, age: Duration) -> Staffing {
       }
   }
 
+  claim if stage == @stage and @is_covered(age) { result == :complete(@crew) }
+
   var candidates = List<Size>()
   for index, person in @people {
+    invariant every earlier in 0..index {
+      candidates.has(earlier) == @people[earlier].is_confirmed_within(age, @now)
+    }
+
     if person.is_confirmed_within(age, @now) { candidates.push(index) }
   }
 
@@ -292,6 +313,8 @@ fn Session.staff(self, stage: Size, age: Duration) -> Staffing {
 
 fn Session.keep_covered(edit self, edit events: List<Event>) {
   claim if @phase is :running { @is_covered(@plan.timing.lapse_after) }
+
+  claim if (old self).is_covered(@plan.timing.lapse_after) { self == old self }
 
   if @phase is not :running { return }
   match @staff(@stage, @plan.timing.lapse_after) {
