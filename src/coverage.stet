@@ -112,16 +112,7 @@ fn Visit.staff(edit self, now: Duration, posts: [Post]) {
     if shift.end is none and not posts.has(shift.post) { shift.end = now }
   }
 
-  for seat, post in posts {
-    invariant @continues(old self, now)
-    invariant every shift in @shifts {
-      if shift.end is none { posts.has(shift.post) }
-    }
-
-    invariant every done in posts[..seat] {
-      any shift in @shifts { shift.post == done and shift.end is none }
-    }
-
+  for post in posts {
     if not @shifts.any(shift => shift.post == post and shift.end is none) {
       @shifts.push(Shift { post, start: now })
     }

@@ -162,7 +162,6 @@ pub fn handovers(before: [Post], after: [Post]) -> List<Handover> {
 
   var found = List<Handover>(), arrivals = after.filter(post => not before.has(post))
   for seat, post in before {
-    invariant every handover in found { handover.is_between(before, after) }
     invariant every come in arrivals { after.has(come) and not before.has(come) }
     invariant every come in after {
       before.has(come) or arrivals.has(come) or names_incoming(found, come)

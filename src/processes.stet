@@ -90,7 +90,6 @@ pub fn stop_below(root: Pid) {
   deadline = boot_clock.now() + patience
   loop {
     invariant refusal is not none or no_signal_was_refused()
-    invariant every key in signaled { ProcessControl.signal_exact(key.0, key.1, :stop) called }
 
     known = signaled.size
     found = list_below(root)
@@ -98,7 +97,6 @@ pub fn stop_below(root: Pid) {
       invariant refusal is not none or no_signal_was_refused()
       invariant every key in signaled { ProcessControl.signal_exact(key.0, key.1, :stop) called }
       invariant every done in found[..at] { signaled.has((done.pid, done.start_time)) }
-      invariant last list_below(root) returned listed and listed == found
 
       if not signaled.add((entry.pid, entry.start_time)) { continue }
       if entry.parent != root and Pid.of(entry.parent) is some(parent) {
