@@ -3,7 +3,8 @@
 import os
 import re
 import time
-from rig import LONG, SHORT, Person, Run, expect_still, expect_working, read, run_tests
+from rig import (CAST, LONG, SHORT, Person, Run, eventually, expect_still, expect_working, read,
+                 run_tests)
 
 
 def test_each_stage_waits_for_its_people():
@@ -49,6 +50,28 @@ def test_old_answers_do_not_prevent_a_lapse_and_only_a_restart_ends_it():
     expect_still("out")
     bo.restart()
     expect_working("out")
+
+
+def test_a_warning_comes_with_the_open_prompt():
+    Run("prompt-every 6s\nfresh-for 6s\nwarn-after 6s\nlapse-after 1m\n" + CAST, "work out")
+    bo = Person("bo")
+    time.sleep(3)  # So the warning comes halfway through the next prompt's time.
+    bo.confirm()
+    code = bo.hear(r"^prompt (\S+)")[1]
+    bo.hear("warning: bo's confirmation runs out")
+    assert bo.hear(r"^prompt (\S+)")[1] == code
+
+
+def test_each_request_is_granted_once_and_only_when_its_stage_starts():
+    run = Run(LONG, "cat <&4 > replies & echo warm-up >&3; echo spin >&3; work out")
+    Person("bo").confirm()
+    run.reports("stage spin is waiting")
+    time.sleep(0.3)
+    assert read("replies") == "granted warm-up\n"
+    Person("ann").confirm()
+    eventually("the grant", lambda: "spin" in read("replies"))
+    time.sleep(0.3)
+    assert read("replies") == "granted warm-up\ngranted spin\n"
 
 
 def test_a_handover_keeps_the_script_running():

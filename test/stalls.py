@@ -57,12 +57,14 @@ def test_a_stall_is_a_lapse_even_if_someone_could_have_taken_over():
     plan = SHORT.replace("lapse-after 4s", "lapse-after 8s")
     run, bo = start_working(plan)
     time.sleep(5)
-    Person("ann").confirm()
+    ann = Person("ann")
+    ann.confirm()
+    ann.confirm()  # This prompt is new, so she has seconds left when the wrapper goes on.
     run.process.send_signal(signal.SIGSTOP)
     time.sleep(4)
     expect_still("out")
     run.process.send_signal(signal.SIGCONT)
-    run.reports("LAPSE")
+    run.reports("LAPSE in stage warm-up: the wrapper stalled")
     expect_still("out")
     bo.restart()
     expect_working("out")
@@ -73,6 +75,15 @@ def test_a_console_that_nobody_reads_leaves_no_script_running():
     start_working(SHORT, stderr=console)
     clog(console)
     time.sleep(5)
+    expect_still("out")
+
+
+def test_a_script_is_killed_before_the_summary_is_shown():
+    _unread, console = os.pipe()
+    run, _ = start_working(LONG, stderr=console)
+    clog(console)
+    run.process.terminate()
+    run.reports("run ended")
     expect_still("out")
 
 

@@ -72,6 +72,12 @@ def test_a_folder_serves_one_run_at_a_time_and_keeps_its_reports():
     assert os.stat("run/bo.answers").st_mode & 0o777 == 0o620
 
 
+def test_new_pipes_are_private_whatever_the_umask():
+    Run(LONG, "true", umask=0)
+    for pipe in ["run/bo.prompts", "run/bo.answers"]:
+        assert os.stat(pipe).st_mode & 0o777 == 0o600
+
+
 def test_two_people_cannot_share_a_pipe():
     os.mkdir("run")
     os.mkfifo("run/ann.answers")
