@@ -7,6 +7,9 @@
 - **Who has to attend between two stages?** The earlier stage's people, until the next one starts,
   since the line is still as that stage left it.
 - **Who may restart?** Anyone who can fill one of the paused stage's roles. The spec names nobody.
+- **Should the watchdog keep a script paused?** It pauses it once. If something else continues the
+  script while the wrapper is still stuck, it runs until the wrapper goes on. Stopping it again and
+  again would need a handshake, so that the watchdog couldn't undo a restart.
 
 ## Rules that must always hold
 1. My script runs only while every role of its stage is filled by someone who is still confirming.
@@ -19,6 +22,7 @@
 ## Other rules
 - A confirmation's age counts from when its prompt was issued, so holding an answer back gains
   nothing. A new prompt follows each right answer, and a wrong one leaves the prompt open.
+- Setting the machine's date changes no confirmation's age, and time that it spends asleep counts.
 - A plan gives all four times. `prompt-every` is at most `fresh-for` and `warn-after`, `fresh-for`
   is at most `lapse-after`, and `warn-after` is less than it.
 - A plan is refused if everyone together couldn't cover one of its stages. Names can't have a slash,
@@ -35,11 +39,12 @@
 - If the wrapper is stopped or stuck, a watchdog process pauses the script half a second after the
   crew's first confirmation runs out, and that's a lapse. A `leave` isn't heard meanwhile.
 - Pausing is by SIGSTOP, so the script's own timers run on, and a restart continues all its
-  processes. If something else continues them, they're stopped again in about a quarter of a second.
+  processes. If something else continues them, the wrapper stops them again in about a quarter of a
+  second.
 - A pause stops parents before their children, so that a shell doesn't skip a stopped job. On an
   overloaded machine that can delay the children by up to half a second.
 - The run ends if one of the script's processes can't be paused (as under sudo), if the report can't
-  be written, or if the watchdog dies.
+  be written, or if the watchdog dies. A pause that fails still stops all the processes that it can.
 - The script's standard input is empty, and whatever it leaves running is killed when it exits.
 - A folder serves one run at a time. Each run adds to its report.txt, with times in UTC. A run that's
   killed outright leaves its events there, but no summary.
