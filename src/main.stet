@@ -18,6 +18,10 @@ claim before Script.start(_) { runner.may_run() }
 claim before ProcessControl.signal_exact(_, _, signal) { signal is :stop or runner.may_run() }
 claim before Script.grant(_, _) { runner.may_run() }
 
+// There's no other way to continue it.
+claim never uses ProcessControl.signal except [ProcessControl.signal_exact]
+claim never uses Exec.signal except [Script.pause, Script.kill]
+
 // It's granted only the stage that's in force, and only if that's the one that it last asked for.
 claim before Script.grant(_, name) {
   (last Session.step(run, _, _) returned _ and run.plan.stages.get(run.stage)?.name == name)

@@ -56,6 +56,7 @@ pub spec fn Script.is_paused(self) -> Bool { @last_stopped is not none }
 
 pub fn Script.pause(edit self, now: Duration) {
   claim @is_paused() and @keeper == old @keeper
+  claim before Exec.signal(_, signal, _) { signal is :stop }
 
   // It's only taken to be paused already if it was stopped a moment ago.
   claim if succeeds and @keeper is some(root) {
