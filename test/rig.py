@@ -1,5 +1,6 @@
 """Runs the built program on real pipes and processes, and plays the people. The tests import it."""
 import contextlib
+import fcntl
 import os
 import re
 import select
@@ -62,6 +63,14 @@ def clog(pipe):
     with contextlib.suppress(BlockingIOError):
         while True:
             os.write(filler, b".")
+
+
+@contextlib.contextmanager
+def slow_report():
+    """Holds up writes to the report, as a slow disk would. The wrapper gives up after 5 seconds."""
+    with open("run/report.txt") as report:
+        fcntl.flock(report, fcntl.LOCK_EX)
+        yield
 
 
 def expect_working(*files):
