@@ -18,6 +18,15 @@ claim before Script.start(_) { runner.may_run() }
 claim before ProcessControl.signal_exact(_, _, signal) { signal is :stop or runner.may_run() }
 claim before Script.grant(_, _) { runner.may_run() }
 
+// It's launched, continued or let into another stage only while its crew is still fresh.
+claim before Script.start(_) { runner.has_fresh_crew() }
+
+claim before ProcessControl.signal_exact(_, _, signal) {
+  signal is :stop or runner.has_fresh_crew()
+}
+
+claim before Script.grant(_, _) { runner.has_fresh_crew() or runner.stays_in_its_stage() }
+
 // There's no other way to continue it.
 claim never uses ProcessControl.signal except [ProcessControl.signal_exact]
 claim never uses Exec.signal except [Script.pause, Script.kill]

@@ -10,7 +10,7 @@ import ./boot_clock { tick }
 import ./coverage { Coverage }
 import ./desk { Desk }
 import ./lines { Line }
-import ./plan { Plan }
+import ./plan { Plan, Stage }
 import ./presence
 import ./processes
 import ./replies
@@ -18,6 +18,10 @@ import ./report { Report }
 import ./script { Script }
 import ./session { Event, Input, Session }
 import ./watchdog { Watchdog }
+
+// A start is written to the report before the script is let go. Confirmations that stop being fresh
+// meanwhile are good for this much longer, so that an ordinary write doesn't cause a lapse.
+const time_to_act = 500ms
 
 pub type Outcome =
   | exited(Int)
@@ -62,6 +66,33 @@ pub spec fn may_run() -> Bool {
   last Session.step(decided, _, _) returned events
     and decided.phase is :running
     and events.is_empty()
+}
+
+pub spec fn has_fresh_crew() -> Bool {
+  last Session.step(decided, _, _) returned _ and every post in decided.crew {
+    decided.people.get(post.person)?.confirmed is some(at)
+      and decided.now - at < decided.plan.timing.fresh_for + time_to_act
+  }
+}
+
+// The script is launched in the first stage, and after that it's in the one that it was last
+// granted.
+spec fn is_script_in(stages: [Stage], stage: Size) -> Bool {
+  (stage == 0 and Script.grant never called)
+    or (last Script.grant(_, name) returned _ and stages.get(stage)?.name == name)
+}
+
+pub spec fn stays_in_its_stage() -> Bool {
+  last Session.step(decided, _, _) returned _ and is_script_in(decided.plan.stages, decided.stage)
+}
+
+// Signals, answers and the time have all been looked at since the latest write to the report.
+spec fn Runner.has_listened(self) -> Bool {
+  after io.append_lines(_, _, _, _) returned _ {
+    Session.step called
+      and sockets.SignalQueue.next called
+      and (@desks.is_empty() or Desk.receive called)
+  }
 }
 
 spec fn had_no_news() -> Bool { last Session.step returned events and events.is_empty() }
@@ -123,6 +154,9 @@ fn Runner.supervise(edit self, command: Command, signals: sockets.SignalQueue) -
   claim before Runner.announce(runner, _) { runner.is_guarded() }
   claim before Runner.wait(runner) { runner.is_guarded() and runner.session.phase is not :ended }
 
+  // A `leave` or a Ctrl-C that came during a slow write is heard before the script is let go.
+  claim before Runner.release(runner, _) { runner.has_listened() }
+
   // The run doesn't go on after a pause has failed.
   claim before Runner.wait(_) { processes.stop_below never failed }
 
@@ -138,13 +172,7 @@ fn Runner.supervise(edit self, command: Command, signals: sockets.SignalQueue) -
 
     if edit @watchdog is some(watching) and watching.has_acted() { _ = @step(:interrupt(:stalled)) }
 
-    for person in 0..@desks.size {
-      for answer in @desks[person].receive() { _ = @step(:answer(person, answer)) }
-      if not @session.people[person].has_open_prompt(@session.now, @session.plan.timing) {
-        _ = @step(:prompt(person, Random.below(presence.digits_limit)))
-      }
-    }
-
+    @hear_people()
     if @next_request() is some(line) {
       name = stage_name(line)
       stage = @session.plan.find_stage(name) else return :unknown_stage(name)
@@ -158,6 +186,17 @@ fn Runner.supervise(edit self, command: Command, signals: sockets.SignalQueue) -
     if @script_outcome() is some(outcome) { return outcome }
     if @session.phase is :running { @release(command) }
     @wait()
+  }
+}
+
+fn Runner.hear_people(edit self) {
+  claim if succeeds { @desks.is_empty() or Desk.receive called }
+
+  for person in 0..@desks.size {
+    for answer in @desks[person].receive() { _ = @step(:answer(person, answer)) }
+    if not @session.people[person].has_open_prompt(@session.now, @session.plan.timing) {
+      _ = @step(:prompt(person, Random.below(presence.digits_limit)))
+    }
   }
 }
 
