@@ -33,6 +33,8 @@
 - A role that changes hands at a new stage, or across a pause, is reported as a handover too.
 - After the first, stages may come in any order and may repeat. Asking for the current stage is
   granted at once. Asking for one that isn't in the plan ends the run.
+- A start or a restart is written to the report before the script is let go. If the crew stopped
+  being fresh over half a second ago by then, as after a slow write, that's a lapse.
 - A lapse withdraws every open prompt, so the whole crew confirms again. A restart that's refused
   counts as a confirmation, and has to be sent again.
 - Ctrl-Z at the wrapper is a lapse. Ctrl-C, or the wrapper's death, kills the script.

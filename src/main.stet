@@ -12,8 +12,7 @@ import ./script { Script }
 import ./session { Session }
 import ./watchdog
 
-// The script is launched, continued or granted a stage only if the latest step left it running, and
-// had no news. So the news is in the report, and no slow write has come since the decision.
+// The script is launched, continued or granted a stage only if the latest step left it running.
 claim before Script.start(_) { runner.may_run() }
 claim before ProcessControl.signal_exact(_, _, signal) { signal is :stop or runner.may_run() }
 claim before Script.grant(_, _) { runner.may_run() }

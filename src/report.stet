@@ -107,6 +107,7 @@ fn explain(cause: Cause) -> Text {
     :short_of(roles) => "nobody is attending as {roles.join(", ")}"
     :suspended => "Ctrl-Z was pressed"
     :stalled => "the wrapper stalled, and its watchdog stepped in"
+    :went_stale => "the crew's confirmations went stale before the script could go on"
   }
 }
 

@@ -55,6 +55,10 @@ type Runner {
   watchdog: Watchdog? = none,
   // The stage that the script is waiting to be granted.
   asked: Size? = none,
+  // The stage that the script is in. The session's is ahead of it until the grant has been sent.
+  entered: Size = 0,
+  // Whether the report has been written to in this round of the loop.
+  has_written: Bool = false,
 }
   // The script has a watchdog, unless it ended before one could be started.
   claim @script?.keeper is none or @watchdog is not none
@@ -63,9 +67,7 @@ type Runner {
   claim @report.coverage.duty() == @session.duty()
 
 pub spec fn may_run() -> Bool {
-  last Session.step(decided, _, _) returned events
-    and decided.phase is :running
-    and events.is_empty()
+  last Session.step(decided, _, _) returned _ and decided.phase is :running
 }
 
 pub spec fn has_fresh_crew() -> Bool {
@@ -94,8 +96,6 @@ spec fn Runner.has_listened(self) -> Bool {
       and (@desks.is_empty() or Desk.receive called)
   }
 }
-
-spec fn had_no_news() -> Bool { last Session.step returned events and events.is_empty() }
 
 // The session is as its latest step left it.
 spec fn Runner.is_current(self) -> Bool {
@@ -148,14 +148,15 @@ pub fn run(plan: Plan, folder: Path, command: Command, signals: sockets.SignalQu
 }
 
 fn Runner.supervise(edit self, command: Command, signals: sockets.SignalQueue) -> Outcome {
-  proved require @asked is none
+  proved require @asked is none and @entered == 0
 
   // The script is guarded before anything that could take long, and one that's ended isn't kept.
   claim before Runner.announce(runner, _) { runner.is_guarded() }
   claim before Runner.wait(runner) { runner.is_guarded() and runner.session.phase is not :ended }
 
-  // A `leave` or a Ctrl-C that came during a slow write is heard before the script is let go.
-  claim before Runner.release(runner, _) { runner.has_listened() }
+  // The script is let go only once the news is in the report, and whatever came during that write,
+  // such as a `leave` or a Ctrl-C, has been heard.
+  claim before Runner.release(runner, _) { runner.news.is_empty() and runner.has_listened() }
 
   // The run doesn't go on after a pause has failed.
   claim before Runner.wait(_) { processes.stop_below never failed }
@@ -163,39 +164,52 @@ fn Runner.supervise(edit self, command: Command, signals: sockets.SignalQueue) -
   loop {
     invariant processes.stop_below never failed
     invariant @remembers_request()
+    invariant is_script_in(@session.plan.stages, @entered)
 
+    @has_written = false
     if signals.next(wait: 0s) is some(signal) {
       // Ctrl-Z would suspend the wrapper alone, so it pauses the script instead.
       if signal is not :tstp { return :signaled(signal) }
-      _ = @step(:interrupt(:suspended))
+      @step(:interrupt(:suspended))
     }
 
-    if edit @watchdog is some(watching) and watching.has_acted() { _ = @step(:interrupt(:stalled)) }
+    if edit @watchdog is some(watching) and watching.has_acted() { @step(:interrupt(:stalled)) }
 
     @hear_people()
     if @next_request() is some(line) {
       name = stage_name(line)
       stage = @session.plan.find_stage(name) else return :unknown_stage(name)
       @asked = stage
-      _ = @step(:request(stage))
+      @step(:request(stage))
     }
 
-    // Publishing takes time, so the script is only let go straight after a step that had no news.
-    while @step(:tick) {}
+    @step(:tick)
     if @session.phase is :ended { return :lapsed }
     if @script_outcome() is some(outcome) { return outcome }
-    if @session.phase is :running { @release(command) }
+
+    // A write may be slow, so listen again before acting on what was decided before it.
+    if @has_written { continue }
+    if @session.phase is :running {
+      if @is_too_late_to_start() {
+        @step(:interrupt(:went_stale))
+        continue
+      }
+
+      @release(command)
+    }
+
     @wait()
   }
 }
 
 fn Runner.hear_people(edit self) {
   claim if succeeds { @desks.is_empty() or Desk.receive called }
+  claim @has_written or (not old @has_written and io.append_lines never called)
 
   for person in 0..@desks.size {
-    for answer in @desks[person].receive() { _ = @step(:answer(person, answer)) }
+    for answer in @desks[person].receive() { @step(:answer(person, answer)) }
     if not @session.people[person].has_open_prompt(@session.now, @session.plan.timing) {
-      _ = @step(:prompt(person, Random.below(presence.digits_limit)))
+      @step(:prompt(person, Random.below(presence.digits_limit)))
     }
   }
 }
@@ -221,14 +235,11 @@ fn Runner.script_outcome(self) -> Outcome? {
   }
 }
 
-// Returns whether there was any news.
-fn Runner.step(edit self, input: Input) -> Bool {
+fn Runner.step(edit self, input: Input) {
   claim if succeeds { @is_guarded() and processes.stop_below never failed }
-  claim if succeeds {
-    @is_current() and if not result { had_no_news() }
-  }
-
-  claim @session.plan == old @session.plan and @asked == old @asked
+  claim if succeeds { @is_current() and @news.is_empty() }
+  claim @session.plan == old @session.plan and @asked == old @asked and @entered == old @entered
+  claim @has_written or (not old @has_written and io.append_lines never called)
 
   // The session is brought up to a time that was just read, and from the clock that can't be set.
   claim if succeeds {
@@ -239,17 +250,16 @@ fn Runner.step(edit self, input: Input) -> Bool {
   claim before Runner.apply(runner, time, _) { runner.session.crew_lasts_until(time) }
 
   now = boot_clock.now()
-  var has_news = false
   while @session.next_expiry() is some(expiry) and expiry < now {
     invariant processes.stop_below never failed
 
-    if @apply(expiry, :tick) { has_news = true }
+    @apply(expiry, :tick)
   }
 
-  @apply(now, input) or has_news
+  @apply(now, input)
 }
 
-fn Runner.apply(edit self, now: Duration, input: Input) -> Bool {
+fn Runner.apply(edit self, now: Duration, input: Input) {
   claim if succeeds { @is_guarded() and processes.stop_below never failed }
   claim before Coverage.record(_, time, _) { time == now }
 
@@ -263,7 +273,14 @@ fn Runner.apply(edit self, now: Duration, input: Input) -> Bool {
   @update_watchdog()
 
   @publish(events)
-  not events.is_empty()
+}
+
+// Whether the script has yet to be launched, continued or granted its stage, and its crew is no
+// longer fresh.
+fn Runner.is_too_late_to_start(self) -> Bool {
+  is_under_way = @script is some(started) and not started.is_paused() and @entered == @session.stage
+  not is_under_way
+    and not @session.is_crew_confirmed_within(@session.plan.timing.fresh_for + time_to_act)
 }
 
 fn Runner.release(edit self, command: Command) {
@@ -286,7 +303,7 @@ fn Runner.release(edit self, command: Command) {
   started.resume()
   if @asked == @session.stage {
     started.grant(@session.current_stage().name)
-    @asked = none
+    (@asked, @entered) = (none, @session.stage)
   }
 }
 
@@ -295,10 +312,13 @@ fn Runner.update_watchdog(edit self) {
 }
 
 fn Runner.publish(edit self, events: [Event]) {
-  claim identical(self, Runner { ..old self, news: @news })
+  claim identical(self, Runner { ..old self, news: @news, has_written: @has_written })
 
   news = replace(edit @news, "")
-  if not news.is_empty() { @announce(news) }
+  if not news.is_empty() {
+    @has_written = true
+    @announce(news)
+  }
 
   for event in events {
     if event is :reply(person, reply) { @desks[person].say(replies.text(@session, person, reply)) }

@@ -52,7 +52,7 @@ pub fn new_pipe() -> (net.Conn, net.Conn) {
   }
 }
 
-pub spec fn Script.is_paused(self) -> Bool { @last_stopped is not none }
+pub fn Script.is_paused(self) -> Bool { @last_stopped is not none }
 
 pub fn Script.pause(edit self, now: Duration) {
   claim @is_paused() and @keeper == old @keeper

@@ -14,7 +14,7 @@ pub type Input =
   | request(stage: Size)
   | interrupt(Cause)
 
-pub type Cause = short_of(roles: List<Text>) | suspended | stalled
+pub type Cause = short_of(roles: List<Text>) | suspended | stalled | went_stale
 
 pub type Event =
   | requested(stage: Size)
@@ -223,6 +223,10 @@ pub fn Session.step(edit self, now: Duration, input: Input) -> List<Event> {
 }
 
 pub fn Session.current_stage(self) -> read Stage { @plan.stages[@stage] }
+
+pub fn Session.is_crew_confirmed_within(self, age: Duration) -> Bool {
+  @crew.all(post => @people[post.person].is_confirmed_within(age, @now))
+}
 
 spec fn Session.expiry_of(self, person: Size) -> Duration? {
   (try (try @people.get(person)).confirmed) + @plan.timing.lapse_after
