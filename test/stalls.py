@@ -4,6 +4,7 @@ import os
 import re
 import signal
 import time
+from datetime import datetime
 from rig import (LONG, SHORT, Person, Run, clog, eventually, expect_still, expect_working, read,
                  run_tests)
 
@@ -24,6 +25,11 @@ def watchdog_of(run):
                 return int(pid)
         except (OSError, IndexError, UnicodeError):
             pass  # That process has just ended.
+
+
+def time_of(run, event):
+    date = re.search(rf"^(\S+)Z .*{event}", run.report(), re.MULTILINE)[1]
+    return datetime.fromisoformat(date + "+00:00").timestamp()
 
 
 def test_ctrl_z_is_a_lapse():
@@ -53,7 +59,7 @@ def test_a_stopped_wrapper_leaves_no_script_running_and_accepts_no_late_answer()
     assert float(re.search(r"bo as operator \((.*)s\)", run.report())[1]) <= 4
 
 
-def test_a_stall_is_a_lapse_even_if_someone_could_have_taken_over():
+def stall_through_a_handover():
     plan = SHORT.replace("lapse-after 4s", "lapse-after 8s")
     run, bo = start_working(plan)
     time.sleep(5)
@@ -63,11 +69,37 @@ def test_a_stall_is_a_lapse_even_if_someone_could_have_taken_over():
     run.process.send_signal(signal.SIGSTOP)
     time.sleep(4)
     expect_still("out")
+    return run, bo
+
+
+def test_a_stall_is_a_lapse_even_if_someone_could_have_taken_over():
+    run, bo = stall_through_a_handover()
     run.process.send_signal(signal.SIGCONT)
     run.reports("LAPSE in stage warm-up: the wrapper stalled")
     expect_still("out")
     bo.restart()
     expect_working("out")
+
+
+def test_a_stall_is_reported_even_if_the_run_is_ended_during_it():
+    run, _ = stall_through_a_handover()
+    run.process.terminate()
+    run.process.send_signal(signal.SIGCONT)
+    run.expect_exit(-signal.SIGTERM)
+    assert "LAPSE in stage warm-up: the wrapper stalled" in run.report(), run.report()
+
+
+def test_a_run_that_is_ended_during_a_stall_reports_what_happened_meanwhile():
+    run, _ = start_working(SHORT)
+    run.process.send_signal(signal.SIGSTOP)
+    time.sleep(5)
+    run.process.terminate()  # A shell's `kill %1` sends both of these.
+    run.process.send_signal(signal.SIGCONT)
+    run.expect_exit(-signal.SIGTERM)
+    assert "LAPSE in stage warm-up: nobody is attending" in run.report(), run.report()
+    assert time_of(run, "run ended") - time_of(run, "warm-up started") >= 5
+    shift_end = re.search(r"to (\S+)  bo as operator", run.report())[1]
+    assert f"{shift_end}  LAPSE" in run.report()
 
 
 def test_a_console_that_nobody_reads_leaves_no_script_running():

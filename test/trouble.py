@@ -4,8 +4,8 @@ import os
 import subprocess
 import time
 from concurrent.futures import ThreadPoolExecutor
-from rig import (LONG, SHORT, Person, Run, expect_still, expect_working, read, run_tests, start,
-                 started, write)
+from rig import (LONG, SHORT, Person, Run, eventually, expect_still, expect_working, read,
+                 run_tests, slow_report, start, started, write)
 
 
 def expect_refusal(code, complaint, script="true"):
@@ -102,6 +102,27 @@ def test_the_script_does_not_run_on_without_a_report():
     run.expect_exit(125)
     expect_still("out")
     assert "report.txt" in read("console")
+
+
+def test_what_the_report_could_not_take_is_shown_on_the_console():
+    run, bo = Run(LONG, "work out"), Person("bo")
+    bo.confirm()
+    os.remove("run/report.txt")
+    os.mkdir("run/report.txt")
+    bo.send("leave")
+    run.expect_exit(125)
+    assert "LAPSE" in read("console") and "bo as operator (" in read("console")
+
+
+def test_a_write_that_fails_once_loses_no_events():
+    run, bo = Run(LONG, "echo $$ > pid; work out"), Person("bo")
+    bo.confirm()
+    expect_working("out")
+    with slow_report():
+        bo.send("leave")
+        eventually("the wrapper to give up", lambda: not os.path.exists(f"/proc/{int(read('pid'))}"))
+    run.expect_exit(125)
+    assert run.report().count("bo left") == run.report().count("LAPSE") == 1, run.report()
 
 
 run_tests(globals())
