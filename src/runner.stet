@@ -137,14 +137,24 @@ pub fn run(plan: Plan, folder: Path, command: Command, signals: sockets.SignalQu
     }
   }
 
-  if runner.script is some(started) { started.kill() }
-  summary = runner.report.finish(runner.session.now, outcome.describe())
-  runner.announce("{runner.news}{summary}\n") catch e {
+  runner.finish(outcome)
+  outcome
+}
+
+fn Runner.finish(edit self, outcome: Outcome) {
+  // However the run ended, the report is brought up to a time that was read afterward.
+  claim before Report.finish(_, end, _) {
+    (any boot_clock.now returned time { end == time })
+      and last Session.step(decided, _, _) returned _
+      and decided.now == end
+  }
+
+  if @script is some(started) { started.kill() }
+  summary = @report.finish(@session.now, outcome.describe())
+  @announce("{@news}{summary}\n") catch e {
     io.print_error("attended: {outcome.describe()}")
     fail e
   }
-
-  outcome
 }
 
 fn Runner.supervise(edit self, command: Command, signals: sockets.SignalQueue) -> Outcome {
@@ -313,6 +323,9 @@ fn Runner.update_watchdog(edit self) {
 
 fn Runner.publish(edit self, events: [Event]) {
   claim identical(self, Runner { ..old self, news: @news, has_written: @has_written })
+
+  // Lines are kept until they're in the report.
+  claim @news == old @news or io.append_lines returned _
 
   news = replace(edit @news, "")
   if not news.is_empty() {
