@@ -49,7 +49,8 @@
   be written, or if the watchdog dies. A pause that fails still stops all that it can.
 - The script's standard input is empty, and whatever it leaves running is killed when it exits.
 - A folder serves one run at a time. Each run adds to its report.txt, with times in UTC. A run that's
-  killed outright leaves its events there, but no summary.
+  killed outright leaves its events there, but no summary. What can't be written to the report at
+  the end is shown on the console.
 - New pipes are private to the wrapper's user. Existing ones keep their owner and mode, so they can
   be given to each person's account. Everyone sees the report's lines, and a prompt pipe that fills
   up loses its unread ones.

@@ -149,10 +149,16 @@ fn Runner.finish(edit self, outcome: Outcome) {
       and decided.now == end
   }
 
+  now = boot_clock.now()
   if @script is some(started) { started.kill() }
-  summary = @report.finish(@session.now, outcome.describe())
-  @announce("{@news}{summary}\n") catch e {
-    io.print_error("attended: {outcome.describe()}")
+
+  // A watchdog that has ended no longer matters.
+  has_stalled = @has_stalled() catch _ { false }
+  _ = @decide(now, if has_stalled { :interrupt(:stalled) } else { :tick })
+
+  rest = @news + @report.finish(now, outcome.describe())
+  @announce("{rest}\n") catch e {
+    io.print_error(rest.trim_end())
     fail e
   }
 }
@@ -183,7 +189,7 @@ fn Runner.supervise(edit self, command: Command, signals: sockets.SignalQueue) -
       @step(:interrupt(:suspended))
     }
 
-    if edit @watchdog is some(watching) and watching.has_acted() { @step(:interrupt(:stalled)) }
+    if @has_stalled() { @step(:interrupt(:stalled)) }
 
     @hear_people()
     if @next_request() is some(line) {
@@ -210,6 +216,10 @@ fn Runner.supervise(edit self, command: Command, signals: sockets.SignalQueue) -
 
     @wait()
   }
+}
+
+fn Runner.has_stalled(edit self) -> Bool {
+  edit @watchdog is some(watching) and watching.has_acted()
 }
 
 fn Runner.hear_people(edit self) {
@@ -256,26 +266,9 @@ fn Runner.step(edit self, input: Input) {
     any boot_clock.now returned time { @session.now == time }
   }
 
-  // Each expiry is dealt with at its own time, so a late look doesn't add to anyone's coverage.
-  claim before Runner.apply(runner, time, _) { runner.session.crew_lasts_until(time) }
-
-  now = boot_clock.now()
-  while @session.next_expiry() is some(expiry) and expiry < now {
-    invariant processes.stop_below never failed
-
-    @apply(expiry, :tick)
-  }
-
-  @apply(now, input)
-}
-
-fn Runner.apply(edit self, now: Duration, input: Input) {
-  claim if succeeds { @is_guarded() and processes.stop_below never failed }
-  claim before Coverage.record(_, time, _) { time == now }
-
   // The events are recorded at once, so that the report has them even if what follows fails.
-  events = @session.step(now, input)
-  @news += @report.record_all(now, events)
+  now = boot_clock.now()
+  events = @decide(now, input)
 
   // These come before anything is written, since a write may be slow or fail. Even while the script
   // runs on, a new crew may have less time left than the old one.
@@ -283,6 +276,26 @@ fn Runner.apply(edit self, now: Duration, input: Input) {
   @update_watchdog()
 
   @publish(events)
+}
+
+// Tells the session, and adds what happened to the news. It acts on none of it.
+fn Runner.decide(edit self, now: Duration, input: Input) -> List<Event> {
+  claim @is_current() and @session.now == now and @session.plan == old @session.plan
+
+  // Each expiry is dealt with at its own time, so a late look doesn't add to anyone's coverage.
+  claim before Runner.record(runner, time, _) { runner.session.crew_lasts_until(time) }
+
+  var events = List<Event>()
+  while @session.next_expiry() is some(expiry) and expiry < now { events += @record(expiry, :tick) }
+  events + @record(now, input)
+}
+
+fn Runner.record(edit self, now: Duration, input: Input) -> List<Event> {
+  claim before Coverage.record(_, time, _) { time == now }
+
+  events = @session.step(now, input)
+  @news += @report.record_all(now, events)
+  events
 }
 
 // Whether the script has yet to be launched, continued or granted its stage, and its crew is no
@@ -327,10 +340,10 @@ fn Runner.publish(edit self, events: [Event]) {
   // Lines are kept until they're in the report.
   claim @news == old @news or io.append_lines returned _
 
-  news = replace(edit @news, "")
-  if not news.is_empty() {
+  if not @news.is_empty() {
     @has_written = true
-    @announce(news)
+    @announce(@news)
+    @news.clear()
   }
 
   for event in events {
