@@ -174,6 +174,11 @@ fn Runner.supervise(edit self, command: Command, signals: sockets.SignalQueue) -
   // such as a `leave` or a Ctrl-C, has been heard.
   claim before Runner.release(runner, _) { runner.news.is_empty() and runner.has_listened() }
 
+  // Nobody can hold up the loop by not reading what it writes.
+  claim never uses Stderr
+  claim never uses Stdout
+  claim never uses Net.write except [Net.write_some]
+
   // The run doesn't go on after a pause has failed.
   claim before Runner.wait(_) { processes.stop_below never failed }
 
