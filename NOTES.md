@@ -40,6 +40,8 @@
 - Ctrl-Z at the wrapper is a lapse. Ctrl-C, or the wrapper's death, kills the script.
 - If the wrapper is stopped or stuck, a watchdog process pauses the script half a second after the
   crew's first confirmation runs out, and that's a lapse. A `leave` isn't heard meanwhile.
+- A console that isn't being read, as after Ctrl-S, holds nothing up. Its lines wait, but only for
+  two seconds once the run has ended.
 - Pausing is by SIGSTOP, so the script's own timers run on, and a restart continues all its
   processes. If something else continues them, the wrapper stops them again in about a quarter of a
   second.

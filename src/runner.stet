@@ -15,6 +15,7 @@ import ./presence
 import ./processes
 import ./replies
 import ./report { Report }
+import ./screen { Screen }
 import ./script { Script }
 import ./session { Event, Input, Session }
 import ./watchdog { Watchdog }
@@ -51,6 +52,7 @@ type Runner {
   // Lines of the report that have yet to be written.
   news: Text = "",
   desks: List<Desk>,
+  screen: Screen,
   script: Script? = none,
   watchdog: Watchdog? = none,
   // The stage that the script is waiting to be granted.
@@ -123,6 +125,7 @@ pub fn run(plan: Plan, folder: Path, command: Command, signals: sockets.SignalQu
     report: Report.new(plan, Clock.now() - now),
     report_path: "{folder}/report.txt",
     desks: plan.people.map(person => Desk.open(folder, person.name)),
+    screen: Screen.open(),
   }
 
   words = printf.replace_control_chars(command.words().join(" "))
@@ -156,11 +159,14 @@ fn Runner.finish(edit self, outcome: Outcome) {
   has_stalled = @has_stalled() catch _ { false }
   _ = @decide(now, if has_stalled { :interrupt(:stalled) } else { :tick })
 
-  rest = @news + @report.finish(now, outcome.describe())
-  @announce("{rest}\n") catch e {
-    io.print_error(rest.trim_end())
+  rest = "{@news}{@report.finish(now, outcome.describe())}\n"
+  @announce(rest) catch e {
+    @screen.show(rest)
+    @screen.send_rest()
     fail e
   }
+
+  @screen.send_rest()
 }
 
 fn Runner.supervise(edit self, command: Command, signals: sockets.SignalQueue) -> Outcome {
@@ -219,6 +225,7 @@ fn Runner.supervise(edit self, command: Command, signals: sockets.SignalQueue) -
       @release(command)
     }
 
+    @screen.send_some()
     @wait()
   }
 }
@@ -340,7 +347,12 @@ fn Runner.update_watchdog(edit self) {
 }
 
 fn Runner.publish(edit self, events: [Event]) {
-  claim identical(self, Runner { ..old self, news: @news, has_written: @has_written })
+  claim identical(self, Runner {
+    ..old self,
+    news: @news,
+    has_written: @has_written,
+    screen: @screen,
+  })
 
   // Lines are kept until they're in the report.
   claim @news == old @news or io.append_lines returned _
@@ -358,10 +370,10 @@ fn Runner.publish(edit self, events: [Event]) {
 }
 
 // Puts lines in the report, and once they're on the disk, shows them to everyone.
-fn Runner.announce(self, news: Str) {
+fn Runner.announce(edit self, news: Str) {
   io.append_lines(@report_path, news, wait: 5s)
   for each_desk in @desks { each_desk.say(news) }
-  io.print_error(news.trim_end())
+  @screen.show(news)
 }
 
 fn Runner.wait(self) {

@@ -1,5 +1,5 @@
 // A second process that stops the script if the wrapper can't, because it has been stopped itself
-// or is stuck on a disk or a terminal. The wrapper sends it a line for each new deadline, and an
+// or is stuck on a disk. The wrapper sends it a line for each new deadline, and an
 // empty one while the script is paused. It sends back a line whenever it has had to act.
 import error
 import exec

@@ -1,9 +1,8 @@
 #!/usr/bin/env python3
 """The watchdog has the right deadline when people's confirmations are of different ages."""
-import os
 import signal
 import time
-from rig import CAST, Person, Run, clog, expect_still, expect_working, run_tests
+from rig import CAST, Person, Run, expect_still, expect_working, run_tests, slow_report
 
 # There's time for one confirmation to be much older than another, and no warning comes between.
 LAPSE_AFTER = 8
@@ -36,13 +35,13 @@ def test_the_watchdog_goes_by_the_first_of_the_crew_to_run_out():
 
 
 def test_a_wrapper_that_gets_stuck_announcing_a_handover_halts_by_the_new_crew():
-    _unread, console = os.pipe()
-    run = Run(PLAN, "work out", stderr=console)
+    run = Run(PLAN, "work out")
     bo, ann_runs_out = let_ann_fall_behind()
-    clog(console)
-    bo.send("leave")
+    time.sleep(max(ann_runs_out - 2 - time.monotonic(), 0))
+    with slow_report():
+        bo.send("leave")
+        expect_halt_at(ann_runs_out)
     run.reports("operator from bo to ann")
-    expect_halt_at(ann_runs_out)
 
 
 run_tests(globals())

@@ -6,7 +6,7 @@ import signal
 import time
 from datetime import datetime
 from rig import (LONG, SHORT, Person, Run, clog, eventually, expect_still, expect_working, read,
-                 run_tests)
+                 run_tests, slow_report)
 
 
 def start_working(plan, **options):
@@ -114,9 +114,11 @@ def test_a_script_is_killed_before_the_summary_is_shown():
     _unread, console = os.pipe()
     run, _ = start_working(LONG, stderr=console)
     clog(console)
-    run.process.terminate()
+    with slow_report():
+        run.process.terminate()
+        time.sleep(1)
+        expect_still("out")
     run.reports("run ended")
-    expect_still("out")
 
 
 def test_the_run_ends_if_its_watchdog_does():
