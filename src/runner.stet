@@ -112,10 +112,17 @@ spec fn Runner.remembers_request(self) -> Bool {
   }
 }
 
-// The script is paused unless the session lets it run, and the watchdog has the crew's deadline.
+// While the script may run, the watchdog has the crew's deadline. Otherwise the script is paused,
+// and the watchdog is ready to stop it again in a moment.
 spec fn Runner.is_guarded(self) -> Bool {
-  (if @session.phase is not :running and @script is some(started) { started.is_paused() })
-    and (if @watchdog is some(watching) { @session.is_next_expiry(watching.deadline) })
+  if @session.phase is :running {
+    if @watchdog is some(watching) { @session.is_next_expiry(watching.deadline) }
+  } else if @script is some(started) {
+    started.is_paused()
+      and if @watchdog is some(watching) {
+        watching.deadline is some(at) and at <= @session.now + script.stop_again_every
+      }
+  }
 }
 
 pub fn run(plan: Plan, folder: Path, command: Command, signals: sockets.SignalQueue) -> Outcome {

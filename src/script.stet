@@ -7,7 +7,7 @@ import ./lines { Inbox, Line }
 import ./processes { Pid }
 
 // How often a paused script is stopped again, in case something else has continued it.
-const stop_again_every = 250ms
+pub const stop_again_every = 250ms
 
 pub type Script {
   child: exec.Child,
