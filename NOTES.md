@@ -7,9 +7,6 @@
 - **Who has to attend between two stages?** The earlier stage's people, until the next one starts,
   since the line is still as that stage left it.
 - **Who may restart?** Anyone who can fill one of the paused stage's roles. The spec names nobody.
-- **Should the watchdog keep a script paused?** It pauses it once. If something else continues the
-  script while the wrapper is still stuck, it runs until the wrapper goes on. Stopping it again and
-  again would need a handshake, so that the watchdog couldn't undo a restart.
 
 ## Rules that must always hold
 1. My script runs only while every role of its stage is filled by someone who is still confirming.
@@ -43,8 +40,8 @@
 - A console that isn't being read, as after Ctrl-S, holds nothing up. Its lines wait, but only for
   two seconds once the run has ended.
 - Pausing is by SIGSTOP, so the script's own timers run on, and a restart continues all its
-  processes. If something else continues them, the wrapper stops them again in about a quarter of a
-  second.
+  processes. If something else continues them, they're stopped again in about a quarter of a
+  second, or within a second if the wrapper has just got stuck.
 - A pause stops parents before their children, so that a shell doesn't skip a stopped job. On an
   overloaded machine that can delay the children by up to half a second.
 - The run ends if one of the script's processes can't be paused (as under sudo), if the report can't

@@ -65,6 +65,8 @@ type Runner {
   // The script has a watchdog, unless it ended before one could be started.
   claim @script?.keeper is none or @watchdog is not none
 
+  claim if @script?.last_stopped is some(at) { at <= @session.now }
+
   // The report always has the session's stage and crew, and knows whether the script may run.
   claim @report.coverage.duty() == @session.duty()
 
@@ -162,8 +164,9 @@ fn Runner.finish(edit self, outcome: Outcome) {
   now = boot_clock.now()
   if @script is some(started) { started.kill() }
 
-  // A watchdog that has ended no longer matters.
+  // The watchdog goes too, since the keeper's pid may now pass to another process.
   has_stalled = @has_stalled() catch _ { false }
+  (@script, @watchdog) = (none, none)
   _ = @decide(now, if has_stalled { :interrupt(:stalled) } else { :tick })
 
   rest = "{@news}{@report.finish(now, outcome.describe())}\n"
@@ -237,9 +240,7 @@ fn Runner.supervise(edit self, command: Command, signals: sockets.SignalQueue) -
   }
 }
 
-fn Runner.has_stalled(edit self) -> Bool {
-  edit @watchdog is some(watching) and watching.has_acted()
-}
+fn Runner.has_stalled(self) -> Bool { @watchdog is some(watching) and watching.has_acted() }
 
 fn Runner.hear_people(edit self) {
   claim if succeeds { @desks.is_empty() or Desk.receive called }
@@ -293,6 +294,7 @@ fn Runner.step(edit self, input: Input) {
   // runs on, a new crew may have less time left than the old one.
   if @session.phase is not :running and edit @script is some(started) { started.pause(now) }
   @update_watchdog()
+  prove @is_guarded()
 
   @publish(events)
 }
@@ -350,7 +352,13 @@ fn Runner.release(edit self, command: Command) {
 }
 
 fn Runner.update_watchdog(edit self) {
-  if edit @watchdog is some(watching) { watching.set_deadline(@session.next_expiry()) }
+  deadline = if @session.phase is :running {
+    @session.next_expiry()
+  } else {
+    @script?.last_stopped.map(at => at + script.stop_again_every)
+  }
+
+  if edit @watchdog is some(watching) { watching.set_deadline(deadline) }
 }
 
 fn Runner.publish(edit self, events: [Event]) {

@@ -18,7 +18,7 @@ pub type Script {
   replies: net.Conn,
   unread_requests: Deque<Line> = Deque(),
   unsent_reply: List<u8> = [],
-  last_stopped: Duration? = none,
+  pub readonly last_stopped: Duration? = none,
 }
 
 pub data CannotStart { reason: Text }
@@ -56,6 +56,7 @@ pub fn Script.is_paused(self) -> Bool { @last_stopped is not none }
 
 pub fn Script.pause(edit self, now: Duration) {
   claim @is_paused() and @keeper == old @keeper
+  claim @last_stopped == now or @last_stopped == old @last_stopped
   claim before Exec.signal(_, signal, _) { signal is :stop }
 
   // It's only taken to be paused already if it was stopped a moment ago.

@@ -1,15 +1,15 @@
 // A second process that stops the script if the wrapper can't, because it has been stopped itself
-// or is stuck on a disk. The wrapper sends it a line for each new deadline, and an
-// empty one while the script is paused. It sends back a line whenever it has had to act.
+// or is stuck on a disk. The wrapper sends it a line for each new deadline, which is when the
+// script next has to be stopped. Once that has passed, it keeps stopping the script until it gets
+// another. Each stop raises an alarm, so one that cuts across a restart is a lapse, and not a hang.
 import error
 import exec
-import io
 import net
 import tasks
 import ./boot_clock
-import ./lines { Inbox, Splitter }
+import ./lines { Splitter }
 import ./processes { Pid }
-import ./script { new_pipe }
+import ./script { new_pipe, stop_again_every }
 
 // How long the wrapper has to deal with a deadline itself.
 const margin = 500ms
@@ -18,7 +18,7 @@ pub type Watchdog {
   // Dropping this kills the process.
   _child: exec.Child,
   deadlines: net.Conn,
-  alarms: Inbox,
+  alarms: net.Conn,
   // The last one that it was sent.
   pub readonly deadline: Duration? = none,
 }
@@ -37,7 +37,7 @@ pub fn Watchdog.start(keeper: Pid) -> Watchdog {
   :started(child) = exec.start("/proc/self/exe watchdog {keeper}", options)
     else fail error.other("the watchdog can't be started")
 
-  Watchdog { _child: child, deadlines, alarms: Inbox.new(alarms) }
+  Watchdog { _child: child, deadlines, alarms }
 }
 
 pub fn Watchdog.set_deadline(edit self, deadline: Duration?) {
@@ -53,11 +53,16 @@ pub fn Watchdog.set_deadline(edit self, deadline: Duration?) {
   @deadline = deadline
 }
 
-// Returns whether it has stopped the script since the last call.
-pub fn Watchdog.has_acted(edit self) -> Bool {
-  has_acted = not @alarms.receive().is_empty()
-  if @alarms.is_closed { fail error.other("the watchdog has ended") }
-  has_acted
+// Returns whether it has stopped the script since the last call. All its alarms are read, so that
+// none is left over to undo a restart.
+pub fn Watchdog.has_acted(self) -> Bool {
+  var alarms = List<u8>()
+  loop {
+    :ok(count) =
+      Net.read_some(@alarms, edit alarms, 4096) else fail error.other("the watchdog has ended")
+
+    if count == 0 { return not alarms.is_empty() }
+  }
 }
 
 // The watchdog's own loop, which lasts until the wrapper has gone.
@@ -65,22 +70,25 @@ pub fn watch(keeper: Pid) {
   claim never uses Clock.now
 
   // It never says that it has stopped the script unless it has.
-  claim before io.write_stdout(_) { last processes.stop_below(keeper) returned _ }
+  claim before Net.write_some(_, _) { last processes.stop_below(keeper) returned _ }
 
-  var splitter = Splitter.new(), deadline: Duration? = none
+  :ok(alarms) =
+    Exec.standard_stream(:output) else fail error.other("the watchdog can't send its alarms")
+
+  var splitter = Splitter.new(), acts_at: Duration? = none
   loop {
     match tasks.limit_waits(boot_clock.tick, () => Stdin.read(4096)) {
       :ok(bytes) => for line in splitter.add(bytes) {
-        deadline = if line is :whole(digits) and digits.to_int() is some(micros) {
-          1us * micros
+        acts_at = if line is :whole(digits) and digits.to_int() is some(micros) {
+          1us * micros + margin
         } else {
           none
         }
       }
-      :timed_out | :canceled => if deadline is some(at) and boot_clock.now() >= at + margin {
+      :timed_out | :canceled => if acts_at is some(at) and boot_clock.now() >= at {
         processes.stop_below(keeper)
-        io.write_stdout("stopped\n")
-        deadline = none
+        _ = Net.write_some(alarms, "!")  // If the pipe is full, there are alarms enough.
+        acts_at = boot_clock.now() + stop_again_every
       }
       :closed => return
       :failed(_) | :malformed => fail error.other("the watchdog can't read its deadlines")
