@@ -81,6 +81,15 @@ def test_nothing_outlives_a_wrapper_that_is_killed():
     assert "stage warm-up started: bo as operator" in run.report()
 
 
+def test_nothing_outlives_a_run_whose_keeper_is_killed():
+    run, _ = start_family()
+    keeper = int(read(f"/proc/{int(read('pid'))}/stat").rpartition(")")[2].split()[1])
+    os.kill(keeper, signal.SIGKILL)
+    run.expect_exit(128 + signal.SIGKILL)
+    expect_still(*WORKERS)
+    assert "may still be running" not in run.report()
+
+
 def test_a_script_that_is_killed_while_paused_ends_the_run():
     run, bo = start_family()
     bo.send("leave")

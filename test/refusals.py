@@ -1,27 +1,29 @@
 #!/usr/bin/env python3
-"""The run ends if the system refuses to pause one of the script's processes."""
+"""The system refuses to pause or to kill one of the script's processes."""
 import ctypes
 import errno
 import os
+import platform
 import signal
 import struct
 import subprocess
-from rig import LONG, PRELUDE, Person, Run, expect_still, expect_working, run_tests, write
+from rig import LONG, PRELUDE, Person, Run, expect_still, expect_working, read, run_tests, write
 
 PR_SET_NO_NEW_PRIVS, PR_SET_SECCOMP, SECCOMP_MODE_FILTER = 38, 22, 2
 LOAD, JUMP_IF_EQUAL, RETURN = 0x20, 0x15, 0x06
 CALL_NUMBER, SECOND_ARGUMENT = 0, 24
 ALLOW, FAIL_WITH = 0x7FFF0000, 0x50000
 PIDFD_SEND_SIGNAL = 424
+KILL = {"x86_64": 62, "aarch64": 129}.get(platform.machine())
 
 
-def refuse_stops():
-    """Has the kernel deny this process's SIGSTOPs by pidfd, as it would for a child under sudo."""
+def refuse(call, what):
+    """Has the kernel deny this process one way to send a signal, as for a child under sudo."""
     steps = [
         (LOAD, 0, 0, CALL_NUMBER),
-        (JUMP_IF_EQUAL, 0, 3, PIDFD_SEND_SIGNAL),
+        (JUMP_IF_EQUAL, 0, 3, call),
         (LOAD, 0, 0, SECOND_ARGUMENT),
-        (JUMP_IF_EQUAL, 0, 1, signal.SIGSTOP),
+        (JUMP_IF_EQUAL, 0, 1, what),
         (RETURN, 0, 0, FAIL_WITH | errno.EPERM),
         (RETURN, 0, 0, ALLOW),
     ]
@@ -30,6 +32,15 @@ def refuse_stops():
     prctl = ctypes.CDLL(None).prctl
     assert prctl(PR_SET_NO_NEW_PRIVS, 1, 0, 0, 0) == 0
     assert prctl(PR_SET_SECCOMP, SECCOMP_MODE_FILTER, program, 0, 0) == 0
+
+
+def refuse_stops():
+    refuse(PIDFD_SEND_SIGNAL, signal.SIGSTOP)
+
+
+def refuse_kills():
+    for call in [PIDFD_SEND_SIGNAL, KILL]:
+        refuse(call, signal.SIGKILL)
 
 
 def can_refuse_stops():
@@ -52,7 +63,22 @@ def test_a_script_that_cannot_be_paused_is_killed():
     assert "bo left" in run.report() and "LAPSE in stage warm-up" in run.report(), run.report()
 
 
-if can_refuse_stops():
+def test_the_report_says_if_a_process_could_not_be_killed():
+    write("worker", PRELUDE + 'echo $$ > pid; work "$1"\n', 0o755)
+    run, bo = Run(LONG, "setsid ./worker out & wait", preexec_fn=refuse_kills), Person("bo")
+    bo.confirm()
+    expect_working("out")
+    try:
+        run.process.terminate()
+        run.expect_exit(-signal.SIGTERM)
+        expect_working("out")
+        bo.hear("WARNING: some of the script's processes may still be running")
+        assert "may still be running" in run.report()
+    finally:
+        os.kill(int(read("pid")), signal.SIGKILL)
+
+
+if KILL and can_refuse_stops():
     run_tests(globals())
 else:
-    write(os.environ["SKIP_FILE"], "this kernel has no pidfds, or no seccomp filters")
+    write(os.environ["SKIP_FILE"], "this needs x86-64 or ARM64, pidfds and seccomp filters")
