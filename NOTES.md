@@ -46,7 +46,8 @@
   overloaded machine that can delay the children by up to half a second.
 - The run ends if one of the script's processes can't be paused (as under sudo), if the report can't
   be written, or if the watchdog dies. A pause that fails still stops all that it can.
-- The script's standard input is empty, and whatever it leaves running is killed when it exits.
+- The script's standard input is empty, and whatever it leaves running is killed when it exits. If a
+  process can't be killed, however the run ends, the report warns of it. The exit code is unchanged.
 - A folder serves one run at a time. Each run adds to its report.txt, with times in UTC. A run that's
   killed outright leaves its events there, but no summary. What can't be written to the report at
   the end is shown on the console.

@@ -162,12 +162,15 @@ fn Runner.finish(edit self, outcome: Outcome) {
   }
 
   now = boot_clock.now()
-  if @script is some(started) { started.kill() }
+  has_survivors = @script is some(started) and not started.kill()
 
   // The watchdog goes too, since the keeper's pid may now pass to another process.
   has_stalled = @has_stalled() catch _ { false }
   (@script, @watchdog) = (none, none)
   _ = @decide(now, if has_stalled { :interrupt(:stalled) } else { :tick })
+  if has_survivors {
+    @news += @report.line(now, "WARNING: some of the script's processes may still be running")
+  }
 
   rest = "{@news}{@report.finish(now, outcome.describe())}\n"
   @announce(rest) catch e {

@@ -3,17 +3,24 @@
 import error
 import exec
 import net
+import tasks
+import ./boot_clock
 import ./lines { Inbox, Line }
 import ./processes { Pid }
 
 // How often a paused script is stopped again, in case something else has continued it.
 pub const stop_again_every = 250ms
 
+// How long the script's processes get to die, once they've been killed.
+const time_to_die = 2s
+
 pub type Script {
   child: exec.Child,
   // The script's parent, a helper of std's that also adopts its orphans. It's none if the script
   // ended before it could be looked up.
   pub readonly keeper: Pid?,
+  // Children that this program had before the script, such as the tee in `2> >(tee log)`.
+  bystanders: List<Int>,
   requests: Inbox,
   replies: net.Conn,
   unread_requests: Deque<Line> = Deque(),
@@ -24,6 +31,10 @@ pub type Script {
 pub data CannotStart { reason: Text }
 
 pub fn Script.start(command: Command) -> Script {
+  // If the keeper is killed, what the script has started passes to this program.
+  if Exec.adopt_orphans() is :failed(reason) { fail CannotStart { reason: "{reason}" } }
+  :ok(bystanders) = Exec.adopted() else fail error.other("can't list this program's children")
+
   (requests, their_requests) = new_pipe()
   (their_replies, replies) = new_pipe()
   options = exec.Start {
@@ -38,7 +49,7 @@ pub fn Script.start(command: Command) -> Script {
   match exec.start(command, options) {
     :started(child) => {
       keeper = if Pid.of(Exec.pid(child)) is some(pid) { processes.parent_of(pid) } else { none }
-      Script { child, keeper, requests: Inbox.new(requests), replies }
+      Script { child, keeper, bystanders, requests: Inbox.new(requests), replies }
     }
     :not_runnable => fail CannotStart { reason: "it isn't a program, and has no #! line" }
     :failed(reason) => fail CannotStart { reason: "{reason}" }
@@ -79,8 +90,20 @@ pub fn Script.resume(edit self) {
   if @last_stopped.take() is not none and @keeper is some(root) { processes.continue_below(root) }
 }
 
-// There's no grace period, since a cleanup handler would run with nobody watching.
-pub fn Script.kill(self) { _ = exec.stop(@child, :kill, 0s) }
+// Returns whether all its processes were seen to end. There's no grace period, since a cleanup
+// handler would run with nobody watching.
+pub fn Script.kill(self) -> Bool {
+  has_ended = exec.stop(@child, :kill, 0s) is not :timed_out
+  deadline = boot_clock.now() + time_to_die
+  while Exec.adopted() is :ok(adopted) and boot_clock.now() < deadline {
+    strays = adopted.filter(pid => not @bystanders.has(pid))
+    if strays.is_empty() { return has_ended }
+    for pid in strays { _ = Exec.signal_adopted(pid, :kill) }
+    _ = tasks.sleep(1ms)
+  }
+
+  false
+}
 
 pub fn Script.ending(self) -> exec.StopResult? {
   if Exec.has_ended(@child) { exec.wait_for_end(@child) } else { none }

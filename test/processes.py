@@ -90,6 +90,18 @@ def test_nothing_outlives_a_run_whose_keeper_is_killed():
     assert "may still be running" not in run.report()
 
 
+def test_a_child_that_the_wrapper_inherited_is_left_alone():
+    def start_a_bystander():
+        write("bystander", str(os.posix_spawnp("sleep", ["sleep", "60"], os.environ)))
+
+    run = Run(LONG, "true", preexec_fn=start_a_bystander)
+    Person("bo").confirm()
+    run.expect_exit(0)
+    bystander = int(read("bystander"))
+    assert ") S " in read(f"/proc/{bystander}/stat")
+    os.kill(bystander, signal.SIGKILL)
+
+
 def test_a_script_that_is_killed_while_paused_ends_the_run():
     run, bo = start_family()
     bo.send("leave")
