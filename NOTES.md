@@ -41,7 +41,7 @@
   two seconds once the run has ended.
 - Pausing is by SIGSTOP, so the script's own timers run on, and a restart continues all its
   processes. If something else continues them, they're stopped again in about a quarter of a
-  second, or within a second if the wrapper has just got stuck.
+  second, or in about two seconds if the wrapper has just got stuck.
 - A pause stops parents before their children, so that a shell doesn't skip a stopped job. On an
   overloaded machine that can delay the children by up to half a second.
 - The run ends if one of the script's processes can't be paused (as under sudo), if the report can't

@@ -24,6 +24,10 @@ import ./watchdog { Watchdog }
 // meanwhile are good for this much longer, so that an ordinary write doesn't cause a lapse.
 const time_to_act = 500ms
 
+// The watchdog's deadline while the script is paused. It leaves room for a slow search of /proc,
+// since a watchdog that steps in needlessly may undo a restart.
+const time_to_stop_again = 1500ms
+
 pub type Outcome =
   | exited(Int)
   | killed(Int)
@@ -122,7 +126,7 @@ spec fn Runner.is_guarded(self) -> Bool {
   } else if @script is some(started) {
     started.is_paused()
       and if @watchdog is some(watching) {
-        watching.deadline is some(at) and at <= @session.now + script.stop_again_every
+        watching.deadline is some(at) and at <= @session.now + time_to_stop_again
       }
   }
 }
@@ -358,7 +362,7 @@ fn Runner.update_watchdog(edit self) {
   deadline = if @session.phase is :running {
     @session.next_expiry()
   } else {
-    @script?.last_stopped.map(at => at + script.stop_again_every)
+    @script?.last_stopped.map(at => at + time_to_stop_again)
   }
 
   if edit @watchdog is some(watching) { watching.set_deadline(deadline) }

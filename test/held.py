@@ -16,7 +16,7 @@ def start_working(plan):
 def expect_it_to_stay_paused_until_a_restart(run, bo):
     for _ in range(2):
         os.killpg(int(read("pid")), signal.SIGCONT)
-        time.sleep(1.5)
+        time.sleep(3)
         expect_still("out")
 
     run.process.send_signal(signal.SIGCONT)
