@@ -4,6 +4,7 @@ import error
 import exec
 import net
 import tasks
+import unix
 import ./boot_clock
 import ./lines { Inbox, Line }
 import ./processes { Pid }
@@ -31,6 +32,11 @@ pub type Script {
 pub data CannotStart { reason: Text }
 
 pub fn Script.start(command: Command) -> Script {
+  // Without its keeper a script can't be paused or watched, so it has to have ended.
+  claim if succeeds and result.keeper is none {
+    last Exec.pid returned pid and (pid <= 1 or Process.is_alive(pid) returned false)
+  }
+
   // If the keeper is killed, what the script has started passes to this program.
   if Exec.adopt_orphans() is :failed(reason) { fail CannotStart { reason: "{reason}" } }
   :ok(bystanders) = Exec.adopted() else fail error.other("can't list this program's children")
