@@ -45,7 +45,7 @@
 - A pause stops parents before their children, so that a shell doesn't skip a stopped job. On an
   overloaded machine that can delay the children by up to half a second.
 - The run ends if one of the script's processes can't be paused (as under sudo), if the report can't
-  be written, or if the watchdog dies. A pause that fails still stops all that it can.
+  be written, if /proc hides the script at its launch, or if the watchdog dies. A pause that fails still stops all that it can.
 - The script's standard input is empty, and whatever it leaves running is killed when it exits. If a
   process can't be killed, however the run ends, the report warns of it. The exit code is unchanged.
 - A folder serves one run at a time. Each run adds to its report.txt, with times in UTC. A run that's

@@ -54,12 +54,22 @@ pub fn Script.start(command: Command) -> Script {
 
   match exec.start(command, options) {
     :started(child) => {
-      keeper = if Pid.of(Exec.pid(child)) is some(pid) { processes.parent_of(pid) } else { none }
+      keeper = find_keeper(child)
       Script { child, keeper, bystanders, requests: Inbox.new(requests), replies }
     }
     :not_runnable => fail CannotStart { reason: "it isn't a program, and has no #! line" }
     :failed(reason) => fail CannotStart { reason: "{reason}" }
   }
+}
+
+fn find_keeper(child: exec.Child) -> Pid? {
+  pid = try Pid.of(Exec.pid(child))
+  keeper = processes.parent_of(pid)
+  if keeper is none and Process.is_alive(pid) {
+    fail error.other("/proc hides the script's process, so it couldn't be paused")
+  }
+
+  keeper
 }
 
 pub fn new_pipe() -> (net.Conn, net.Conn) {
