@@ -65,3 +65,14 @@ test "a stage that everyone together can't cover is refused" {
   expect complaint(times + "person ann: operator safety\nstage spin: operator safety")
     == "stage spin can never start: nobody is left for safety"
 }
+
+test "a # inside a role doesn't quietly cut its stage short" {
+  rest = """
+    person ann: press#1
+    person bo: press#2
+    person cy: safety
+    stage spin: press#1 press#2 safety
+    """
+
+  expect complaint(times + rest).starts_with("line 5: a name can't have")
+}
