@@ -76,3 +76,13 @@ test "a # inside a role doesn't quietly cut its stage short" {
 
   expect complaint(times + rest).starts_with("line 5: a name can't have")
 }
+
+type Printable = u8 where '!' <= it <= '~'
+
+test "a plan is refused, or its stage needs every role as it was written" (marks: List<Printable>) {
+  roles = marks.map(mark => "r{Char(mark)}1")
+  var text: Text = times
+  for number, role in roles { text += "person p{number}: {role}\n" }
+  parsed = parse(text + "stage spin: {roles.join(" ")} # a comment") catch _ { return }
+  expect parsed.stages[0].roles == roles
+}
