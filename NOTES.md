@@ -23,7 +23,7 @@
 - A plan gives all four times. `prompt-every` is at most `fresh-for` and `warn-after`, `fresh-for`
   is at most `lapse-after`, and `warn-after` is less than it.
 - A plan is refused if everyone together couldn't cover one of its stages. Names can't have a slash,
-  a comma, a colon or a control character.
+  a comma, a colon, a # or a control character. A comment's # begins its line or follows a space.
 - Roles are assigned automatically. People keep theirs where possible, and a free one goes to
   whoever answered the most recent prompt. Taking over needs a confirmation that still counts, but
   not a fresh one.

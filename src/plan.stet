@@ -30,7 +30,7 @@ type Draft {
 pub fn parse(text: Str) -> Plan {
   var draft = Draft {}
   for index, line in text.trim_prefix("\u{feff}").lines() {
-    draft.add_line(line.cut('#').0) catch e {
+    draft.add_line(without_comment(line)) catch e {
       fail Invalid { message: "line {index + 1}: {e.message}" }
     }
   }
@@ -38,6 +38,12 @@ pub fn parse(text: Str) -> Plan {
   if draft.stages.is_empty() { fail Invalid { message: "there are no stages" } }
   for stage in draft.stages { check_staffing(stage, draft.people) }
   Plan { timing: draft.timing(), people: draft.people, stages: draft.stages }
+}
+
+// A # that's joined to a word might be meant as part of it, so it doesn't begin a comment.
+fn without_comment(line: Str) -> Str {
+  at = line.find('#') else return line
+  if at == 0 or line[at - 1].is_space() { line[..at] } else { line }
 }
 
 pub fn Plan.find_stage(self, name: Str) -> Int? {
@@ -104,8 +110,10 @@ fn parse_roles(text: Str) -> List<Text> {
 
 // Names become file names, and are printed on people's terminals.
 fn check_name(name: Str) {
-  if name.char_list().any(c => c is '/' | ',' | ':' or c.is_unsafe_to_print()) {
-    fail Invalid { message: "a name can't have a slash, a comma, a colon or a control character" }
+  if name.char_list().any(c => c is '/' | ',' | ':' | '#' or c.is_unsafe_to_print()) {
+    fail Invalid {
+      message: "a name can't have a slash, a comma, a colon, a # or a control character",
+    }
   }
 }
 
