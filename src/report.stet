@@ -32,11 +32,7 @@ pub fn Report.record_all(edit self, now: Duration, events: [Event]) -> Text {
   claim @coverage.duty() == (old @coverage).duty().after_all(events)
 
   var lines = ""
-  for done, event in events {
-    invariant @coverage.duty() == (old @coverage).duty().after_all(events[..done])
-
-    lines += @record(now, event)
-  }
+  for event in events { lines += @record(now, event) }
 
   lines
 }

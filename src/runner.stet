@@ -251,6 +251,7 @@ fn Runner.has_stalled(self) -> Bool { @watchdog is some(watching) and watching.h
 
 fn Runner.hear_people(edit self) {
   claim if succeeds { @desks.is_empty() or Desk.receive called }
+  claim @session.plan == old @session.plan and @asked == old @asked and @entered == old @entered
   claim @has_written or (not old @has_written and io.append_lines never called)
 
   for person in 0..@desks.size {
@@ -341,6 +342,16 @@ fn Runner.release(edit self, command: Command) {
   claim if succeeds {
     Script.grant.calls.size == if old @asked == @session.stage { 1 } else { 0 }
       and @asked == if old @asked == @session.stage { none } else { old @asked }
+  }
+
+  claim if succeeds {
+    if old @asked == @session.stage {
+      @entered == @session.stage
+        and last Script.grant(_, name) returned _
+        and @session.plan.stages.get(@entered)?.name == name
+    } else {
+      @entered == old @entered
+    }
   }
 
   if @script is none {
