@@ -1,23 +1,6 @@
 # Notes
 
 ## Open questions
-- **Should a script get time to clean up when it's ended?** It gets none: it's killed at once, since
-  a cleanup handler would be script code that runs with nobody watching. A real line might prefer a
-  few seconds to park itself.
-- **Who has to attend between two stages?** The earlier stage's people, until the next one starts,
-  since the line is still as that stage left it.
-- **Who may restart?** Anyone who can fill one of the paused stage's roles. The spec names nobody.
-- **Should a run be refused where /proc hides processes (`hidepid`)?** Only a script that's hidden
-  at its launch is. One of its processes that's hidden later, as under sudo, runs on through a pause
-  with no warning. Refusing would shut out machines where no script uses sudo.
-- **Should the script get a cgroup of its own?** It has none, since that needs setting up on each
-  machine. So a process under sudo can't be paused or killed. And if the wrapper and its `stet-exec`
-  helper are killed together, as by `kill -9 $(pidof main)`, what the script started runs on.
-- **Should a stuck wrapper be a lapse at once?** It's one only when a confirmation runs out. While
-  it's stopped, or stuck on the report's disk, neither `leave` nor Ctrl-C is heard. Lapsing sooner
-  would let a slow disk end an `ends-on-lapse` stage.
-- **Has a script passed if it ended while the wrapper was stuck?** Not if a lapse has come since in
-  an `ends-on-lapse` stage. The run exits with 124, since the wrapper can't tell which came first.
 - **May the script use the terminal?** It can write there. If it reads, as ssh does for a password,
   the system stops it, and nobody is told. Giving it the terminal would take Ctrl-C and Ctrl-Z away
   from the wrapper.
@@ -44,13 +27,18 @@
 - A role that changes hands at a new stage, or across a pause, is reported as a handover too.
 - After the first, stages may come in any order and may repeat. Asking for the current stage is
   granted at once. Asking for one that isn't in the plan ends the run.
+- Between two stages, the earlier stage's crew attends.
+- Anyone who can fill a role of the paused stage may restart it.
 - A start or a restart is written to the report before the script is let go. If the crew stopped
   being fresh over half a second ago by then, as after a slow write, that's a lapse.
 - A lapse withdraws every open prompt, so the whole crew confirms again. A restart that's refused
   counts as a confirmation, and has to be sent again.
 - Ctrl-Z at the wrapper is a lapse. Ctrl-C, or the wrapper's death, kills the script.
+- An ended script gets no time to clean up.
 - If the wrapper is stopped or stuck, a watchdog process pauses the script half a second after the
-  crew's first confirmation runs out, and that's a lapse.
+  crew's first confirmation runs out, and that's a lapse. Being stuck is no lapse before then.
+- If the wrapper can't tell whether the script's end or a lapse came first in an `ends-on-lapse`
+  stage, the run exits with 124.
 - A console that isn't being read, as after Ctrl-S, holds nothing up. Its lines wait, but only for
   two seconds once the run has ended.
 - Pausing is by SIGSTOP, so the script's own timers run on, and a restart continues all its
@@ -61,6 +49,7 @@
 - The run ends if one of the script's processes can't be paused (as under sudo), if the report can't
   be written, if /proc hides the script at its launch, or if the watchdog dies. A pause that fails
   still stops all that it can.
+- A machine with `hidepid` isn't refused, and the script gets no cgroup.
 - The script's standard input is empty, and whatever it leaves running is killed when it exits. If a
   process can't be killed, however the run ends, the report warns of it. The exit code is unchanged.
 - A folder serves one run at a time. Each run adds to its report.txt, with times in UTC. A run
