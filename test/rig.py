@@ -21,6 +21,9 @@ stage overspeed ends-on-lapse: operator
 """
 LONG = "prompt-every 1m\nfresh-for 2m\nwarn-after 4m\nlapse-after 5m\n" + CAST
 SHORT = "prompt-every 2s\nfresh-for 3s\nwarn-after 3s\nlapse-after 4s\n" + CAST
+SOLO = LONG.replace(CAST, "person ann: operator\nstage a: operator\n")
+
+STOPPED = "warning: part of the script is stopped; it may have tried to use the terminal"
 
 # What every test's script can use. `work FILE` keeps adding to a file, to show that it's running.
 PRELUDE = """#!/bin/sh
@@ -37,8 +40,8 @@ def start(*arguments, **options):
     return process
 
 
-def eventually(what, test):
-    deadline = time.monotonic() + PATIENCE
+def eventually(what, test, within=PATIENCE):
+    deadline = time.monotonic() + within
     while not test():
         assert time.monotonic() < deadline, f"timed out waiting for {what}"
         time.sleep(0.01)
@@ -120,6 +123,12 @@ class Person(Listener):
         self.hear("^refused: send CODE")
         return self.hear(r"^prompt (\S+)")[1]
 
+    def status(self):
+        """Returns what a prompt says of the stage now."""
+        self.code()
+        self.send("")
+        return self.hear(r"^prompt \S+ \((.*?);")[1]
+
     def confirm(self, word=""):
         """Returns the code that was accepted. A prompt may change just before it's answered."""
         for _ in range(5):
@@ -145,8 +154,8 @@ class Run:
     def report(self):
         return read("run/report.txt")[self.earlier:]
 
-    def reports(self, text, times=1):
-        eventually(f"'{text}' in the report", lambda: self.report().count(text) >= times)
+    def reports(self, text, times=1, within=PATIENCE):
+        eventually(f"'{text}' in the report", lambda: self.report().count(text) >= times, within)
 
     def expect_exit(self, code):
         assert self.process.wait(PATIENCE) == code, f"it exited with {self.process.returncode}"
