@@ -1,4 +1,4 @@
-// Stops and continues every process below a given one. Signaling the script's group isn't enough,
+// Stops, continues and looks at every process below a given one. The script's group isn't enough,
 // since common tools such as timeout(1) and setsid(1) leave it.
 import error
 import io
@@ -11,8 +11,17 @@ pub type Pid = Int where it > 1
 // The longest that a pause waits, in all, for parents to stop. After that, halting comes first.
 const patience = 500ms
 
+type State = active | stopped | zombie | other
+
+table state_of(letter: u8) -> State {
+  'R' or 'S' => :active
+  'T' or 't' => :stopped
+  'Z'        => :zombie
+  else       => :other
+}
+
 // With its start time, a pid can't be taken for a later process's.
-type Entry { pid: Pid, parent: Int, start_time: Int, is_active: Bool = true }
+type Entry { pid: Pid, parent: Int, start_time: Int, state: State = :active }
 
 // Reads /proc/PID/stat. The name in its parentheses may have spaces and parentheses of its own.
 fn parse_stat(pid: Pid, stat: [u8]) -> Entry? {
@@ -21,18 +30,25 @@ fn parse_stat(pid: Pid, stat: [u8]) -> Entry? {
     pid,
     parent: try (try fields.get(1)).to_int(),
     start_time: try (try fields.get(19)).to_int(),
-    is_active: (try fields.get(0)) == "R" or (try fields.get(0)) == "S",
+    state: state_of(try (try fields.get(0)).first()),
   }
 }
 
-// Returns none if the process has gone, or the system hides it.
-fn look_up(pid: Pid) -> Entry? {
-  path: Path = "/proc/{pid}/stat"
-  stat = io.read(path) catch e {
-    if e.reason is :missing | :denied or not io.exists(path) { return none }
+// Whether a read failed because its process has gone, or the system hides it.
+fn is_out_of_sight(path: Path, failure: io.Error) -> Bool {
+  failure.reason is :missing | :denied or not io.exists(path)
+}
+
+fn read_file(path: Path) -> List<u8>? {
+  io.read(path) catch e {
+    if is_out_of_sight(path, e) { return none }
     fail e
   }
+}
 
+fn look_up(pid: Pid) -> Entry? {
+  path: Path = "/proc/{pid}/stat"
+  stat = try read_file(path)
   parse_stat(pid, stat) else fail error.other("can't understand {path.display()}")
 }
 
@@ -58,6 +74,46 @@ fn list_below(root: Pid) -> List<Entry> {
   }
 
   descendants(root, all)
+}
+
+// One unbroken stop of one process. Each time that it stops, it gives up its CPU once more, so two
+// looks that find equal Stops show that it never ran between them.
+pub data Stop { pid: Pid, start_time: Int, switches: Int }
+
+pub fn stops_below(root: Pid) -> List<Stop> {
+  var stops = List<Stop>()
+  for entry in list_below(root) {
+    if find_stop(entry) is some(stop) { stops.push(stop) }
+  }
+
+  stops
+}
+
+fn find_stop(entry: Entry) -> Stop? {
+  if entry.state is :active | :other { return none }
+
+  // A process whose first thread has ended looks like a zombie, so go by one that's still alive.
+  folder: Path = "/proc/{entry.pid}/task"
+  threads = io.list_names(folder) catch e {
+    if is_out_of_sight(folder, e) { return none }
+    fail e
+  }
+
+  for thread in ["{entry.pid}"] + threads {
+    status = read_file("{folder}/{thread}/status") else continue
+    state = state_of(try (try field_of(status, "State")).first())
+    if state is :zombie { continue }
+    if state is not :stopped { return none }
+    switches = try (try field_of(status, "voluntary_ctxt_switches")).to_int()
+    return Stop { pid: entry.pid, start_time: entry.start_time, switches }
+  }
+
+  none
+}
+
+// Reads a line of /proc/PID/status. The process's name is on the first, with any newline escaped.
+fn field_of(status: [u8], name: Str) -> [u8]? {
+  (try status.cut_bytes("\n{name}:").1).words().first()
 }
 
 // Each signal so far has reached its process, unless that had already ended.
@@ -116,7 +172,7 @@ pub fn stop_below(root: Pid) {
 // A signal only takes effect when its process next gets a CPU. A shell that's waiting for a job
 // would first notice that the job had stopped.
 fn wait_until_stopped(pid: Pid, deadline: Duration) {
-  while look_up(pid) is some(entry) and entry.is_active and boot_clock.now() < deadline {
+  while look_up(pid) is some(entry) and entry.state is :active and boot_clock.now() < deadline {
     _ = tasks.sleep(200us)
   }
 }

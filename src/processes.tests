@@ -4,7 +4,7 @@ import unix { FakeProcess }
 test "a process's name can't pass for its other fields" {
   stat = "77 (a) S 1 (b) S 42 77 9 0 -1 4194304 76 134 1 0 0 0 0 0 20 0 1 0 50302 2654208 389\n"
   expect parse_stat(77, stat) == Entry { pid: 77, parent: 42, start_time: 50302 }
-  expect parse_stat(77, stat.replace("S 42", "T 42"))?.is_active == false
+  expect parse_stat(77, stat.replace("S 42", "T 42"))?.state == :stopped
   expect parse_stat(77, "77 (sh) S 42") is none
 }
 
@@ -115,4 +115,27 @@ test "a process that can't be stopped can't keep a pause going by starting other
     expect stop_below(keeper) fails _
     expect boot_clock.now() - began < 1s
   }
+}
+
+fn show_thread(pid: Int, thread: Int, state: Str, switches: Int) {
+  Fs.write_file(
+    "/proc/{pid}/task/{thread}/status",
+    "Name:\tState: T\nState:\t{state} (a word)\nvoluntary_ctxt_switches:\t{switches}\n"
+      + "nonvoluntary_ctxt_switches:\t99\n",
+  )
+}
+
+test "only the script's stops are found, and not one that has just ended or been continued" {
+  show_thread(60, 60, "S", 1)
+  show_thread(62, 62, each("T", "t"), 2)
+  show_thread(70, 70, "T", 3)
+  expect stops_below(keeper) == [Stop { pid: 62, start_time: 6200, switches: 2 }]
+}
+
+test "a zombie is stopped only if it has another thread that is" {
+  Fs.write_file("/proc/61/stat", stat_file(61, 60).replace(" T ", " Z "))
+  show_thread(61, 61, "Z", 1)
+  expect stops_below(keeper) == []
+  show_thread(61, 63, "T", 2)
+  expect stops_below(keeper) == [Stop { pid: 61, start_time: 6100, switches: 2 }]
 }
