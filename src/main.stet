@@ -5,6 +5,7 @@ import sockets
 import system
 import unix
 import ./console
+import ./lookout
 import ./plan { Plan }
 import ./processes
 import ./runner { Outcome }
@@ -43,6 +44,7 @@ type Attended =
   | attend(folder: cli.File, name: Text)  // show a person's prompts, and send what they type
   | check(plan: cli.File)                 // read a plan, and list its stages
   | watchdog(keeper: processes.Pid)       // only for run to start
+  | lookout(keeper: processes.Pid)        // only for run to start
 
 Attended is cli.Cli
 
@@ -122,6 +124,10 @@ fn main() -> u8 {
     :check(file) => check_plan(file.path())
     :watchdog(keeper) => {
       watchdog.watch(keeper) catch e { return complain(run_failed, "{e}") }
+      0
+    }
+    :lookout(keeper) => {
+      lookout.look_out(keeper) catch e { return complain(run_failed, "{e}") }
       0
     }
   }

@@ -1,13 +1,14 @@
 // Words what each person is told about their own prompts and answers.
 import ./report { length }
 import ./session { Reply, Session }
+import ./stoppage { Stoppage }
 
-pub fn text(run: Session, person: Size, reply: Reply) -> Text {
+pub fn text(run: Session, stoppage: Stoppage, person: Size, reply: Reply) -> Text {
   match reply {
-    :prompt => prompt(run, person)
+    :prompt => prompt(run, stoppage, person)
     :confirmed => "confirmed\n"
-    :wrong_code => "refused: that code is old, used or mistyped\n" + prompt(run, person)
-    :unreadable => "refused: send CODE, restart CODE or leave\n" + prompt(run, person)
+    :wrong_code => "refused: that code is old, used or mistyped\n" + prompt(run, stoppage, person)
+    :unreadable => "refused: send CODE, restart CODE or leave\n" + prompt(run, stoppage, person)
     :not_paused => "not restarted: the script isn't paused\n"
     :may_not_restart => "not restarted: you have no role in stage {run.current_stage().name}\n"
     :restart_short_of(roles) => {
@@ -18,7 +19,7 @@ pub fn text(run: Session, person: Size, reply: Reply) -> Text {
 
 // Each prompt says how things stand, since it may be the first line that its reader sees. There's
 // nothing to show between one prompt and the next.
-fn prompt(run: Session, person: Size) -> Text {
+fn prompt(run: Session, stoppage: Stoppage, person: Size) -> Text {
   presence = run.people[person]
   open = presence.prompt else return ""
   if not presence.has_open_prompt(run.now, run.plan.timing) { return "" }
@@ -27,7 +28,8 @@ fn prompt(run: Session, person: Size) -> Text {
   stage = run.current_stage().name
   parts.push(match run.phase {
     :waiting => "stage {stage} is waiting"
-    :running => "stage {stage} is running"
+    :running if stoppage is :clear => "stage {stage} is running"
+    :running => "stage {stage} is running, but part of the script is stopped"
     :paused => "stage {stage} is PAUSED until someone sends: restart CODE"
     :ended => "stage {stage} has ended"
   })

@@ -14,7 +14,7 @@ const plan_text = """
 
 fn prompt_at(edit run: Session, now: Duration) -> Text {
   _ = run.step(now, :prompt(0, 42))
-  text(run, 0, :prompt).trim_end()
+  text(run, :clear, 0, :prompt).trim_end()
 }
 
 test "a prompt says how things stand" {
@@ -35,5 +35,18 @@ test "a prompt that has run out isn't shown again" {
   var run = Session.new(plan.parse(plan_text), 0s)
   _ = prompt_at(edit run, 0s)
   _ = run.step(10s, :tick)
-  expect text(run, 0, :prompt) == ""
+  expect text(run, :clear, 0, :prompt) == ""
+}
+
+test "only a running stage's prompts mention a stoppage" {
+  (stopped, reply) =
+    (each(Stoppage.certain, :in_doubt), each(Reply.prompt, :wrong_code, :unreadable))
+  var run = Session.new(plan.parse(plan_text), 0s)
+  _ = prompt_at(edit run, 0s)
+  _ = run.step(1s, :answer(0, :confirm(Code { serial: 1, digits: 42 })))
+  _ = prompt_at(edit run, 1s)
+  expect text(run, stopped, 0, reply)
+    .contains("(stage warm-up is running, but part of the script is stopped; you are operator;")
+  _ = prompt_at(edit run, 1m)
+  expect text(run, stopped, 0, reply) == text(run, :clear, 0, reply)
 }

@@ -10,6 +10,7 @@ import ./boot_clock { tick }
 import ./coverage { Coverage }
 import ./desk { Desk }
 import ./lines { Line }
+import ./lookout { Lookout }
 import ./plan { Plan, Stage }
 import ./presence
 import ./processes
@@ -27,6 +28,8 @@ const time_to_act = 500ms
 // The watchdog's deadline while the script is paused. It leaves room for a slow search of /proc,
 // since a watchdog that steps in needlessly may undo a restart.
 const time_to_stop_again = 1500ms
+
+const stop_warning = "warning: part of the script is stopped; it may have tried to use the terminal"
 
 pub type Outcome =
   | exited(Int)
@@ -55,10 +58,13 @@ type Runner {
   report_path: Path,
   // Lines of the report that have yet to be written.
   news: Text = "",
+  // Warnings that everyone has been shown, and that the report has yet to take.
+  unfiled: Text = "",
   desks: List<Desk>,
   screen: Screen,
   script: Script? = none,
   watchdog: Watchdog? = none,
+  lookout: Lookout = Lookout.new(),
   // The stage that the script is waiting to be granted.
   asked: Size? = none,
   // The stage that the script is in. The session's is ahead of it until the grant has been sent.
@@ -217,6 +223,8 @@ fn Runner.supervise(edit self, command: Command, signals: sockets.SignalQueue) -
       @step(:interrupt(:suspended))
     }
 
+    // This comes before the watchdog's alarms are read, so that its pause isn't taken for a stop.
+    @lookout.receive()
     if @has_stalled() { @step(:interrupt(:stalled)) }
 
     @hear_people()
@@ -240,6 +248,7 @@ fn Runner.supervise(edit self, command: Command, signals: sockets.SignalQueue) -
       }
 
       @release(command)
+      @warn_of_stops()
     }
 
     @screen.send_some()
@@ -302,6 +311,7 @@ fn Runner.step(edit self, input: Input) {
   // runs on, a new crew may have less time left than the old one.
   if @session.phase is not :running and edit @script is some(started) { started.pause(now) }
   @update_watchdog()
+  if @session.phase is not :running { @lookout = Lookout.new() }
   prove @is_guarded()
 
   @publish(events)
@@ -369,6 +379,22 @@ fn Runner.release(edit self, command: Command) {
   }
 }
 
+fn Runner.warn_of_stops(edit self) {
+  if @script?.keeper is some(keeper) { @lookout.keep_looking(keeper, @session.now) }
+  warning = if @lookout.weigh() { @report.line(@session.now, stop_warning) } else { "" }
+  @unfiled += warning
+  @file_warnings() catch _ {}  // They're tried again in the next round, or go with the next event.
+  if not warning.is_empty() { @show(warning) }
+}
+
+// Waiting for the report's lock, or for a sync, would leave an answer or a `leave` unheard.
+fn Runner.file_warnings(edit self) {
+  if @unfiled.is_empty() { return }
+  var file = io.open_appender(@report_path, wait: 0s)
+  file.add(@unfiled)
+  @unfiled.clear()
+}
+
 fn Runner.update_watchdog(edit self) {
   deadline = if @session.phase is :running {
     @session.next_expiry()
@@ -383,6 +409,7 @@ fn Runner.publish(edit self, events: [Event]) {
   claim identical(self, Runner {
     ..old self,
     news: @news,
+    unfiled: @unfiled,
     has_written: @has_written,
     screen: @screen,
   })
@@ -397,14 +424,23 @@ fn Runner.publish(edit self, events: [Event]) {
   }
 
   for event in events {
-    if event is :reply(person, reply) { @desks[person].say(replies.text(@session, person, reply)) }
-    if event is :aging(person, _) { @desks[person].say(replies.text(@session, person, :prompt)) }
+    if event is :reply(person, reply) { @reply(person, reply) }
+    if event is :aging(person, _) { @reply(person, :prompt) }
   }
+}
+
+fn Runner.reply(self, person: Size, reply: session.Reply) {
+  @desks[person].say(replies.text(@session, @lookout.stoppage, person, reply))
 }
 
 // Puts lines in the report, and once they're on the disk, shows them to everyone.
 fn Runner.announce(edit self, news: Str) {
-  io.append_lines(@report_path, news, wait: 5s)
+  io.append_lines(@report_path, "{@unfiled}{news}", wait: 5s)
+  @unfiled.clear()
+  @show(news)
+}
+
+fn Runner.show(edit self, news: Str) {
   for each_desk in @desks { each_desk.say(news) }
   @screen.show(news)
 }
