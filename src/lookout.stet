@@ -30,6 +30,8 @@ pub spec fn Lookout.is_off_duty(self) -> Bool {
 
 // A helper that has died, or can't be started, is tried again. It's no reason to end the run.
 pub fn Lookout.keep_looking(edit self, keeper: Pid, now: Duration) {
+  claim succeeds
+
   if @helper is not none or (@last_tried is some(at) and now - at < rest) { return }
   @last_tried = now
   @helper = start_helper(keeper)

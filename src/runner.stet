@@ -208,6 +208,12 @@ fn Runner.supervise(edit self, command: Command, signals: sockets.SignalQueue) -
   claim never uses Stdout
   claim never uses Net.write except [Net.write_some]
 
+  // Nor can a search for stopped processes, which is left to the lookout.
+  claim never uses processes.stops_below
+
+  // Whenever the loop waits, it has acted on all that it has received from the lookout.
+  claim before Runner.wait(runner) { runner.lookout.unweighed.is_empty() }
+
   // The run doesn't go on after a pause has failed.
   claim before Runner.wait(_) { processes.stop_below never failed }
 
@@ -248,6 +254,7 @@ fn Runner.supervise(edit self, command: Command, signals: sockets.SignalQueue) -
       }
 
       @release(command)
+      if @script?.keeper is some(keeper) { @lookout.keep_looking(keeper, @session.now) }
       @warn_of_stops()
     }
 
@@ -297,6 +304,9 @@ fn Runner.step(edit self, input: Input) {
   claim if succeeds { @is_current() and @news.is_empty() }
   claim @session.plan == old @session.plan and @asked == old @asked and @entered == old @entered
   claim @has_written or (not old @has_written and io.append_lines never called)
+
+  // A pause is never taken for a stop, and after it the warning can come again.
+  claim if succeeds and @session.phase is not :running { @lookout.is_off_duty() }
 
   // The session is brought up to a time that was just read, and from the clock that can't be set.
   claim if succeeds {
@@ -380,14 +390,36 @@ fn Runner.release(edit self, command: Command) {
 }
 
 fn Runner.warn_of_stops(edit self) {
-  if @script?.keeper is some(keeper) { @lookout.keep_looking(keeper, @session.now) }
+  proved require @session.phase is :running
+  claim @lookout.unweighed.is_empty()
+
+  // If there was no stoppage, the crew is shown a warning exactly if a lasting stop has been found.
+  claim if old @lookout.stoppage is :clear {
+    Runner.show.calls.size == if (old @lookout.unweighed).has(:lasting_stop) { 1 } else { 0 }
+  }
+
+  // It's only a warning. It can't end the run, change attendance, or signal the script.
+  claim succeeds
+  claim identical(self, Runner {
+    ..old self,
+    lookout: @lookout,
+    unfiled: @unfiled,
+    screen: @screen,
+  })
+
+  claim never uses ProcessControl
+  claim never uses Exec.signal
+
+  // Waiting for the report's lock, or for a sync, would leave an answer or a `leave` unheard.
+  claim before io.open_appender(_, _, wait, _) { wait == 0s }
+  claim never uses files except [io.open_appender, io.Appender.add]
+
   warning = if @lookout.weigh() { @report.line(@session.now, stop_warning) } else { "" }
   @unfiled += warning
   @file_warnings() catch _ {}  // They're tried again in the next round, or go with the next event.
   if not warning.is_empty() { @show(warning) }
 }
 
-// Waiting for the report's lock, or for a sync, would leave an answer or a `leave` unheard.
 fn Runner.file_warnings(edit self) {
   if @unfiled.is_empty() { return }
   var file = io.open_appender(@report_path, wait: 0s)

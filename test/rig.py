@@ -157,6 +157,16 @@ class Run:
     def reports(self, text, times=1, within=PATIENCE):
         eventually(f"'{text}' in the report", lambda: self.report().count(text) >= times, within)
 
+    def helper(self, name):
+        """Returns the watchdog's or the lookout's pid, or none while there isn't one."""
+        for pid in filter(str.isdigit, os.listdir("/proc")):
+            try:
+                parent = int(read(f"/proc/{pid}/stat").rpartition(")")[2].split()[1])
+                if parent == self.process.pid and name in read(f"/proc/{pid}/cmdline"):
+                    return int(pid)
+            except (OSError, IndexError, UnicodeError):
+                pass  # That process has just ended.
+
     def expect_exit(self, code):
         assert self.process.wait(PATIENCE) == code, f"it exited with {self.process.returncode}"
 

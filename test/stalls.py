@@ -16,17 +16,6 @@ def start_working(plan, **options):
     return run, bo
 
 
-def watchdog_of(run):
-    """Returns its pid, or none until it has started."""
-    for pid in filter(str.isdigit, os.listdir("/proc")):
-        try:
-            parent = int(read(f"/proc/{pid}/stat").rpartition(")")[2].split()[1])
-            if parent == run.process.pid and "watchdog" in read(f"/proc/{pid}/cmdline"):
-                return int(pid)
-        except (OSError, IndexError, UnicodeError):
-            pass  # That process has just ended.
-
-
 def time_of(run, event):
     date = re.search(rf"^(\S+)Z .*{event}", run.report(), re.MULTILINE)[1]
     return datetime.fromisoformat(date + "+00:00").timestamp()
@@ -123,8 +112,8 @@ def test_a_script_is_killed_before_the_summary_is_shown():
 
 def test_the_run_ends_if_its_watchdog_does():
     run, _ = start_working(LONG)
-    eventually("the watchdog", lambda: watchdog_of(run))
-    os.kill(watchdog_of(run), signal.SIGKILL)
+    eventually("the watchdog", lambda: run.helper("watchdog"))
+    os.kill(run.helper("watchdog"), signal.SIGKILL)
     run.expect_exit(125)
     expect_still("out")
     assert "the watchdog has ended" in run.report()
