@@ -1,9 +1,7 @@
 # Notes
 
 ## Open questions
-- **May the script use the terminal?** It can write there. If it reads, as ssh does for a password,
-  the system stops it, and nobody is told. Giving it the terminal would take Ctrl-C and Ctrl-Z away
-  from the wrapper.
+None.
 
 ## Rules that must always hold
 1. My script runs only while every role of its stage is filled by someone who is still confirming.
@@ -12,6 +10,9 @@
 4. An old or repeated answer never extends anyone's attendance.
 5. After a lapse, confirmations alone never resume my script. Someone has to ask for a restart.
 6. The report shows who covered each stage, and every handover.
+7. If part of my script stays stopped while its stage is running, the crew is told.
+8. Looking for stopped processes, or warning of them, never lets my script run unattended, and never
+   causes a lapse.
 
 ## Other rules
 - A confirmation's age counts from when its prompt was issued, so holding an answer back gains
@@ -49,6 +50,12 @@
 - The run ends if one of the script's processes can't be paused (as under sudo), if the report can't
   be written, if /proc hides the script at its launch, or if the watchdog dies. A pause that fails
   still stops all that it can.
+- A lookout process looks for stopped processes every half second while the script may run. One that
+  a debugger holds counts, and brief stops don't add up. A break of under about a second between two
+  stops may draw no second warning, and a new stage draws none. A lookout that dies, or can't be
+  started, is tried again, and the run goes on.
+- If the report is locked or can't be written, the crew still gets that warning at once, and the run
+  goes on. The report gets it as soon as it can. It's synced to the disk with the next event.
 - A machine with `hidepid` isn't refused, and the script gets no cgroup.
 - The script's standard input is empty, and whatever it leaves running is killed when it exits. If a
   process can't be killed, however the run ends, the report warns of it. The exit code is unchanged.

@@ -102,7 +102,7 @@ pub spec fn stays_in_its_stage() -> Bool {
   last Session.step(decided, _, _) returned _ and is_script_in(decided.plan.stages, decided.stage)
 }
 
-// Signals, answers and the time have all been looked at since the latest write to the report.
+// Signals, answers and the time have all been looked at since the report was last waited for.
 spec fn Runner.has_listened(self) -> Bool {
   after io.append_lines(_, _, _, _) returned _ {
     Session.step called
