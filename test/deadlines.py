@@ -1,8 +1,9 @@
 #!/usr/bin/env python3
-"""The watchdog has the right deadline when people's confirmations are of different ages."""
+"""The watchdog has the right deadline from the start, and when confirmations differ in age."""
 import signal
 import time
-from rig import CAST, Person, Run, expect_still, expect_working, run_tests, slow_report
+from rig import (CAST, Person, Run, eventually, expect_still, expect_working, read, run_tests,
+                 slow_report)
 
 # There's time for one confirmation to be much older than another, and no warning comes between.
 LAPSE_AFTER = 8
@@ -42,6 +43,26 @@ def test_a_wrapper_that_gets_stuck_announcing_a_handover_halts_by_the_new_crew()
         bo.send("leave")
         expect_halt_at(ann_runs_out)
     run.reports("operator from bo to ann")
+
+
+def test_a_wrapper_that_is_stopped_just_as_the_script_is_launched():
+    run, bo = Run(PLAN, "work out"), Person("bo")
+    code = bo.code()
+    runs_out = time.monotonic() + LAPSE_AFTER
+    run.process.send_signal(signal.SIGSTOP)
+    bo.send(code)
+
+    def let_it_run_for_an_instant():
+        run.process.send_signal(signal.SIGCONT)
+        time.sleep(0.00005)
+        run.process.send_signal(signal.SIGSTOP)
+
+    eventually("the launch", lambda: read("out") or let_it_run_for_an_instant())
+    expect_halt_at(runs_out)
+    run.process.send_signal(signal.SIGCONT)
+    run.reports("LAPSE")
+    bo.restart()
+    expect_working("out")
 
 
 run_tests(globals())
