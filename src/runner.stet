@@ -355,8 +355,19 @@ fn Runner.is_too_late_to_start(self) -> Bool {
     and not @session.is_crew_confirmed_within(@session.plan.timing.fresh_for + time_to_act)
 }
 
+spec fn has_armed_watchdog(decided: Session) -> Bool {
+  last Watchdog.set_deadline(_, deadline) returned _ and decided.is_next_expiry(deadline)
+}
+
 fn Runner.release(edit self, command: Command) {
+  proved require @session.phase is :running
   claim if succeeds and @session.phase is :running { @is_guarded() }
+
+  // The wrapper can be stopped at any point, so the watchdog has the crew's deadline before the
+  // script is let go in any way.
+  claim before Script.start(_) { has_armed_watchdog(old @session) }
+  claim before Script.resume(_) { has_armed_watchdog(old @session) }
+  claim before Script.grant(_, _) { has_armed_watchdog(old @session) }
 
   // A script that's waiting for the stage that has started is granted it, and just once.
   claim if succeeds {
