@@ -43,7 +43,7 @@ type Attended =
   | run(plan: cli.File, folder: cli.File, script: cli.Setting, arguments: List<Text>)
   | attend(folder: cli.File, name: Text)  // show a person's prompts, and send what they type
   | check(plan: cli.File)                 // read a plan, and list its stages
-  | watchdog(keeper: processes.Pid)       // only for run to start
+  | watchdog                              // only for run to start
   | lookout(keeper: processes.Pid)        // only for run to start
 
 Attended is cli.Cli
@@ -122,8 +122,8 @@ fn main() -> u8 {
       0
     }
     :check(file) => check_plan(file.path())
-    :watchdog(keeper) => {
-      watchdog.watch(keeper) catch e { return complain(run_failed, "{e}") }
+    :watchdog => {
+      watchdog.watch() catch e { return complain(run_failed, "{e}") }
       0
     }
     :lookout(keeper) => {

@@ -66,14 +66,25 @@ fn descendants(root: Pid, all: [Entry]) -> List<Entry> {
   found
 }
 
-fn list_below(root: Pid) -> List<Entry> {
+fn list_all() -> List<Entry> {
   var all = List<Entry>()
   for name in io.list_names("/proc") {
     pid = Pid.of(name.to_int() else continue) else continue
     if look_up(pid) is some(entry) { all.push(entry) }
   }
 
-  descendants(root, all)
+  all
+}
+
+fn list_below(root: Pid) -> List<Entry> { descendants(root, list_all()) }
+
+// The other processes that this one's parent has started since this one. Start times may tie.
+pub fn younger_siblings() -> List<Pid> {
+  (all, own_pid) = (list_all(), Process.pid())
+  own = all.first_where(entry => entry.pid == own_pid)
+    else fail error.other("/proc hides this process")
+  siblings = all.filter(entry => entry.parent == own.parent and entry.pid != own.pid)
+  siblings.filter(entry => entry.start_time >= own.start_time).map(entry => entry.pid)
 }
 
 // One unbroken stop of one process. Each time that it stops, it gives up its CPU once more, so two

@@ -139,3 +139,10 @@ test "a zombie is stopped only if it has another thread that is" {
   show_thread(61, 63, "T", 2)
   expect stops_below(keeper) == [Stop { pid: 61, start_time: 6100, switches: 2 }]
 }
+
+test "younger siblings leave out older ones, and other parents' children" {
+  Process.pid.answer_next(61)
+  expect younger_siblings() == [62]
+  Process.pid.answer_next(62)
+  expect younger_siblings() == []
+}

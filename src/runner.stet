@@ -72,8 +72,7 @@ type Runner {
   // Whether the report has been written to in this round of the loop.
   has_written: Bool = false,
 }
-  // The script has a watchdog, unless it ended before one could be started.
-  claim @script?.keeper is none or @watchdog is not none
+  claim @script is none or @watchdog is not none
 
   claim if @script?.last_stopped is some(at) { at <= @session.now }
 
@@ -385,13 +384,15 @@ fn Runner.release(edit self, command: Command) {
     }
   }
 
+  if @watchdog is none { @watchdog = Watchdog.start() }
+  @update_watchdog()
   if @script is none {
-    launched = Script.start(command)  // If the watchdog can't start, dropping this kills it.
-    if launched.keeper is some(keeper) { @watchdog = Watchdog.start(keeper) }
-    @script = launched
+    @script = Script.start(command)
+    if @script?.keeper is some(keeper) and @watchdog is some(watching) {
+      watching.set_keeper(keeper)
+    }
   }
 
-  @update_watchdog()
   edit started = @script else panic("the script was just started")
   started.resume()
   if @asked == @session.stage {

@@ -23,7 +23,7 @@ pub type Watchdog {
   pub readonly deadline: Duration? = none,
 }
 
-pub fn Watchdog.start(keeper: Pid) -> Watchdog {
+pub fn Watchdog.start() -> Watchdog {
   (their_deadlines, deadlines) = new_pipe()
   (alarms, their_alarms) = new_pipe()
   options = exec.Start {
@@ -34,7 +34,7 @@ pub fn Watchdog.start(keeper: Pid) -> Watchdog {
     group: :new_session,  // What stops the wrapper's job mustn't stop this too.
   }
 
-  :started(child) = exec.start("/proc/self/exe watchdog {keeper}", options)
+  :started(child) = exec.start("/proc/self/exe watchdog", options)
     else fail error.other("the watchdog can't be started")
 
   Watchdog { _child: child, deadlines, alarms }
@@ -45,12 +45,16 @@ pub fn Watchdog.set_deadline(edit self, deadline: Duration?) {
   claim if @deadline != old @deadline { Net.write_some returned :sent(_) }
 
   if deadline == @deadline { return }
-  line = if deadline is some(at) { "{at.micros()}\n" } else { "\n" }
+  @send(if deadline is some(at) { "{at.micros()}\n" } else { "\n" })
+  @deadline = deadline
+}
+
+pub fn Watchdog.set_keeper(self, keeper: Pid) { @send("keeper {keeper}\n") }
+
+fn Watchdog.send(self, line: Str) {
   if Net.write_some(@deadlines, line) != :sent(line.size) {
     fail error.other("the watchdog isn't listening")
   }
-
-  @deadline = deadline
 }
 
 // Returns whether it has stopped the script since the last call. All its alarms are read, so that
@@ -66,32 +70,47 @@ pub fn Watchdog.has_acted(self) -> Bool {
 }
 
 // The watchdog's own loop, which lasts until the wrapper has gone.
-pub fn watch(keeper: Pid) {
+pub fn watch() {
   claim never uses Clock.now
-
-  // It never says that it has stopped the script unless it has.
-  claim before Net.write_some(_, _) { last processes.stop_below(keeper) returned _ }
+  claim never uses Net.write except [step_in]
 
   :ok(alarms) =
     Exec.standard_stream(:output) else fail error.other("the watchdog can't send its alarms")
 
-  var splitter = Splitter.new(), acts_at: Duration? = none
+  var splitter = Splitter.new(), acts_at: Duration? = none, keeper: Pid? = none
   loop {
     match tasks.limit_waits(boot_clock.tick, () => Stdin.read(4096)) {
       :ok(bytes) => for line in splitter.add(bytes) {
-        acts_at = if line is :whole(digits) and digits.to_int() is some(micros) {
-          1us * micros + margin
+        if line is :whole(words) and words.strip_prefix("keeper ")?.to_int() is some(pid) {
+          keeper = Pid.of(pid)
+        } else if line is :whole(digits) and digits.to_int() is some(micros) {
+          acts_at = 1us * micros + margin
         } else {
-          none
+          acts_at = none
         }
       }
       :timed_out | :canceled => if acts_at is some(at) and boot_clock.now() >= at {
-        processes.stop_below(keeper)
-        _ = Net.write_some(alarms, "!")  // If the pipe is full, there are alarms enough.
+        // A wrapper that got stuck during the launch hasn't named the keeper, but has started
+        // nothing else since this process.
+        keepers: List<Pid> = if keeper is some(named) {
+          [named]
+        } else {
+          processes.younger_siblings()
+        }
+
+        for root in keepers { step_in(root, alarms) }
         acts_at = boot_clock.now() + stop_again_every
       }
       :closed => return
       :failed(_) | :malformed => fail error.other("the watchdog can't read its deadlines")
     }
   }
+}
+
+fn step_in(keeper: Pid, alarms: net.ConnId) {
+  // It never says that it has stopped the script unless it has.
+  claim before Net.write_some(_, _) { last processes.stop_below(keeper) returned _ }
+
+  processes.stop_below(keeper)
+  _ = Net.write_some(alarms, "!")  // If the pipe is full, there are alarms enough.
 }
