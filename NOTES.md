@@ -1,7 +1,9 @@
 # Notes
 
 ## Open questions
-None.
+- Should make-safe run even when a process of the script's, or of make-ready's, can't be killed (as
+  under sudo)? That would break rule 10, so for now it doesn't. The report warns that the line may
+  not be safe (`can't be run`), and the exit code is 125.
 
 ## Rules that must always hold
 1. My script runs only while every role of its stage is filled by someone who is still confirming.
@@ -13,6 +15,11 @@ None.
 7. If part of my script stays stopped while its stage is running, the crew is told.
 8. Looking for stopped processes, or warning of them, never lets my script run unattended, and never
    causes a lapse.
+9. After a lapse, my script goes on only once the plan's make-safe and then its make-ready have
+   succeeded since that lapse.
+10. No two of my script, make-safe and make-ready ever run at once.
+11. make-ready runs only after a restart, and only while every role of the stage is filled by
+    someone who is still confirming.
 
 ## Other rules
 - A confirmation's age counts from when its prompt was issued, so holding an answer back gains
@@ -30,8 +37,8 @@ None.
   granted at once. Asking for one that isn't in the plan ends the run.
 - Between two stages, the earlier stage's crew attends.
 - Anyone who can fill a role of the paused stage may restart it.
-- A start or a restart is written to the report before the script is let go. If the crew stopped
-  being fresh over half a second ago by then, as after a slow write, that's a lapse.
+- A start or a restart is written to the report before the script or make-ready is let go. If the
+  crew stopped being fresh over half a second ago by then, as after a slow write, that's a lapse.
 - A lapse withdraws every open prompt, so the whole crew confirms again. A restart that's refused
   counts as a confirmation, and has to be sent again.
 - Ctrl-Z at the wrapper is a lapse. Ctrl-C, or the wrapper's death, kills the script.
@@ -58,10 +65,22 @@ None.
   goes on. The report gets it as soon as it can. It's synced to the disk with the next event.
 - A machine with `hidepid` isn't refused, and the script gets no cgroup.
 - The script's standard input is empty, and whatever it leaves running is killed when it exits. If a
-  process can't be killed, however the run ends, the report warns of it. The exit code is unchanged.
+  process can't be killed, however the run ends, the report warns of it. The exit code is unchanged,
+  unless that keeps make-safe from running.
 - A folder serves one run at a time. Each run adds to its report.txt, with times in UTC. A run
   that's killed outright leaves its events there, but no summary. What can't be written to the
   report at the end is shown on the console.
 - New pipes are private to the wrapper's user. Existing ones keep their owner and mode, so they can
   be given to each person's account. Everyone sees the report's lines, and a prompt pipe that fills
   up loses its unread ones.
+- A lapse that comes before the script's launch runs make-safe too. So does any end of the run while
+  a stage is restarting, even if make-ready has yet to start or has finished.
+- While a run that's ending waits for make-safe, nobody is on shift, prompts say that the stage has
+  ended, and further signals change nothing.
+- A restart while the stage is restarting is refused, and counts as a confirmation. Once the line is
+  ready, someone who is freshly confirmed takes over from someone who isn't.
+- make-safe and make-ready have no terminal. Their limits hold even while the wrapper is stopped.
+  One that exits with 0, but leaves a process that can't be killed, has `timed out`.
+- commands.log has to be a regular file, and each run adds to it. Output that it can't take is lost.
+- With a make-safe, the wrapper goes on listening during the five seconds for which it waits for the
+  report's lock.
