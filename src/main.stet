@@ -6,7 +6,7 @@ import system
 import unix
 import ./console
 import ./lookout
-import ./plan { Plan }
+import ./plan { Job, Plan }
 import ./processes
 import ./runner { Outcome }
 import ./script { Script }
@@ -70,6 +70,11 @@ fn check_plan(path: Path) -> u8 {
   for stage in checked.stages {
     action = if stage.ends_on_lapse { "ends" } else { "pauses" }
     Console.print("{stage.name} needs {stage.roles.join(", ")}; a lapse {action} the script")
+  }
+
+  for job in Job.all {
+    given = checked.command(job) else continue
+    Console.print("{job.title} has {given.limit}: {given.words().join(" ")}")
   }
 
   0

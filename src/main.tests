@@ -34,3 +34,29 @@ test "check says what's wrong with a plan" with scenarios {
     expect bad.exit_code == 2 and bad.stderr.starts_with("attended: bad: line 2: expected")
   })
 }
+
+test "check lists the line's commands after the stages" with scenarios {
+  with_plans(() => {
+    commands = "\nmake-ready 5s: ./ready\nmake-safe 3s: ./safe plc:502 belt#2  # stop it"
+    scenarios.write_file("both", good_plan + commands)
+    expect run_command("check both") == CommandResult {
+      stdout: run_command("check good").stdout
+        + "make-safe has 3s: ./safe plc:502 belt#2\nmake-ready has 5s: ./ready\n",
+    }
+  })
+}
+
+test "check refuses a plan whose commands are wrong" with scenarios {
+  commands = each(
+    "make-safe 0s: ./safe",
+    "make-safe: ./safe",
+    "make-safe 3s:",
+    "make-safe 3s: ./safe\nmake-safe 3s: ./safe",
+    "make-ready 5s: ./ready",
+  )
+
+  with_plans(() => {
+    scenarios.write_file("wrong", "{good_plan}\n{commands}")
+    expect run_command("check wrong").exit_code == 2
+  })
+}

@@ -1,8 +1,15 @@
-// The plan: who may fill which roles, which roles each stage needs, and how long an answer counts.
+// The plan: who may fill which roles, which roles each stage needs, how long an answer counts, and
+// how the line is made safe and ready.
 import time
 import ./crew
 
-pub data Plan { timing: Timing, people: List<Person>, stages: List<Stage> }
+pub data Plan {
+  timing: Timing,
+  people: List<Person>,
+  stages: List<Stage>,
+  make_safe: LineCommand? = none,
+  make_ready: LineCommand? = none,
+} where make_ready is none or make_safe is not none
 
 // A prompt changes after `prompt_every`. The other three are ages of a confirmation.
 pub data Timing {
@@ -17,6 +24,15 @@ pub data Person { name: Text, roles: List<Text> }
 // A role that's listed twice needs two people.
 pub data Stage { name: Text, roles: List<Text>, ends_on_lapse: Bool = false }
 
+pub table Job | title: Str {
+  make_safe   | "make-safe"
+  make_ready  | "make-ready"
+}
+
+pub data LineCommand { limit: Duration, program: Text, arguments: List<Text> }
+
+pub fn LineCommand.words(self) -> List<Text> { [@program] + @arguments }
+
 pub data Invalid { message: Text }
 
 const timing_names: List<Text> = ["prompt-every", "fresh-for", "warn-after", "lapse-after"]
@@ -25,6 +41,7 @@ type Draft {
   times: Map<Text, Duration> = Map(),
   people: List<Person> = [],
   stages: List<Stage> = [],
+  commands: Map<Job, LineCommand> = Map(),
 }
 
 pub fn parse(text: Str) -> Plan {
@@ -37,13 +54,33 @@ pub fn parse(text: Str) -> Plan {
 
   if draft.stages.is_empty() { fail Invalid { message: "there are no stages" } }
   for stage in draft.stages { check_staffing(stage, draft.people) }
-  Plan { timing: draft.timing(), people: draft.people, stages: draft.stages }
+  if draft.commands.has(:make_ready) and not draft.commands.has(:make_safe) {
+    fail Invalid { message: "make-ready needs make-safe" }
+  }
+
+  Plan {
+    timing: draft.timing(),
+    people: draft.people,
+    stages: draft.stages,
+    make_safe: draft.commands.get(:make_safe),
+    make_ready: draft.commands.get(:make_ready),
+  }
 }
 
 // A # that's joined to a word might be meant as part of it, so it doesn't begin a comment.
 fn without_comment(line: Str) -> Str {
-  at = line.find('#') else return line
-  if at == 0 or line[at - 1].is_space() { line[..at] } else { line }
+  for at, byte in line.bytes {
+    if byte == '#' and (at == 0 or line[at - 1].is_space()) { return line[..at] }
+  }
+
+  line
+}
+
+pub fn Plan.command(self, job: Job) -> LineCommand? {
+  match job {
+    :make_safe => @make_safe
+    :make_ready => @make_ready
+  }
 }
 
 pub fn Plan.find_stage(self, name: Str) -> Int? {
@@ -54,13 +91,18 @@ pub fn Plan.find_stage(self, name: Str) -> Int? {
 }
 
 fn Draft.add_line(edit self, line: Str) {
-  (head, roles) = line.cut(':')
-  match (head.words().list()[..], roles) {
+  (head, tail) = line.cut(':')
+  match (head.words().list()[..], tail) {
     ([], none) => {}
     ([name, value], none) if timing_names.any(known => known == name) => @add_time(name, value)
     (["person", name], some(words)) => @add_person(name, words)
     (["stage", name], some(words)) => @add_stage(name, words, false)
     (["stage", name, "ends-on-lapse"], some(words)) => @add_stage(name, words, true)
+    (["make-safe", limit], some(words)) => @add_command(:make_safe, limit, words)
+    (["make-ready", limit], some(words)) => @add_command(:make_ready, limit, words)
+    (["make-safe" | "make-ready", ..], _) => fail Invalid {
+      message: "expected a time limit and a command, as in `make-safe 10s: ./line.sh stop`",
+    }
     else => fail Invalid {
       message: "expected `person NAME: ROLES`, `stage NAME: ROLES` or a time, as in `fresh-for 30s`",
     }
@@ -69,10 +111,22 @@ fn Draft.add_line(edit self, line: Str) {
 
 fn Draft.add_time(edit self, name: Str, value: Str) {
   if @times.has(name) { fail Invalid { message: "{name} is given twice" } }
-  if time.parse_duration(value) is some(duration) and duration > 0s {
-    @times[name] = duration
-  } else {
-    fail Invalid { message: "{name} has to be a length of time above zero, such as 30s" }
+  @times[name] = parse_time(name, value)
+}
+
+fn parse_time(name: Str, value: Str) -> Duration {
+  if time.parse_duration(value) is some(duration) and duration > 0s { return duration }
+  fail Invalid { message: "{name} has to be a length of time above zero, such as 30s" }
+}
+
+fn Draft.add_command(edit self, job: Job, limit: Str, command: Str) {
+  if @commands.has(job) { fail Invalid { message: "{job.title} is given twice" } }
+  words: List<Text> = command.words().map(word => copy word)
+  program = words.first() else fail Invalid { message: "expected a command after the colon" }
+  @commands[job] = LineCommand {
+    limit: parse_time("{job.title}'s limit", limit),
+    program,
+    arguments: words[1..],
   }
 }
 

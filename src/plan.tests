@@ -86,3 +86,26 @@ test "a plan is refused, or its stage needs every role as it was written" (marks
   parsed = parse(text + "stage spin: {roles.join(" ")} # a comment") catch _ { return }
   expect parsed.stages[0].roles == roles
 }
+
+test "a command is split into words, with no quoting, up to its comment" {
+  parsed = parse(times + one_stage + "make-ready 1m:up\nmake-safe 3s: ./safe\t'a b' c#1 d:2 # e#3")
+  expect parsed.make_safe
+    == LineCommand { limit: 3s, program: "./safe", arguments: ["'a", "b'", "c#1", "d:2"] }
+  expect parsed.make_ready == LineCommand { limit: 1m, program: "up", arguments: [] }
+}
+
+test "a command is given at most once, with a limit above zero" {
+  (start, job) = (times + one_stage, each("make-safe", "make-ready"))
+  expect complaint(start + "{job} {each("0s", "-1s", "3", "soon")}: ./line")
+    == "line 7: {job}'s limit has to be a length of time above zero, such as 30s"
+  expect complaint(start + job + each(": ./line", " 3s ./line", " 3s", "", " 3s 4s: ./line"))
+    .starts_with("line 7: expected a time limit and a command")
+  expect complaint(start + job + each(" 3s:", " 3s: # ./line"))
+    == "line 7: expected a command after the colon"
+  expect complaint(start + "{job} 3s: ./line\n".repeat(2)) == "line 8: {job} is given twice"
+}
+
+test "make-ready needs make-safe, but not the other way around" {
+  expect complaint(times + one_stage + "make-ready 5s: ./ready") == "make-ready needs make-safe"
+  expect parse(times + one_stage + "make-safe 3s: ./safe").make_ready is none
+}
