@@ -6,6 +6,7 @@ import system
 import unix
 import ./console
 import ./lookout
+import ./minder
 import ./plan { Job, Plan }
 import ./processes
 import ./runner { Outcome }
@@ -45,6 +46,8 @@ type Attended =
   | check(plan: cli.File)                 // read a plan, and list its stages
   | watchdog                              // only for run to start
   | lookout(keeper: processes.Pid)        // only for run to start
+  // only for run to start
+  | minder(folder: cli.File, stage: Text, micros: Int, program: Text, arguments: List<Text>)
 
 Attended is cli.Cli
 
@@ -133,6 +136,10 @@ fn main() -> u8 {
     }
     :lookout(keeper) => {
       lookout.look_out(keeper) catch e { return complain(run_failed, "{e}") }
+      0
+    }
+    :minder(folder, stage, micros, program, arguments) => {
+      minder.mind(exec.any_program(program, arguments), 1us * micros, stage, folder.path())
       0
     }
   }

@@ -498,7 +498,5 @@ fn Runner.wait(self) {
     tick
   }
 
-  if tasks.limit_waits(limit, () => Exec.wait_for_any(targets)) is :unknown {
-    _ = tasks.sleep(limit)
-  }
+  boot_clock.wait_for_any(targets, limit)
 }

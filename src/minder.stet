@@ -1,0 +1,73 @@
+// A process that runs make-safe or make-ready once, logs its output, and prints the verdict. So the
+// command keeps to its limit, and is judged fairly, even while the wrapper is stopped or stuck.
+import exec
+import io
+import json
+import net
+import sockets
+import tasks
+import unix
+import ./boot_clock { tick }
+import ./verdict { Verdict }
+
+pub fn mind(command: Command, limit: Duration, stage: Str, folder: Path) {
+  // A signal that's meant for the wrapper may come here too, as from `kill $(pidof main)`.
+  outcome = sockets.ignore_signals([:int, :term, :hup, :quit], () => {
+    run(command, limit, stage, "{folder}/commands.log")
+  })
+
+  Console.print(json.encode(outcome))
+}
+
+fn run(command: Command, limit: Duration, stage: Str, log: Path) -> Verdict {
+  options = exec.Start {
+    // If it wrote to the log itself, a full disk could make it fail before it had stopped the line.
+    output: :pipe,
+    error: :same_as_output,
+    env: [exec.Variable { name: "ATTENDED_STAGE", value: stage }],
+    group: :new_session,
+  }
+
+  :started(child) = exec.start(command, options) else return :failed(:cannot_run)
+  deadline = boot_clock.now() + limit
+  output = Exec.stream(child, :output) else panic("the output is a pipe")
+  while not Exec.has_ended(child) {
+    time_left = deadline - boot_clock.now()
+    if time_left <= 0s { return :failed(:timed_out) }  // Dropping the child kills it.
+
+    var targets: List<exec.Awaited> = [:child(child.id())]
+    if copy_output(output, log) { targets.push(:readable(output)) }
+    boot_clock.wait_for_any(targets, min(time_left, tick))
+  }
+
+  _ = copy_output(output, log)
+  match exec.wait_for_end(child) {
+    :exited(0) => :succeeded
+    :exited(code) => :failed(:exited(code))
+    :killed(signal) => :failed(:killed(signal))
+    :gone | :timed_out => :failed(:cannot_run)
+  }
+}
+
+// The most that a pipe can hold. Stopping there keeps a flood from delaying the time limit.
+const pipe_bytes = 1 << 20
+
+// Logs the output that has come, and returns whether there may be more.
+fn copy_output(output: net.ConnId, log: Path) -> Bool {
+  var bytes = List<u8>(), is_open = true
+  while is_open and bytes.size < pipe_bytes {
+    match Net.read_some(output, edit bytes, pipe_bytes) {
+      :ok(count) => if count == 0 { break }
+      :closed | :broken => is_open = false
+    }
+  }
+
+  add_to_log(log, bytes) catch _ {}  // The line matters more than the log.
+  is_open
+}
+
+// It waits for neither a lock nor a sync, nor for a named pipe's reader.
+fn add_to_log(log: Path, bytes: [u8]) {
+  if io.stat(log) is some(found) and found.kind is not :file { return }
+  if FileControl.open_append(:path(log), 0o666) is :ok(file) { _ = FileControl.append(file, bytes) }
+}
