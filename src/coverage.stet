@@ -86,8 +86,8 @@ pub fn Coverage.record(edit self, now: Duration, event: Event) {
       @take_over(now, posts)
     }
     :handed_over(posts) | :restarted(_, posts) => @take_over(now, posts)
-    :lapsed(_) => @end_shifts(now)
-    :requested(_) | :left(_) | :aging(_, _) | :expired(_) | :reply(_, _) => {}
+    :lapsed(_) | :ended => @end_shifts(now)
+    :requested(_) | :line(_) | :left(_) | :aging(_, _) | :expired(_) | :reply(_, _) => {}
   }
 }
 

@@ -1,5 +1,5 @@
 // Words what each person is told about their own prompts and answers.
-import ./report { length }
+import ./report { length, line_status }
 import ./session { Reply, Session }
 import ./stoppage { Stoppage }
 
@@ -11,6 +11,7 @@ pub fn text(run: Session, stoppage: Stoppage, person: Size, reply: Reply) -> Tex
     :unreadable => "refused: send CODE, restart CODE or leave\n" + prompt(run, stoppage, person)
     :not_paused => "not restarted: the script isn't paused\n"
     :may_not_restart => "not restarted: you have no role in stage {run.current_stage().name}\n"
+    :not_safe_yet => "not restarted: the line is still being made safe\n"
     :restart_short_of(roles) => {
       "not restarted: nobody is freshly confirmed as {roles.join(", ")}; try again once they are\n"
     }
@@ -39,6 +40,8 @@ fn prompt(run: Session, stoppage: Stoppage, person: Size) -> Text {
     if run.crew.first_where(post => post.person == person) is some(post) {
       parts.push("you are {post.role}")
     }
+  } else if run.line is some(state) {
+    parts.push(line_status(state))
   }
 
   lapse_after = run.plan.timing.lapse_after

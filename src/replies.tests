@@ -50,3 +50,12 @@ test "only a running stage's prompts mention a stoppage" {
   _ = prompt_at(edit run, 1m)
   expect text(run, stopped, 0, reply) == text(run, :clear, 0, reply)
 }
+
+test "a paused stage's prompts say whether the line is safe" {
+  var run = Session.new(plan.parse(plan_text + "\nmake-safe 3s: ./safe"), 0s)
+  _ = prompt_at(edit run, 0s)
+  _ = run.step(1s, :answer(0, :confirm(Code { serial: 1, digits: 42 })))
+  expect prompt_at(edit run, 1m).contains("restart CODE; the line is being made safe; you aren't")
+  _ = run.step(1m, :finished(:make_safe, :succeeded))
+  expect prompt_at(edit run, 1m).contains("restart CODE; the line is safe; you aren't")
+}

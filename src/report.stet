@@ -3,7 +3,7 @@ import time
 import ./coverage { Change, Coverage }
 import ./crew { Post }
 import ./plan { Plan }
-import ./session { Cause, Event }
+import ./session { Cause, Event, LineState }
 
 pub type Report {
   plan: Plan,
@@ -55,6 +55,8 @@ fn Report.event_line(self, now: Duration, event: Event) -> Text {
       action = if @plan.stages[@coverage.stage()].ends_on_lapse { "ended" } else { "paused" }
       @line(now, "LAPSE in stage {@stage_name()}: {explain(cause)}; the script is {action}")
     }
+    :line(state) => @line(now, line_status(state))
+    :ended => ""  // Its line waits for make-safe, and comes from `finish`.
     :left(person) => @line(now, "{@name(person)} left")
     :aging(person, time_left) => {
       @line(now, "warning: {@name(person)}'s confirmation runs out in {length(time_left)}")
@@ -104,6 +106,14 @@ fn explain(cause: Cause) -> Text {
     :suspended => "Ctrl-Z was pressed"
     :stalled => "the wrapper stalled, and its watchdog stepped in"
     :went_stale => "the crew's confirmations went stale before the script could go on"
+  }
+}
+
+pub fn line_status(state: LineState) -> Text {
+  match state {
+    :being_made_safe => "the line is being made safe"
+    :safe => "the line is safe"
+    :not_safe(reason) => "WARNING: the line may not be safe: {reason.describe()}"
   }
 }
 

@@ -1,10 +1,13 @@
 // Decides when the script may run. It knows nothing of pipes, processes or clocks, so its rules can
 // be proved. `step` is the only way to change a Session.
 import ./crew { Post, Staffing, is_crew }
-import ./plan { Plan, Stage }
+import ./plan { Job, Plan, Stage }
 import ./presence { Answer, Code, Presence }
+import ./verdict { Reason, Verdict }
 
 pub type Phase = waiting | running | paused | ended
+
+pub type LineState = being_made_safe | safe | not_safe(Reason)
 
 // People and stages are named by their positions in the plan.
 pub type Input =
@@ -13,6 +16,9 @@ pub type Input =
   | answer(person: Size, Answer)
   | request(stage: Size)
   | interrupt(Cause)
+  | finished(Job, Verdict)
+  // The run is over. That's clean if the script exited with 0, or was never launched.
+  | end(is_clean: Bool)
 
 pub type Cause = short_of(roles: List<Text>) | suspended | stalled | went_stale
 
@@ -22,6 +28,8 @@ pub type Event =
   | handed_over(crew: List<Post>)
   | lapsed(Cause)
   | restarted(person: Size, crew: List<Post>)
+  | line(LineState)
+  | ended
   | left(person: Size)
   | aging(person: Size, time_left: Duration)
   | expired(person: Size)
@@ -34,6 +42,7 @@ pub type Reply =
   | unreadable
   | not_paused
   | may_not_restart
+  | not_safe_yet
   | restart_short_of(roles: List<Text>)
 
 pub type Session {
@@ -45,6 +54,8 @@ pub type Session {
   pub readonly crew: List<Post> = [],
   // The stage that's waiting for its crew. The current one stays in force meanwhile.
   pub readonly next_stage: Size? = 0,
+  // It's none while the line is left to the script, and so always if the plan has no make-safe.
+  pub readonly line: LineState? = none,
 }
 
 pub fn Session.new(take plan: Plan, now: Duration) -> Session {
@@ -77,8 +88,8 @@ pub spec fn Duty.after(self, event: Event) -> Duty {
   match event {
     :started(stage, posts) => Duty { stage, crew: posts, is_running: true }
     :handed_over(posts) | :restarted(_, posts) => Duty { ..self, crew: posts, is_running: true }
-    :lapsed(_) => Duty { ..self, is_running: false }
-    :requested(_) | :left(_) | :aging(_, _) | :expired(_) | :reply(_, _) => self
+    :lapsed(_) | :ended => Duty { ..self, is_running: false }
+    :requested(_) | :line(_) | :left(_) | :aging(_, _) | :expired(_) | :reply(_, _) => self
   }
 }
 
@@ -109,7 +120,7 @@ pub fn Session.step(edit self, now: Duration, input: Input) -> List<Event> {
 
   // Only a restart resumes a paused script. It has to answer an open prompt in time, and come from
   // someone who can fill one of the stage's roles.
-  claim if old @phase is :paused and @phase is not :paused {
+  claim if old @phase is :paused and @phase is not :paused | :ended {
     @phase is :running
       and input is :answer(person, :restart(code))
       and (old @people)[person].prompt is some(open)
@@ -119,10 +130,14 @@ pub fn Session.step(edit self, now: Duration, input: Input) -> List<Event> {
   }
 
   claim if old @phase is :ended { @phase is :ended }
-  claim if old @phase is :waiting { @phase is :waiting | :running }
+  claim if old @phase is :waiting { @phase is :waiting | :running or input is :end(_) }
+  claim if input is :end(_) { @phase is :ended }
+  claim if old @phase is :paused and @phase is :ended {
+    input is :end(_) | :finished(:make_safe, :failed(_))
+  }
 
   // A lapse ends the script if its stage says so, and otherwise pauses it.
-  claim if old @phase is :running and @phase is not :running {
+  claim if old @phase is :running and @phase is not :running and input is not :end(_) {
     if @plan.stages[old @stage].ends_on_lapse { @phase is :ended } else { @phase is :paused }
   }
 
@@ -147,7 +162,7 @@ pub fn Session.step(edit self, now: Duration, input: Input) -> List<Event> {
 
   // A crew that's still confirming is never halted, unless one of them leaves or it's interrupted.
   claim if old @phase is :running and @phase is not :running {
-    input is :interrupt(_)
+    input is :interrupt(_) | :end(_)
       or (input is :answer(person, :leave) and any post in old @crew { post.person == person })
       or not Session { ..old self, now }.is_covered(@plan.timing.lapse_after)
   }
@@ -194,6 +209,7 @@ pub fn Session.step(edit self, now: Duration, input: Input) -> List<Event> {
 
   // The time comes first, so that an answer that's too late can't hide a lapse.
   var events = @warnings_until(now)
+  was_being_made_safe = @line == :being_made_safe
   @now = now
   @keep_covered(edit events)
 
@@ -216,6 +232,12 @@ pub fn Session.step(edit self, now: Duration, input: Input) -> List<Event> {
     :answer(person, :unreadable) => events.push(:reply(person, :unreadable))
     :request(stage) => @request(stage, edit events)
     :interrupt(cause) => if @phase is :running { @lapse(cause, edit events) }
+    :finished(:make_safe, outcome) => if was_being_made_safe { @made_safe(outcome, edit events) }
+    :finished(:make_ready, _) => {}
+    :end(is_clean) => {
+      @end(edit events)
+      if @line is none and not is_clean { @make_safe(edit events) }
+    }
   }
 
   @start_next_stage(edit events)
@@ -333,8 +355,14 @@ fn Session.keep_covered(edit self, edit events: List<Event>) {
 // Nothing that was answered or shown before a lapse counts after it.
 fn Session.lapse(edit self, cause: Cause, edit events: List<Event>) {
   claim if @current_stage().ends_on_lapse { @phase is :ended } else { @phase is :paused }
-  claim self == Session { ..old self, phase: @phase, people: @people }
-  claim events == old events + [:lapsed(cause)]
+  claim self == Session { ..old self, phase: @phase, people: @people, line: @line }
+  claim if @plan.make_safe is none {
+    @line == old @line and events == old events + [:lapsed(cause)]
+  } else {
+    @line == :being_made_safe
+      and events == old events + [:lapsed(cause)] + [:line(:being_made_safe)]
+  }
+
   claim @people.size == old @people.size and every index, person in @people {
     person.confirmed is none and person.prompt is none and every code: Code {
       if (old @people)[index].is_spent(code) { person.is_spent(code) }
@@ -344,6 +372,33 @@ fn Session.lapse(edit self, cause: Cause, edit events: List<Event>) {
   @phase = if @current_stage().ends_on_lapse { :ended } else { :paused }
   for edit person in @people { person.reset() }
   events.push(:lapsed(cause))
+  @make_safe(edit events)
+}
+
+// Nobody has to attend after this, so no confirmation is left to draw a warning.
+fn Session.end(edit self, edit events: List<Event>) {
+  @phase = :ended
+  for edit person in @people { person.reset() }
+  events.push(:ended)
+}
+
+fn Session.make_safe(edit self, edit events: List<Event>) {
+  if @plan.make_safe is not none { @set_line(:being_made_safe, edit events) }
+}
+
+fn Session.made_safe(edit self, outcome: Verdict, edit events: List<Event>) {
+  match outcome {
+    :succeeded => @set_line(:safe, edit events)
+    :failed(reason) => {
+      @set_line(:not_safe(reason), edit events)
+      @end(edit events)
+    }
+  }
+}
+
+fn Session.set_line(edit self, state: LineState, edit events: List<Event>) {
+  @line = state
+  events.push(:line(state))
 }
 
 fn Session.confirm(edit self, person: Size, code: Code, edit events: List<Event>) -> Bool {
@@ -357,10 +412,11 @@ fn Session.restart(edit self, person: Size) -> Event {
   claim self == old self
     or (old @phase is :paused
       and (any role in @plan.people[person].roles { @current_stage().roles.has(role) })
-      and self == Session { ..old self, phase: :running, crew: @crew }
+      and self == Session { ..old self, phase: :running, crew: @crew, line: none }
       and @is_covered(@plan.timing.fresh_for))
 
   if @phase is not :paused { return :reply(person, :not_paused) }
+  if @line == :being_made_safe { return :reply(person, :not_safe_yet) }
   if not @plan.people[person].roles.any(role => @current_stage().roles.has(role)) {
     return :reply(person, :may_not_restart)
   }
@@ -370,6 +426,7 @@ fn Session.restart(edit self, person: Size) -> Event {
     :complete(found) => {
       @phase = :running
       @crew = found
+      @line = none
       :restarted(person, found)
     }
   }

@@ -20,7 +20,9 @@ const overspeed: Size = 2
 fn operator(person: Size) -> Post { Post { role: "operator", person } }
 fn safety(person: Size) -> Post { Post { role: "safety", person } }
 
-fn new_session() -> Session { Session.new(plan.parse(plan_text), 0s) }
+const make_safe = "\nmake-safe 3s: ./safe"
+
+fn new_session(commands: Str = "") -> Session { Session.new(plan.parse(plan_text + commands), 0s) }
 
 // Shows the person a new prompt, and returns its code.
 fn Session.ask(edit self, person: Size, now: Duration) -> Code {
@@ -34,8 +36,8 @@ fn Session.attend(edit self, person: Size, now: Duration) -> List<Event> {
 }
 
 // Bo is the operator of warm-up, and confirmed at 0s.
-fn warming_up() -> Session {
-  var session = new_session()
+fn warming_up(commands: Str = "") -> Session {
+  var session = new_session(commands)
   _ = session.attend(bo, 0s)
   session
 }
@@ -197,6 +199,41 @@ test "each confirmation gets one warning as it ages, and one when it runs out" {
   _ = session.attend(bo, 50s)
   expect session.step(100s, :tick) == [:aging(bo, 10s)]
   expect session.step(110s, :tick) == [:expired(bo), :lapsed(:short_of(["operator"]))]
+}
+
+test "a restart is refused, and forgotten, while the line is being made safe" {
+  var session = warming_up(make_safe)
+  expect session.step(1s, :interrupt(:suspended)) == [:lapsed(:suspended), :line(:being_made_safe)]
+  expect session.ask_to_restart(bo, 2s) == [:reply(bo, :confirmed), :reply(bo, :not_safe_yet)]
+  expect session.step(3s, :finished(:make_safe, :succeeded)) == [:line(:safe)]
+  expect session.phase is :paused
+  _ = session.ask_to_restart(bo, 4s)
+  expect session.phase is :running and session.line is none
+}
+
+test "a make-safe that finished before a lapse doesn't count for it" {
+  var session = warming_up(make_safe)
+  _ = session.step(1m, :finished(:make_safe, :succeeded))
+  expect session.line == :being_made_safe
+}
+
+test "a make-safe that fails ends the run, and isn't tried again" {
+  var session = warming_up(make_safe)
+  _ = session.step(1m, :tick)
+  expect session.step(1m, :finished(:make_safe, :failed(:timed_out)))
+    == [:line(:not_safe(:timed_out)), :ended]
+  expect session.phase is :ended and session.step(1m, :end(false)) == [:ended]
+}
+
+test "an end that isn't clean makes the line safe, unless this pause has" {
+  var clean = warming_up(make_safe)
+  var cut_short = warming_up(make_safe)
+  var paused = warming_up(make_safe)
+  expect clean.step(1s, :end(true)) == [:ended]
+  expect cut_short.step(1s, :end(false)) == [:ended, :line(:being_made_safe)]
+  _ = paused.step(1m, :tick)
+  _ = paused.step(1m, each(Input.tick, :finished(:make_safe, :succeeded)))
+  expect paused.step(1m, :end(false)) == [:ended]
 }
 
 // The rest of this file compares a Session with a slow model of the test's plan.
