@@ -30,7 +30,7 @@ claim before Script.grant(_, _) { runner.has_fresh_crew() or runner.stays_in_its
 
 // There's no other way to continue it.
 claim never uses ProcessControl.signal except [ProcessControl.signal_exact]
-claim never uses Exec.signal except [Script.pause, Script.kill]
+claim never uses Exec.signal except [Script.pause, script.kill_tree]
 
 // It's granted only the stage that's in force, and only if that's the one that it last asked for.
 claim before Script.grant(_, name) {
@@ -90,7 +90,7 @@ fn exit_code(outcome: Outcome) -> u8 {
     :lapsed => ended_by_lapse
     :signaled(signal) => signal.exit_code()
     :cannot_start(_) => cannot_start
-    :unknown_stage(_) | :broken(_) => run_failed
+    :make_safe_failed | :unknown_stage(_) | :broken(_) => run_failed
   }
 }
 
@@ -100,6 +100,13 @@ fn run_script(plan_path: Path, folder: Path, command: Command) -> u8 {
   // Nobody should have to turn up and confirm, only to learn that the script's name was mistyped.
   exec.check_exists(command) catch e {
     return complain(cannot_start, Outcome.cannot_start("{e}").describe())
+  }
+
+  for job in Job.all {
+    given = checked.command(job) else continue
+    exec.check_exists(exec.any_program(given.program, given.arguments)) catch e {
+      return complain(cannot_start, "{job.title} can't be run: {e}")
+    }
   }
 
   outcome = {

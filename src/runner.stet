@@ -1,4 +1,6 @@
 // The event loop. It tells the Session what has happened, and makes the script do as it decides.
+part tending
+
 import error
 import exec
 import io
@@ -9,9 +11,10 @@ import unix
 import ./boot_clock { tick }
 import ./coverage { Coverage }
 import ./desk { Desk }
+import ./errand { Errand }
 import ./lines { Line }
 import ./lookout { Lookout }
-import ./plan { Plan, Stage }
+import ./plan { Job, Plan, Stage }
 import ./presence
 import ./processes
 import ./replies
@@ -35,6 +38,7 @@ pub type Outcome =
   | exited(Int)
   | killed(Int)
   | lapsed
+  | make_safe_failed
   | unknown_stage(Text)
   | signaled(unix.SignalKind)
   | cannot_start(Text)
@@ -45,6 +49,7 @@ pub fn Outcome.describe(self) -> Text {
     :exited(code) => "the script exited with code {code}"
     :killed(signal) => "the script was killed by signal {signal}"
     :lapsed => "the script was ended by a lapse"
+    :make_safe_failed => "make-safe failed"
     :unknown_stage(name) => "the script asked for a stage that isn't in the plan: {name}"
     :signaled(signal) => "stopped by signal {signal.number}"
     :cannot_start(reason) => "the script can't be run: {reason}"
@@ -55,6 +60,7 @@ pub fn Outcome.describe(self) -> Text {
 type Runner {
   session: Session,
   report: Report,
+  folder: Path,
   report_path: Path,
   // Lines of the report that have yet to be written.
   news: Text = "",
@@ -65,6 +71,11 @@ type Runner {
   script: Script? = none,
   watchdog: Watchdog? = none,
   lookout: Lookout = Lookout.new(),
+  // There's room for just one, so make-safe and make-ready can't overlap.
+  errand: Errand? = none,
+  // Whether a process has outlived its kill. It may still move the line, so nothing more is
+  // started.
+  has_survivors: Bool = false,
   // The stage that the script is waiting to be granted.
   asked: Size? = none,
   // The stage that the script is in. The session's is ahead of it until the grant has been sent.
@@ -141,6 +152,7 @@ pub fn run(plan: Plan, folder: Path, command: Command, signals: sockets.SignalQu
   var runner = Runner {
     session: Session.new(plan, now),
     report: Report.new(plan, Clock.now() - now),
+    folder,
     report_path: "{folder}/report.txt",
     desks: plan.people.map(person => Desk.open(folder, person.name)),
     screen: Screen.open(),
@@ -159,7 +171,7 @@ pub fn run(plan: Plan, folder: Path, command: Command, signals: sockets.SignalQu
   }
 
   runner.finish(outcome)
-  outcome
+  if runner.session.line is some(:not_safe(_)) { :make_safe_failed } else { outcome }
 }
 
 fn Runner.finish(edit self, outcome: Outcome) {
@@ -173,15 +185,18 @@ fn Runner.finish(edit self, outcome: Outcome) {
   now = boot_clock.now()
   has_survivors = @script is some(started) and not started.kill()
 
+  // A launch begins with the watchdog, and may fail after the script has begun to run.
+  was_launched = @watchdog is not none and outcome is not :cannot_start(_)
+
   // The watchdog goes too, since the keeper's pid may now pass to another process.
   has_stalled = @has_stalled() catch _ { false }
   (@script, @watchdog) = (none, none)
   _ = @decide(now, if has_stalled { :interrupt(:stalled) } else { :tick })
-  if has_survivors {
-    @news += @report.line(now, "WARNING: some of the script's processes may still be running")
-  }
+  if has_survivors { @warn_of_survivors("the script") }
+  _ = @decide(now, :end(is_clean: outcome is :exited(0) or not was_launched))
+  @wait_for_make_safe()
 
-  rest = "{@news}{@report.finish(now, outcome.describe())}\n"
+  rest = "{@news}{@report.finish(@session.now, outcome.describe())}\n"
   @announce(rest) catch e {
     @screen.show(rest)
     @screen.send_rest()
@@ -232,6 +247,7 @@ fn Runner.supervise(edit self, command: Command, signals: sockets.SignalQueue) -
     @lookout.receive()
     if @has_stalled() { @step(:interrupt(:stalled)) }
 
+    @hear_verdict()
     @hear_people()
     if @next_request() is some(line) {
       name = stage_name(line)
@@ -241,7 +257,10 @@ fn Runner.supervise(edit self, command: Command, signals: sockets.SignalQueue) -
     }
 
     @step(:tick)
-    if @session.phase is :ended { return :lapsed }
+    if @session.phase is :ended {
+      return if @session.current_stage().ends_on_lapse { :lapsed } else { :make_safe_failed }
+    }
+
     if @script_outcome() is some(outcome) { return outcome }
 
     // A write may be slow, so listen again before acting on what was decided before it.
@@ -321,6 +340,7 @@ fn Runner.step(edit self, input: Input) {
   if @session.phase is not :running and edit @script is some(started) { started.pause(now) }
   @update_watchdog()
   if @session.phase is not :running { @lookout = Lookout.new() }
+  @start_making_safe()
   prove @is_guarded()
 
   @publish(events)

@@ -106,13 +106,15 @@ pub fn Script.resume(edit self) {
   if @last_stopped.take() is not none and @keeper is some(root) { processes.continue_below(root) }
 }
 
+pub fn Script.kill(self) -> Bool { kill_tree(@child, @bystanders) }
+
 // Returns whether all its processes were seen to end. There's no grace period, since a cleanup
 // handler would run with nobody watching.
-pub fn Script.kill(self) -> Bool {
-  has_ended = exec.stop(@child, :kill, 0s) is not :timed_out
+pub fn kill_tree(child: exec.Child, bystanders: [Int]) -> Bool {
+  has_ended = exec.stop(child, :kill, 0s) is not :timed_out
   deadline = boot_clock.now() + time_to_die
   while Exec.adopted() is :ok(adopted) and boot_clock.now() < deadline {
-    strays = adopted.filter(pid => not @bystanders.has(pid))
+    strays = adopted.filter(pid => not bystanders.has(pid))
     if strays.is_empty() { return has_ended }
     for pid in strays { _ = Exec.signal_adopted(pid, :kill) }
     _ = tasks.sleep(1ms)

@@ -1,0 +1,59 @@
+// One run of make-safe or make-ready, as the wrapper sees it. The work is a minder process's.
+import exec { any_argument }
+import json
+import ./boot_clock
+import ./plan { Job, LineCommand }
+import ./script
+import ./verdict { Verdict }
+
+// How long after the command's limit the wrapper gives up on a minder that has got stuck.
+const margin = 1s
+
+type Minder { child: exec.Child, bystanders: List<Int>, overdue_at: Duration }
+
+// It has no minder if that couldn't be started.
+pub type Errand { pub readonly job: Job, minder: Minder? }
+
+pub fn Errand.start(job: Job, command: LineCommand, stage: Str, folder: Path) -> Errand {
+  claim succeeds and result.job == job
+
+  Errand { job, minder: start_minder(command, stage, folder) }
+}
+
+fn start_minder(command: LineCommand, stage: Str, folder: Path) -> Minder? {
+  :done = Exec.adopt_orphans() else return none
+  :ok(bystanders) = Exec.adopted() else return none
+  operands: List<Text> = [stage, "{command.limit.micros()}"] + command.words()
+
+  // Whatever the command starts is killed when the minder ends, or when this program does.
+  options = exec.Start { output: :pipe, group: :tree(0s) }
+  :started(child) = exec.start(
+    "/proc/self/exe minder -- {any_argument(folder)} {any_argument(operands)}",
+    options,
+  ) else return none
+
+  Minder { child, bystanders, overdue_at: boot_clock.now() + command.limit + margin }
+}
+
+// Returns none while the command is still at work.
+pub fn Errand.verdict(self) -> Verdict? {
+  minder = @minder else return :failed(:cannot_run)
+  is_overdue = boot_clock.now() >= minder.overdue_at
+  if not Exec.has_ended(minder.child) {
+    return if is_overdue { :failed(:timed_out) } else { none }
+  }
+
+  var printed = List<u8>()
+  output = Exec.stream(minder.child, :output) else panic("the output is a pipe")
+  _ = Net.read_some(output, edit printed, 4096)
+  if json.try_decode<Verdict>(printed.utf8_lossy()) is some(found) { return found }
+  :failed(
+    if exec.wait_for_end(minder.child) is :killed(signal) { :killed(signal) } else { :cannot_run }
+  )
+}
+
+// Returns whether all its processes were seen to end.
+pub fn Errand.kill(self) -> Bool {
+  minder = @minder else return true
+  script.kill_tree(minder.child, minder.bystanders)
+}

@@ -1,0 +1,78 @@
+"""A plan with make-safe and make-ready. They and the script all note their work in one file."""
+import itertools
+import re
+from datetime import datetime
+from rig import Person, Run, eventually, read, write
+
+TIMES = "prompt-every 1m\nfresh-for 2m\nwarn-after 4m\nlapse-after 5m\n"
+BRIEF = "prompt-every 1s\nfresh-for 1s\nwarn-after 1500ms\nlapse-after 2s\n"
+CAST = """
+person ann: operator
+person bo: operator
+stage a: operator
+stage b ends-on-lapse: operator
+"""
+COMMANDS = "make-safe 3s: ./safe\nmake-ready 5s: ./ready\n"
+
+# `note NAME SECONDS` works for that long.
+NOTE = """#!/bin/sh
+note() { timeout "$2" sh -c 'while :; do echo $0 >> notes; sleep 0.02; done' "$1" || true; }
+"""
+
+
+def begin(script="note script 100", safe="note safe 1", ready="note ready 1", times=TIMES,
+          commands=COMMANDS, **options):
+    for name, body in [("safe", safe), ("ready", ready)]:
+        write(name, f'{NOTE}echo "{name} $ATTENDED_STAGE"\n{body}\n', 0o755)
+    return Run(times + CAST + commands, NOTE + script, **options), Person("ann")
+
+
+def start_working(**options):
+    run, ann = begin(**options)
+    ann.confirm()
+    eventually("the script", turns)
+    return run, ann
+
+
+def turns():
+    """Who has worked, in order. Two that overlap take many turns."""
+    return [name for name, _ in itertools.groupby(read("notes").split())]
+
+
+def expect_turns(names, **options):
+    eventually(names, lambda: len(turns()) >= len(names.split()), **options)
+    assert turns() == names.split(), turns()
+
+
+def logged():
+    return read("run/commands.log").splitlines()
+
+
+def events(run):
+    return re.findall(r"^\S+Z  (.*)", run.report(), re.MULTILINE)
+
+
+def expect_last_events(run, *wanted):
+    assert events(run)[-len(wanted):] == list(wanted), run.report()
+
+
+def time_of(run, event):
+    return seconds(re.search(rf"^(\S+)Z  {event}", run.report(), re.MULTILINE)[1])
+
+
+def shifts(run):
+    spans = re.findall(r"(\S+)Z to (\S+)Z", run.report())
+    return [(seconds(start), seconds(end)) for start, end in spans]
+
+
+def seconds(date):
+    return datetime.fromisoformat(date + "+00:00").timestamp()
+
+
+def are_gone(pid_file):
+    pids = read(pid_file).split()
+    return pids and not any(read(f"/proc/{pid}/cmdline") for pid in pids)
+
+
+def parent_of(pid):
+    return int(read(f"/proc/{pid}/stat").rpartition(")")[2].split()[1])
