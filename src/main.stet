@@ -1,6 +1,7 @@
 import cli
 import exec
 import io
+import printf
 import sockets
 import system
 import unix
@@ -10,6 +11,7 @@ import ./minder
 import ./plan { Job, Plan }
 import ./processes
 import ./runner { Outcome }
+import ./screen { Screen }
 import ./script { Script }
 import ./session { Session }
 import ./watchdog
@@ -119,7 +121,11 @@ fn run_script(plan_path: Path, folder: Path, command: Command) -> u8 {
       runner.run(checked, folder, command, signals)
     })
   } catch e {
-    return complain(run_failed, "{e}")
+    // `complain` would wait forever for a console that nobody reads.
+    var screen = Screen.open()
+    screen.show("attended: {printf.replace_control_chars("{e}")}\n")
+    screen.send_rest()
+    return run_failed
   }
 
   if outcome is :signaled(signal) { Signals.exit_with_signal(signal) }

@@ -32,6 +32,9 @@ const time_to_act = 500ms
 // since a watchdog that steps in needlessly may undo a restart.
 const time_to_stop_again = 1500ms
 
+// How long something else may hold the report's lock before the run fails.
+const time_to_lock = 5s
+
 const stop_warning = "warning: part of the script is stopped; it may have tried to use the terminal"
 
 pub type Outcome =
@@ -64,6 +67,8 @@ type Runner {
   report_path: Path,
   // Lines of the report that have yet to be written.
   news: Text = "",
+  // When they first found the report locked.
+  locked_out_at: Duration? = none,
   // Warnings that everyone has been shown, and that the report has yet to take.
   unfiled: Text = "",
   desks: List<Desk>,
@@ -210,7 +215,7 @@ fn Runner.supervise(edit self, command: Command, signals: sockets.SignalQueue) -
   proved require @asked is none and @entered == 0
 
   // The script is guarded before anything that could take long, and one that's ended isn't kept.
-  claim before Runner.announce(runner, _) { runner.is_guarded() }
+  claim before Runner.announce(runner, _, _) { runner.is_guarded() }
   claim before Runner.wait(runner) { runner.is_guarded() and runner.session.phase is not :ended }
 
   // The script is let go only once the news is in the report, and whatever came during that write,
@@ -265,6 +270,11 @@ fn Runner.supervise(edit self, command: Command, signals: sockets.SignalQueue) -
 
     // A write may be slow, so listen again before acting on what was decided before it.
     if @has_written { continue }
+    if not @news.is_empty() {
+      _ = tasks.sleep(tick)
+      continue
+    }
+
     if @session.phase is :running {
       if @is_too_late_to_start() {
         @step(:interrupt(:went_stale))
@@ -286,7 +296,7 @@ fn Runner.has_stalled(self) -> Bool { @watchdog is some(watching) and watching.h
 fn Runner.hear_people(edit self) {
   claim if succeeds { @desks.is_empty() or Desk.receive called }
   claim @session.plan == old @session.plan and @asked == old @asked and @entered == old @entered
-  claim @has_written or (not old @has_written and io.append_lines never called)
+  claim @has_written or (not old @has_written and io.append_lines never returned _)
 
   for person in 0..@desks.size {
     for answer in @desks[person].receive() { @step(:answer(person, answer)) }
@@ -319,9 +329,10 @@ fn Runner.script_outcome(self) -> Outcome? {
 
 fn Runner.step(edit self, input: Input) {
   claim if succeeds { @is_guarded() and processes.stop_below never failed }
-  claim if succeeds { @is_current() and @news.is_empty() }
+  claim if succeeds { @is_current() }
+  claim if succeeds and @session.plan.make_safe is none { @news.is_empty() }
   claim @session.plan == old @session.plan and @asked == old @asked and @entered == old @entered
-  claim @has_written or (not old @has_written and io.append_lines never called)
+  claim @has_written or (not old @has_written and io.append_lines never returned _)
 
   // A pause is never taken for a stop, and after it the warning can come again.
   claim if succeeds and @session.phase is not :running { @lookout.is_off_duty() }
@@ -473,6 +484,7 @@ fn Runner.publish(edit self, events: [Event]) {
   claim identical(self, Runner {
     ..old self,
     news: @news,
+    locked_out_at: @locked_out_at,
     unfiled: @unfiled,
     has_written: @has_written,
     screen: @screen,
@@ -481,16 +493,24 @@ fn Runner.publish(edit self, events: [Event]) {
   // Lines are kept until they're in the report.
   claim @news == old @news or io.append_lines returned _
 
-  if not @news.is_empty() {
-    @has_written = true
-    @announce(@news)
-    @news.clear()
-  }
-
+  if not @news.is_empty() { @file_news() }
   for event in events {
     if event is :reply(person, reply) { @reply(person, reply) }
     if event is :aging(person, _) { @reply(person, :prompt) }
   }
+}
+
+fn Runner.file_news(edit self) {
+  // Make-safe may fall due at any moment, so then the loop tries again in place of waiting here.
+  can_wait = @session.plan.make_safe is none
+  @announce(@news, wait: if can_wait { time_to_lock } else { 0s }) catch e {
+    since = @locked_out_at else @session.now
+    if can_wait or e.reason is not :busy or @session.now - since >= time_to_lock { fail e }
+    @locked_out_at = since
+    return
+  }
+
+  (@news, @locked_out_at, @has_written) = ("", none, true)
 }
 
 fn Runner.reply(self, person: Size, reply: session.Reply) {
@@ -498,8 +518,8 @@ fn Runner.reply(self, person: Size, reply: session.Reply) {
 }
 
 // Puts lines in the report, and once they're on the disk, shows them to everyone.
-fn Runner.announce(edit self, news: Str) {
-  io.append_lines(@report_path, "{@unfiled}{news}", wait: 5s)
+fn Runner.announce(edit self, news: Str, wait: Duration = time_to_lock) {
+  io.append_lines(@report_path, "{@unfiled}{news}", wait: wait)
   @unfiled.clear()
   @show(news)
 }

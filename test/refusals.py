@@ -7,6 +7,7 @@ import platform
 import signal
 import struct
 import subprocess
+from line_rig import expect_last_events, logged, start_working
 from rig import LONG, PRELUDE, Person, Run, expect_still, expect_working, read, run_tests, write
 
 PR_SET_NO_NEW_PRIVS, PR_SET_SECCOMP, SECCOMP_MODE_FILTER = 38, 22, 2
@@ -74,6 +75,26 @@ def test_the_report_says_if_a_process_could_not_be_killed():
         expect_working("out")
         bo.hear("WARNING: some of the script's processes may still be running")
         assert "may still be running" in run.report()
+    finally:
+        os.kill(int(read("pid")), signal.SIGKILL)
+
+
+def test_the_line_is_made_safe_once_a_script_that_cannot_be_paused_is_dead():
+    run, ann = start_working(preexec_fn=refuse_stops, safe="cp notes before; sleep 0.5")
+    ann.send("leave")
+    run.expect_exit(125)
+    assert "the line is safe" in run.report() and read("notes") == read("before")
+
+
+def test_make_safe_does_not_run_beside_a_script_that_cannot_be_killed():
+    write("worker", PRELUDE + 'echo $$ > pid; echo script > notes; work out\n', 0o755)
+    run, _ = start_working(script="setsid ./worker & wait", preexec_fn=refuse_kills)
+    try:
+        run.process.terminate()
+        run.expect_exit(125)
+        assert logged() == []
+        expect_last_events(run, "WARNING: the line may not be safe: can't be run",
+                           "run ended: stopped by signal 15")
     finally:
         os.kill(int(read("pid")), signal.SIGKILL)
 

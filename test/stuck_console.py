@@ -42,6 +42,16 @@ def test_a_signal_ends_the_run_while_nobody_reads_its_pipe():
     assert "stopped by signal 15" in run.report()
 
 
+def test_a_run_whose_report_is_broken_ends_while_nobody_reads_its_pipe():
+    _unread, console = os.pipe()
+    run, bo = start_then_block(console, clog)
+    bo.hear("ann left")
+    os.remove("run/report.txt")
+    os.mkdir("run/report.txt")
+    bo.send("leave")
+    run.expect_exit(125)
+
+
 def test_a_console_that_is_a_file_gets_both_the_report_and_the_scripts_errors():
     run = Run(LONG, "echo 1st >&2; stage overspeed; echo 2nd >&2")
     Person("bo").confirm()
