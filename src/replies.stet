@@ -12,6 +12,7 @@ pub fn text(run: Session, stoppage: Stoppage, person: Size, reply: Reply) -> Tex
     :not_paused => "not restarted: the script isn't paused\n"
     :may_not_restart => "not restarted: you have no role in stage {run.current_stage().name}\n"
     :not_safe_yet => "not restarted: the line is still being made safe\n"
+    :already_restarting => "not restarted: stage {run.current_stage().name} is already restarting\n"
     :restart_short_of(roles) => {
       "not restarted: nobody is freshly confirmed as {roles.join(", ")}; try again once they are\n"
     }
@@ -32,10 +33,11 @@ fn prompt(run: Session, stoppage: Stoppage, person: Size) -> Text {
     :running if stoppage is :clear => "stage {stage} is running"
     :running => "stage {stage} is running, but part of the script is stopped"
     :paused => "stage {stage} is PAUSED until someone sends: restart CODE"
+    :restarting => "stage {stage} is restarting"
     :ended => "stage {stage} has ended"
   })
 
-  if run.phase is :running {
+  if run.phase.is_attended {
     if run.next_stage is some(next) { parts.push("{run.plan.stages[next].name} is waiting") }
     if run.crew.first_where(post => post.person == person) is some(post) {
       parts.push("you are {post.role}")

@@ -51,11 +51,17 @@ test "only a running stage's prompts mention a stoppage" {
   expect text(run, stopped, 0, reply) == text(run, :clear, 0, reply)
 }
 
-test "a paused stage's prompts say whether the line is safe" {
-  var run = Session.new(plan.parse(plan_text + "\nmake-safe 3s: ./safe"), 0s)
+test "prompts follow the line from a lapse until the script goes on" {
+  var run =
+    Session.new(plan.parse(plan_text + "\nmake-safe 3s: ./safe\nmake-ready 5s: ./ready"), 0s)
   _ = prompt_at(edit run, 0s)
   _ = run.step(1s, :answer(0, :confirm(Code { serial: 1, digits: 42 })))
   expect prompt_at(edit run, 1m).contains("restart CODE; the line is being made safe; you aren't")
   _ = run.step(1m, :finished(:make_safe, :succeeded))
   expect prompt_at(edit run, 1m).contains("restart CODE; the line is safe; you aren't")
+  _ = run.step(1m, :answer(0, :restart(Code { serial: 3, digits: 42 })))
+  expect prompt_at(edit run, 1m).contains("(stage warm-up is restarting; you are operator; your")
+  _ = run.step(1m, :finished(:make_ready, :succeeded))
+  _ = run.step(1m, :caught_up)
+  expect prompt_at(edit run, 1m).contains("(stage warm-up is running; you are operator; your")
 }

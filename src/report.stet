@@ -106,6 +106,7 @@ fn explain(cause: Cause) -> Text {
     :suspended => "Ctrl-Z was pressed"
     :stalled => "the wrapper stalled, and its watchdog stepped in"
     :went_stale => "the crew's confirmations went stale before the script could go on"
+    :not_ready(reason) => "make-ready failed ({reason.describe()})"
   }
 }
 
@@ -114,6 +115,8 @@ pub fn line_status(state: LineState) -> Text {
     :being_made_safe => "the line is being made safe"
     :safe => "the line is safe"
     :not_safe(reason) => "WARNING: the line may not be safe: {reason.describe()}"
+    :being_made_ready => "the line is being made ready"
+    :ready => "the line is ready"
   }
 }
 

@@ -5,13 +5,22 @@ import ./plan { Job, Plan, Stage }
 import ./presence { Answer, Code, Presence }
 import ./verdict { Reason, Verdict }
 
-pub type Phase = waiting | running | paused | ended
+// While a stage is restarting its script is still paused, but the line may move.
+pub table Phase | is_attended: Bool {
+  waiting       | false
+  running       | true
+  paused        | false
+  restarting    | true
+  ended         | false
+}
 
-pub type LineState = being_made_safe | safe | not_safe(Reason)
+pub type LineState = being_made_safe | safe | not_safe(Reason) | being_made_ready | ready
 
 // People and stages are named by their positions in the plan.
 pub type Input =
   | tick
+  // Like a tick, but every event so far is in the report.
+  | caught_up
   | prompt(person: Size, digits: Int)
   | answer(person: Size, Answer)
   | request(stage: Size)
@@ -20,7 +29,7 @@ pub type Input =
   // The run is over. That's clean if the script exited with 0, or was never launched.
   | end(is_clean: Bool)
 
-pub type Cause = short_of(roles: List<Text>) | suspended | stalled | went_stale
+pub type Cause = short_of(roles: List<Text>) | suspended | stalled | went_stale | not_ready(Reason)
 
 pub type Event =
   | requested(stage: Size)
@@ -43,6 +52,7 @@ pub type Reply =
   | not_paused
   | may_not_restart
   | not_safe_yet
+  | already_restarting
   | restart_short_of(roles: List<Text>)
 
 pub type Session {
@@ -80,7 +90,7 @@ spec fn Session.is_covered(self, age: Duration) -> Bool {
 pub spec data Duty { stage: Size, crew: List<Post>, is_running: Bool }
 
 pub spec fn Session.duty(self) -> Duty {
-  Duty { stage: @stage, crew: @crew, is_running: @phase is :running }
+  Duty { stage: @stage, crew: @crew, is_running: @phase.is_attended }
 }
 
 // What an event tells its reader.
@@ -103,8 +113,8 @@ pub fn Session.step(edit self, now: Duration, input: Input) -> List<Event> {
   require now >= @now
   claim @now == now and @plan == old @plan
 
-  // The script runs only while its stage is covered.
-  claim if @phase is :running { @is_covered(@plan.timing.lapse_after) }
+  // The script and make-ready run only while their stage is covered.
+  claim if @phase.is_attended { @is_covered(@plan.timing.lapse_after) }
 
   // A stage starts only when its whole crew is fresh.
   claim if @phase is :running and (old @phase is not :running or @stage != old @stage) {
@@ -121,7 +131,7 @@ pub fn Session.step(edit self, now: Duration, input: Input) -> List<Event> {
   // Only a restart resumes a paused script. It has to answer an open prompt in time, and come from
   // someone who can fill one of the stage's roles.
   claim if old @phase is :paused and @phase is not :paused | :ended {
-    @phase is :running
+    @phase.is_attended
       and input is :answer(person, :restart(code))
       and (old @people)[person].prompt is some(open)
       and open.code == code
@@ -131,18 +141,19 @@ pub fn Session.step(edit self, now: Duration, input: Input) -> List<Event> {
 
   claim if old @phase is :ended { @phase is :ended }
   claim if old @phase is :waiting { @phase is :waiting | :running or input is :end(_) }
+  claim if old @phase is :running { @phase is not :restarting }
   claim if input is :end(_) { @phase is :ended }
   claim if old @phase is :paused and @phase is :ended {
     input is :end(_) | :finished(:make_safe, :failed(_))
   }
 
   // A lapse ends the script if its stage says so, and otherwise pauses it.
-  claim if old @phase is :running and @phase is not :running and input is not :end(_) {
+  claim if (old @phase).is_attended and not @phase.is_attended and input is not :end(_) {
     if @plan.stages[old @stage].ends_on_lapse { @phase is :ended } else { @phase is :paused }
   }
 
   // A lapse wipes every confirmation, and every code that was shown before it.
-  claim if old @phase is :running and @phase is not :running {
+  claim if (old @phase).is_attended and not @phase.is_attended {
     every index, person in @people {
       person.confirmed is none
         and if (old @people)[index].prompt is some(open) { person.is_spent(open.code) }
@@ -150,19 +161,21 @@ pub fn Session.step(edit self, now: Duration, input: Input) -> List<Event> {
   }
 
   // An interruption always halts the script, and someone who leaves stops counting at once.
-  claim if old @phase is :running and input is :interrupt(_) { @phase is not :running }
+  claim if (old @phase).is_attended and input is :interrupt(_) { not @phase.is_attended }
   claim if input is :answer(person, :leave) { @people[person].confirmed is none }
 
   // No input hides a lapse. If the script runs on, earlier answers covered it until now.
-  claim if old @phase is :running and @phase is :running {
+  claim if (old @phase).is_attended and @phase.is_attended {
     any posts: List<Post> {
       Session { ..old self, now, crew: posts }.is_covered(@plan.timing.lapse_after)
     }
   }
 
-  // A crew that's still confirming is never halted, unless one of them leaves or it's interrupted.
-  claim if old @phase is :running and @phase is not :running {
+  // A crew that's still confirming is never halted, unless one of them leaves, it's interrupted,
+  // make-ready fails or the run ends.
+  claim if (old @phase).is_attended and not @phase.is_attended {
     input is :interrupt(_) | :end(_)
+      or (old @phase is :restarting and input is :finished(:make_ready, :failed(_)))
       or (input is :answer(person, :leave) and any post in old @crew { post.person == person })
       or not Session { ..old self, now }.is_covered(@plan.timing.lapse_after)
   }
@@ -172,7 +185,8 @@ pub fn Session.step(edit self, now: Duration, input: Input) -> List<Event> {
       and (old @people)[person].prompt is some(open)
       and open.code == code
       and now - open.issued < @plan.timing.prompt_every {
-    @people[person].confirmed == open.issued or (old @phase is :running and @phase is not :running)
+    @people[person].confirmed == open.issued
+      or ((old @phase).is_attended and not @phase.is_attended)
   }
 
   // Attendance is extended only by a person's own answer to their open prompt, given in time, and
@@ -214,14 +228,14 @@ pub fn Session.step(edit self, now: Duration, input: Input) -> List<Event> {
   @keep_covered(edit events)
 
   match input {
-    :tick => {}
+    :tick | :caught_up => {}
     :prompt(person, digits) => {
       @people[person].issue_prompt(digits, now)
       events.push(:reply(person, :prompt))
     }
     :answer(person, :confirm(code)) => _ = @confirm(person, code, edit events)
     :answer(person, :restart(code)) => {
-      if @confirm(person, code, edit events) { events.push(@restart(person)) }
+      if @confirm(person, code, edit events) { @restart(person, edit events) }
     }
     :answer(person, :leave) => {
       if @people[person].confirmed is not none { events.push(:left(person)) }
@@ -231,15 +245,18 @@ pub fn Session.step(edit self, now: Duration, input: Input) -> List<Event> {
     :answer(person, :repeat_prompt) => events.push(:reply(person, :prompt))
     :answer(person, :unreadable) => events.push(:reply(person, :unreadable))
     :request(stage) => @request(stage, edit events)
-    :interrupt(cause) => if @phase is :running { @lapse(cause, edit events) }
+    :interrupt(cause) => if @phase.is_attended { @lapse(cause, edit events) }
     :finished(:make_safe, outcome) => if was_being_made_safe { @made_safe(outcome, edit events) }
-    :finished(:make_ready, _) => {}
+    :finished(:make_ready, outcome) => @made_ready(outcome, edit events)
     :end(is_clean) => {
+      may_be_moving = @phase is :restarting or (@line is none and not is_clean)
       @end(edit events)
-      if @line is none and not is_clean { @make_safe(edit events) }
+      if may_be_moving { @make_safe(edit events) }
     }
   }
 
+  // A slow write of `the line is ready` may leave the crew stale, so that verdict isn't enough.
+  if input is :caught_up | :answer(_, _) { @go_on(edit events) }
   @start_next_stage(edit events)
   events
 }
@@ -254,12 +271,12 @@ spec fn Session.expiry_of(self, person: Size) -> Duration? {
   (try (try @people.get(person)).confirmed) + @plan.timing.lapse_after
 }
 
-// While the script is running, it's when one of the crew runs out, and none of them does sooner.
+// While the stage is attended, it's when one of the crew runs out, and none of them does sooner.
 pub spec fn Session.is_next_expiry(self, time: Duration?) -> Bool {
   expiry = time
-    else return @phase is not :running or every post in @crew { @expiry_of(post.person) is none }
+    else return not @phase.is_attended or every post in @crew { @expiry_of(post.person) is none }
 
-  @phase is :running
+  @phase.is_attended
     and (any post in @crew { @expiry_of(post.person) == expiry })
     and every post in @crew {
       if @expiry_of(post.person) is some(own) { expiry <= own }
@@ -268,7 +285,7 @@ pub spec fn Session.is_next_expiry(self, time: Duration?) -> Bool {
 
 // Nobody who is on duty runs out before this time.
 pub spec fn Session.crew_lasts_until(self, time: Duration) -> Bool {
-  @phase is not :running or every post in @crew {
+  not @phase.is_attended or every post in @crew {
     if @expiry_of(post.person) is some(expiry) { time <= expiry }
   }
 }
@@ -286,7 +303,7 @@ pub fn Session.next_expiry(self) -> Duration? {
     }
   }
 
-  if @phase is not :running { return none }
+  if not @phase.is_attended { return none }
   oldest = try @crew.filter_map(post => @people[post.person].confirmed).min()
   oldest + @plan.timing.lapse_after
 }
@@ -338,18 +355,21 @@ fn Session.staff(self, stage: Size, age: Duration) -> Staffing {
 }
 
 fn Session.keep_covered(edit self, edit events: List<Event>) {
-  claim if @phase is :running { @is_covered(@plan.timing.lapse_after) }
+  claim if @phase.is_attended { @is_covered(@plan.timing.lapse_after) }
 
   claim if (old self).is_covered(@plan.timing.lapse_after) { self == old self }
 
-  if @phase is not :running { return }
+  if not @phase.is_attended { return }
   match @staff(@stage, @plan.timing.lapse_after) {
-    :complete(found) => if found != @crew {
-      @crew = found
-      events.push(:handed_over(found))
-    }
+    :complete(found) => @hand_over(found, edit events)
     :short_of(roles) => @lapse(:short_of(roles), edit events)
   }
+}
+
+fn Session.hand_over(edit self, take posts: List<Post>, edit events: List<Event>) {
+  if posts == @crew { return }
+  @crew = posts
+  events.push(:handed_over(posts))
 }
 
 // Nothing that was answered or shown before a lapse counts after it.
@@ -396,6 +416,21 @@ fn Session.made_safe(edit self, outcome: Verdict, edit events: List<Event>) {
   }
 }
 
+fn Session.made_ready(edit self, outcome: Verdict, edit events: List<Event>) {
+  if @line != :being_made_ready { return }
+  match outcome {
+    :succeeded => @set_line(:ready, edit events)
+    :failed(reason) => @lapse(:not_ready(reason), edit events)
+  }
+}
+
+fn Session.go_on(edit self, edit events: List<Event>) {
+  if @line != :ready { return }
+  :complete(found) = @staff(@stage, @plan.timing.fresh_for) else return
+  @hand_over(found, edit events)
+  (@phase, @line) = (:running, none)
+}
+
 fn Session.set_line(edit self, state: LineState, edit events: List<Event>) {
   @line = state
   events.push(:line(state))
@@ -408,28 +443,36 @@ fn Session.confirm(edit self, person: Size, code: Code, edit events: List<Event>
 }
 
 // A restart that's refused isn't remembered, or a later confirmation would resume the script.
-fn Session.restart(edit self, person: Size) -> Event {
+fn Session.restart(edit self, person: Size, edit events: List<Event>) {
   claim self == old self
     or (old @phase is :paused
       and (any role in @plan.people[person].roles { @current_stage().roles.has(role) })
-      and self == Session { ..old self, phase: :running, crew: @crew, line: none }
+      and self == Session { ..old self, phase: @phase, crew: @crew, line: @line }
+      and @phase.is_attended
       and @is_covered(@plan.timing.fresh_for))
 
-  if @phase is not :paused { return :reply(person, :not_paused) }
-  if @line == :being_made_safe { return :reply(person, :not_safe_yet) }
-  if not @plan.people[person].roles.any(role => @current_stage().roles.has(role)) {
-    return :reply(person, :may_not_restart)
-  }
-
+  if @refusal_to_restart(person) is some(refusal) { return events.push(:reply(person, refusal)) }
   match @staff(@stage, @plan.timing.fresh_for) {
-    :short_of(roles) => :reply(person, :restart_short_of(roles))
+    :short_of(roles) => events.push(:reply(person, :restart_short_of(roles)))
     :complete(found) => {
-      @phase = :running
       @crew = found
-      @line = none
-      :restarted(person, found)
+      events.push(:restarted(person, found))
+      if @plan.make_ready is none {
+        (@phase, @line) = (:running, none)
+      } else {
+        @phase = :restarting
+        @set_line(:being_made_ready, edit events)
+      }
     }
   }
+}
+
+fn Session.refusal_to_restart(self, person: Size) -> Reply? {
+  if @line == :being_made_safe { return :not_safe_yet }
+  if @phase is :restarting { return :already_restarting }
+  if @phase is not :paused { return :not_paused }
+  has_role = @plan.people[person].roles.any(role => @current_stage().roles.has(role))
+  if has_role { none } else { :may_not_restart }
 }
 
 // The script is launched in the first stage, so asking for the current one changes nothing.
@@ -440,7 +483,7 @@ fn Session.request(edit self, stage: Size, edit events: List<Event>) {
 }
 
 fn Session.start_next_stage(edit self, edit events: List<Event>) {
-  if @phase is :paused | :ended { return }
+  if @phase is not :waiting | :running { return }
   stage = @next_stage else return
   :complete(found) = @staff(stage, @plan.timing.fresh_for) else return
   @phase = :running

@@ -21,6 +21,7 @@ fn operator(person: Size) -> Post { Post { role: "operator", person } }
 fn safety(person: Size) -> Post { Post { role: "safety", person } }
 
 const make_safe = "\nmake-safe 3s: ./safe"
+const both_commands = "\nmake-safe 3s: ./safe\nmake-ready 5s: ./ready"
 
 fn new_session(commands: Str = "") -> Session { Session.new(plan.parse(plan_text + commands), 0s) }
 
@@ -236,6 +237,48 @@ test "an end that isn't clean makes the line safe, unless this pause has" {
   expect paused.step(1m, :end(false)) == [:ended]
 }
 
+// Bo restarted warm-up at 1m.
+fn restarting() -> Session {
+  var session = warming_up(both_commands)
+  _ = session.step(1s, :request(spin))
+  _ = session.step(1m, :tick)
+  _ = session.step(1m, :finished(:make_safe, :succeeded))
+  expect session.ask_to_restart(bo, 1m)
+    == [:reply(bo, :confirmed), :restarted(bo, [operator(bo)]), :line(:being_made_ready)]
+  session
+}
+
+test "neither a second restart nor a waiting stage gets ahead of make-ready" {
+  var session = restarting()
+  expect session.ask_to_restart(ann, 61s).has(:reply(ann, :already_restarting))
+  expect session.step(61s, :caught_up).is_empty() and session.phase is :restarting
+  expect session.step(62s, :finished(:make_ready, :succeeded)) == [:line(:ready)]
+  expect session.step(62s, :caught_up) == [:started(spin, [operator(bo), safety(ann)])]
+}
+
+test "once the line is ready, the script waits for a fresh crew but for no second restart" {
+  var session = restarting()
+  _ = session.step(79s, :finished(:make_ready, :succeeded))
+  _ = session.step(80s, :caught_up)
+  expect session.phase is :restarting
+  expect session.attend(ann, 81s) == [:reply(ann, :confirmed), :handed_over([operator(ann)])]
+  expect session.phase is :running
+}
+
+test "whatever halts a restarting stage makes the line safe again" {
+  var session = restarting()
+  (now, input) = each(
+    (2m, Input.finished(:make_ready, :succeeded)),
+    (61s, Input.finished(:make_ready, :failed(:exited(3)))),
+    (61s, Input.answer(bo, :leave)),
+    (61s, Input.interrupt(:suspended)),
+    (61s, Input.end(true)),
+  )
+
+  expect session.step(now, input).last() == :line(:being_made_safe)
+  expect not session.phase.is_attended
+}
+
 // The rest of this file compares a Session with a slow model of the test's plan.
 type Who = Int where 0 <= it <= 2
 type StageNumber = Int where 0 <= it <= 2
@@ -249,8 +292,12 @@ type Action =
   | replay(Who, which: u8, restart: Bool)
   | leave(Who)
   | request(StageNumber)
+  | finish(Job, is_success: Bool)
 
 type Model {
+  jobs: List<Job>,
+  // The jobs that have yet to succeed since the last lapse, in order.
+  owed: List<Job> = [],
   second: Int = 0,
   phase: Phase = :waiting,
   stage: Int = 0,
@@ -264,12 +311,25 @@ fn Model.is_staffed(self, stage: Int, seconds: Int) -> Bool {
   if stage == spin { here[ann] and here[bo] } else { here[ann] or here[bo] }
 }
 
-fn Model.settle(edit self) {
-  if @phase is :running and not @is_staffed(@stage, 60) {
-    @phase = if @stage == overspeed { :ended } else { :paused }
-    (@shown_at, @seen_at) = ([none; 3], [none; 3])
-  }
+fn Model.lapse(edit self) {
+  @phase = if @stage == overspeed { :ended } else { :paused }
+  (@shown_at, @seen_at, @owed) = ([none; 3], [none; 3], @jobs)
+}
 
+fn Model.finish(edit self, job: Job, is_success: Bool) {
+  if @owed.first() != job or (job is :make_ready and @phase is not :restarting) { return }
+  if is_success {
+    _ = @owed.remove(0)
+  } else if job is :make_ready {
+    @lapse()
+  } else {
+    (@phase, @shown_at, @seen_at, @owed) = (:ended, [none; 3], [none; 3], [])
+  }
+}
+
+fn Model.settle(edit self) {
+  if @phase is :running | :restarting and not @is_staffed(@stage, 60) { @lapse() }
+  if @phase is :restarting and @owed.is_empty() and @is_staffed(@stage, 20) { @phase = :running }
   if @phase is :waiting | :running and @wanted is some(stage) and @is_staffed(stage, 20) {
     (@phase, @stage, @wanted) = (:running, stage, none)
   }
@@ -280,7 +340,9 @@ fn Model.answer(edit self, who: Who, restart: Bool) {
   shown = @shown_at[who] else return
   if @second >= shown + 10 { return }
   (@seen_at[who], @shown_at[who]) = (shown, none)
-  if restart and @phase is :paused and who != cy and @is_staffed(@stage, 20) { @phase = :running }
+  if restart and @phase is :paused and who != cy and @is_staffed(@stage, 20) {
+    if not @owed.has(:make_safe) { @phase = :restarting }
+  }
 }
 
 fn Model.act(edit self, action: Action) {
@@ -298,6 +360,7 @@ fn Model.act(edit self, action: Action) {
     :replay(_, _, _) => {}
     :leave(who) => (@shown_at[who], @seen_at[who]) = (none, none)
     :request(stage) => if stage != @stage { @wanted = stage }
+    :finish(job, is_success) => @finish(job, is_success)
   }
 
   @settle()
@@ -309,9 +372,18 @@ fn Session.send(edit self, who: Who, code: Code?, restart: Bool, now: Duration) 
 }
 
 test "a session agrees with a model that looks at every second" (actions: List<Action>) {
-  var session = new_session(), model = Model {}, now = 0s
+  (commands, count) = each(("", 0), (make_safe, 1), (both_commands, 2))
+  var session = new_session(commands), model = Model { jobs: Job.all[..count] }, now = 0s
   var codes = List.filled(3, List<Code>())
-  for action in actions {
+
+  // Few random runs would get as far as make-ready, so some begin there.
+  lead_in: List<Action> = [
+    :attend(1, false),
+    :leave(1),
+    :finish(:make_safe, true),
+    :attend(1, true),
+  ]
+  for action in if each(false, true) { lead_in + actions } else { actions } {
     model.act(action)
     match action {
       // The session isn't told, so the next input has to notice what the wait has done.
@@ -330,9 +402,16 @@ test "a session agrees with a model that looks at every second" (actions: List<A
       }
       :leave(who) => _ = session.step(now, :answer(who, :leave))
       :request(stage) => _ = session.step(now, :request(stage))
+      :finish(job, is_success) => {
+        _ = session.step(now, :tick)
+        _ = session.step(
+          now,
+          :finished(job, if is_success { :succeeded } else { :failed(:timed_out) }),
+        )
+      }
     }
 
-    _ = session.step(now, :tick)
+    _ = session.step(now, :caught_up)
     expect session.phase == model.phase and session.stage == model.stage
     expect session.people.map(person => person.confirmed?.seconds()) == model.seen_at
   }
