@@ -3,6 +3,7 @@ import exec { any_argument }
 import json
 import ./boot_clock
 import ./plan { Job, LineCommand }
+import ./processes { Pid }
 import ./script
 import ./verdict { Verdict }
 
@@ -34,6 +35,8 @@ fn start_minder(command: LineCommand, stage: Str, folder: Path) -> Minder? {
 
   Minder { child, bystanders, overdue_at: boot_clock.now() + command.limit + margin }
 }
+
+pub fn Errand.find_keeper(self) -> Pid? { script.find_keeper((try @minder).child) }
 
 // Returns none while the command is still at work.
 pub fn Errand.verdict(self) -> Verdict? {

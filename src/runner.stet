@@ -78,6 +78,8 @@ type Runner {
   lookout: Lookout = Lookout.new(),
   // There's room for just one, so make-safe and make-ready can't overlap.
   errand: Errand? = none,
+  // Make-ready has its own, since the script's has to keep that paused meanwhile.
+  ready_watchdog: Watchdog? = none,
   // Whether a process has outlived its kill. It may still move the line, so nothing more is
   // started.
   has_survivors: Bool = false,
@@ -188,14 +190,15 @@ fn Runner.finish(edit self, outcome: Outcome) {
   }
 
   now = boot_clock.now()
+  @stop_making_ready()
   has_survivors = @script is some(started) and not started.kill()
 
   // A launch begins with the watchdog, and may fail after the script has begun to run.
   was_launched = @watchdog is not none and outcome is not :cannot_start(_)
 
-  // The watchdog goes too, since the keeper's pid may now pass to another process.
+  // The watchdogs go too, since a keeper's pid may now pass to another process.
   has_stalled = @has_stalled() catch _ { false }
-  (@script, @watchdog) = (none, none)
+  (@script, @watchdog, @ready_watchdog) = (none, none, none)
   _ = @decide(now, if has_stalled { :interrupt(:stalled) } else { :tick })
   if has_survivors { @warn_of_survivors("the script") }
   _ = @decide(now, :end(is_clean: outcome is :exited(0) or not was_launched))
@@ -252,8 +255,9 @@ fn Runner.supervise(edit self, command: Command, signals: sockets.SignalQueue) -
     @lookout.receive()
     if @has_stalled() { @step(:interrupt(:stalled)) }
 
-    @hear_verdict()
+    // In this order, a restart that was sent too early isn't saved by the wrapper's being slow.
     @hear_people()
+    @hear_verdict()
     if @next_request() is some(line) {
       name = stage_name(line)
       stage = @session.plan.find_stage(name) else return :unknown_stage(name)
@@ -261,7 +265,7 @@ fn Runner.supervise(edit self, command: Command, signals: sockets.SignalQueue) -
       @step(:request(stage))
     }
 
-    @step(:tick)
+    @step(if @has_written or not @news.is_empty() { :tick } else { :caught_up })
     if @session.phase is :ended {
       return if @session.current_stage().ends_on_lapse { :lapsed } else { :make_safe_failed }
     }
@@ -275,12 +279,14 @@ fn Runner.supervise(edit self, command: Command, signals: sockets.SignalQueue) -
       continue
     }
 
-    if @session.phase is :running {
-      if @is_too_late_to_start() {
-        @step(:interrupt(:went_stale))
-        continue
-      }
+    if (@session.phase is :running or @is_make_ready_due()) and @is_too_late_to_start() {
+      @step(:interrupt(:went_stale))
+      continue
+    }
 
+    if @is_make_ready_due() {
+      @start_making_ready()
+    } else if @session.phase is :running {
       @release(command)
       if @script?.keeper is some(keeper) { @lookout.keep_looking(keeper, @session.now) }
       @warn_of_stops()
@@ -291,7 +297,12 @@ fn Runner.supervise(edit self, command: Command, signals: sockets.SignalQueue) -
   }
 }
 
-fn Runner.has_stalled(self) -> Bool { @watchdog is some(watching) and watching.has_acted() }
+fn Runner.has_stalled(self) -> Bool {
+  // While a stage is restarting, its script is meant to be stopped, so those alarms are dropped.
+  has_stopped_script = @watchdog is some(watching) and watching.has_acted()
+  if @session.phase is not :restarting { return has_stopped_script }
+  @ready_watchdog is some(watching) and watching.has_acted()
+}
 
 fn Runner.hear_people(edit self) {
   claim if succeeds { @desks.is_empty() or Desk.receive called }
@@ -348,8 +359,13 @@ fn Runner.step(edit self, input: Input) {
 
   // These come before anything is written, since a write may be slow or fail. Even while the script
   // runs on, a new crew may have less time left than the old one.
+  if @session.line != :being_made_ready {
+    @stop_making_ready()
+    @ready_watchdog = none
+  }
+
   if @session.phase is not :running and edit @script is some(started) { started.pause(now) }
-  @update_watchdog()
+  @update_watchdogs()
   if @session.phase is not :running { @lookout = Lookout.new() }
   @start_making_safe()
   prove @is_guarded()
@@ -416,7 +432,7 @@ fn Runner.release(edit self, command: Command) {
   }
 
   if @watchdog is none { @watchdog = Watchdog.start() }
-  @update_watchdog()
+  @update_watchdogs()
   if @script is none {
     @script = Script.start(command)
     if @script?.keeper is some(keeper) and @watchdog is some(watching) {
@@ -470,7 +486,7 @@ fn Runner.file_warnings(edit self) {
   @unfiled.clear()
 }
 
-fn Runner.update_watchdog(edit self) {
+fn Runner.update_watchdogs(edit self) {
   deadline = if @session.phase is :running {
     @session.next_expiry()
   } else {
@@ -478,6 +494,7 @@ fn Runner.update_watchdog(edit self) {
   }
 
   if edit @watchdog is some(watching) { watching.set_deadline(deadline) }
+  if edit @ready_watchdog is some(watching) { watching.set_deadline(@session.next_expiry()) }
 }
 
 fn Runner.publish(edit self, events: [Event]) {

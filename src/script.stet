@@ -62,7 +62,7 @@ pub fn Script.start(command: Command) -> Script {
   }
 }
 
-fn find_keeper(child: exec.Child) -> Pid? {
+pub fn find_keeper(child: exec.Child) -> Pid? {
   pid = try Pid.of(Exec.pid(child))
   keeper = processes.parent_of(pid)
   if keeper is none and Process.is_alive(pid) {

@@ -22,6 +22,21 @@ fn Runner.start_making_safe(edit self) {
   }
 }
 
+fn Runner.is_make_ready_due(self) -> Bool { @session.line == :being_made_ready and @errand is none }
+
+fn Runner.start_making_ready(edit self) {
+  @ready_watchdog = Watchdog.start()
+  @update_watchdogs()
+  @start_errand(:make_ready)
+  if @errand?.find_keeper() is some(keeper) and @ready_watchdog is some(watching) {
+    watching.set_keeper(keeper)
+  }
+}
+
+fn Runner.stop_making_ready(edit self) {
+  if @errand?.job == :make_ready { @stop_errand() }
+}
+
 fn Runner.hear_verdict(edit self) {
   if @errand is some(current) {
     (job, found) = (current.job, current.verdict() else return)

@@ -2,6 +2,7 @@
 // or is stuck on a disk. The wrapper sends it a line for each new deadline, which is when the
 // script next has to be stopped. Once that has passed, it keeps stopping the script until it gets
 // another. Each stop raises an alarm, so one that cuts across a restart is a lapse, and not a hang.
+// While make-ready runs, a second watchdog does the same for that.
 import error
 import exec
 import net

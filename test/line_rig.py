@@ -34,6 +34,16 @@ def start_working(**options):
     return run, ann
 
 
+def start_making_ready(**options):
+    run, ann = start_working(**options)
+    ann.send("leave")
+    run.reports("the line is safe")
+    ann.confirm()  # This brings a new prompt, so the restart is as fresh as can be.
+    ann.restart()
+    expect_turns("script safe ready")
+    return run, ann
+
+
 def turns():
     """Who has worked, in order. Two that overlap take many turns."""
     return [name for name, _ in itertools.groupby(read("notes").split())]
