@@ -12,7 +12,7 @@ const margin = 1s
 
 type Minder { child: exec.Child, bystanders: List<Int>, overdue_at: Duration }
 
-// It has no minder if that couldn't be started.
+// It has no minder if the command can't be run.
 pub type Errand { pub readonly job: Job, minder: Minder? }
 
 pub fn Errand.start(job: Job, command: LineCommand, stage: Str, folder: Path) -> Errand {
@@ -20,6 +20,8 @@ pub fn Errand.start(job: Job, command: LineCommand, stage: Str, folder: Path) ->
 
   Errand { job, minder: start_minder(command, stage, folder) }
 }
+
+pub fn Errand.unstarted(job: Job) -> Errand { Errand { job, minder: none } }
 
 fn start_minder(command: LineCommand, stage: Str, folder: Path) -> Minder? {
   :done = Exec.adopt_orphans() else return none

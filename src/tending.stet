@@ -3,7 +3,11 @@ part of runner
 
 fn Runner.start_errand(edit self, job: Job) {
   command = @session.plan.command(job) else panic("the session only asks for the plan's commands")
-  @errand = Errand.start(job, command, @session.current_stage().name, @folder)
+  @errand = if @has_survivors {
+    Errand.unstarted(job)
+  } else {
+    Errand.start(job, command, @session.current_stage().name, @folder)
+  }
 }
 
 fn Runner.stop_errand(edit self) {
@@ -17,9 +21,7 @@ fn Runner.warn_of_survivors(edit self, owner: Str) {
 }
 
 fn Runner.start_making_safe(edit self) {
-  if @session.line == :being_made_safe and @errand is none and not @has_survivors {
-    @start_errand(:make_safe)
-  }
+  if @session.line == :being_made_safe and @errand is none { @start_errand(:make_safe) }
 }
 
 fn Runner.is_make_ready_due(self) -> Bool { @session.line == :being_made_ready and @errand is none }
@@ -38,14 +40,11 @@ fn Runner.stop_making_ready(edit self) {
 }
 
 fn Runner.hear_verdict(edit self) {
-  if @errand is some(current) {
-    (job, found) = (current.job, current.verdict() else return)
-    @stop_errand()
-    is_unfinished = found is :succeeded and @has_survivors
-    @step(:finished(job, if is_unfinished { :failed(:timed_out) } else { found }))
-  } else if @session.line == :being_made_safe and @has_survivors {
-    @step(:finished(:make_safe, :failed(:cannot_run)))
-  }
+  current = @errand else return
+  (job, found) = (current.job, current.verdict() else return)
+  @stop_errand()
+  is_unfinished = found is :succeeded and @has_survivors
+  @step(:finished(job, if is_unfinished { :failed(:timed_out) } else { found }))
 }
 
 // No signal or failure cuts this short. Lines that can't be written are kept for the final write.

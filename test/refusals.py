@@ -7,7 +7,8 @@ import platform
 import signal
 import struct
 import subprocess
-from line_rig import expect_last_events, logged, start_working
+from contextlib import contextmanager
+from line_rig import expect_last_events, logged, start_making_ready, start_working
 from rig import LONG, PRELUDE, Person, Run, expect_still, expect_working, read, run_tests, write
 
 PR_SET_NO_NEW_PRIVS, PR_SET_SECCOMP, SECCOMP_MODE_FILTER = 38, 22, 2
@@ -86,17 +87,42 @@ def test_the_line_is_made_safe_once_a_script_that_cannot_be_paused_is_dead():
     assert "the line is safe" in run.report() and read("notes") == read("before")
 
 
-def test_make_safe_does_not_run_beside_a_script_that_cannot_be_killed():
-    write("worker", PRELUDE + 'echo $$ > pid; echo script > notes; work out\n', 0o755)
-    run, _ = start_working(script="setsid ./worker & wait", preexec_fn=refuse_kills)
+@contextmanager
+def lingering():
+    """Gives a shell line whose process only the end of this block can kill."""
     try:
+        yield "setsid -w sh -c 'echo $$ >> pids; exec sleep 100'"
+    finally:
+        for pid in read("pids").split():
+            os.kill(int(pid), signal.SIGKILL)
+
+
+def test_make_safe_does_not_run_beside_a_script_that_cannot_be_killed():
+    with lingering() as linger:
+        run, _ = start_working(script=f"echo script >> notes; {linger}", preexec_fn=refuse_kills)
         run.process.terminate()
         run.expect_exit(125)
         assert logged() == []
         expect_last_events(run, "WARNING: the line may not be safe: can't be run",
                            "run ended: stopped by signal 15")
-    finally:
-        os.kill(int(read("pid")), signal.SIGKILL)
+
+
+def test_make_safe_does_not_run_beside_a_make_ready_that_cannot_be_killed():
+    with lingering() as linger:
+        run, ann = start_making_ready(script=f"echo script >> notes; {linger}",
+                                      ready=f"echo ready >> notes; {linger}", preexec_fn=refuse_kills)
+        ann.send("leave")
+        run.expect_exit(125)
+        assert logged() == ["safe a", "ready a"]
+        assert "some of make-ready's processes may still be running" in run.report()
+
+
+def test_a_make_safe_that_leaves_something_running_has_not_succeeded():
+    with lingering() as linger:
+        run, _ = start_working(script="echo script >> notes; exit 7", safe=f"{linger} &",
+                               preexec_fn=refuse_kills)
+        run.expect_exit(125)
+        assert "the line may not be safe: timed out" in run.report()
 
 
 if KILL and can_refuse_stops():
