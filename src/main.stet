@@ -6,6 +6,7 @@ import sockets
 import system
 import unix
 import ./console
+import ./errand { Errand }
 import ./lookout
 import ./minder
 import ./plan { Job, Plan }
@@ -38,6 +39,22 @@ claim never uses Exec.signal except [Script.pause, script.kill_tree]
 claim before Script.grant(_, name) {
   (last Session.step(run, _, _) returned _ and run.plan.stages.get(run.stage)?.name == name)
     and (last Plan.find_stage(_, asked) returned _ and asked == name)
+}
+
+// A command is started only when it's called for, and make-ready only while its crew is fresh.
+claim before Errand.start(job, _, _, _) { runner.is_called_for(job) }
+claim before Errand.start(job, _, _, _) { job is :make_safe or runner.has_fresh_crew() }
+
+// The session is told of a success only if that was the command's own verdict.
+claim before Session.step(_, _, input) {
+  if input is :finished(job, :succeeded) {
+    last Errand.verdict(judged) returned some(:succeeded) and judged.job == job
+  }
+}
+
+// Make-safe isn't killed until it has a verdict.
+claim before Errand.kill(doomed) {
+  doomed.job is :make_ready or last Errand.verdict returned some(_)
 }
 
 // Runs a script only while the required people keep confirming that they're there.

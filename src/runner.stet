@@ -93,11 +93,19 @@ type Runner {
 
   claim if @script?.last_stopped is some(at) { at <= @session.now }
 
+  claim @session.is_line_in_step()
+  claim if @errand?.job == :make_safe { @session.calls_for(:make_safe) }
+  claim if @errand?.job == :make_ready { @ready_watchdog is not none }
+
   // The report always has the session's stage and crew, and knows whether the script may run.
   claim @report.coverage.duty() == @session.duty()
 
 pub spec fn may_run() -> Bool {
   last Session.step(decided, _, _) returned _ and decided.phase is :running
+}
+
+pub spec fn is_called_for(job: Job) -> Bool {
+  last Session.step(decided, _, _) returned _ and decided.calls_for(job)
 }
 
 pub spec fn has_fresh_crew() -> Bool {
@@ -130,6 +138,12 @@ spec fn Runner.has_listened(self) -> Bool {
 // The session is as its latest step left it.
 spec fn Runner.is_current(self) -> Bool {
   last Session.step(decided, _, _) returned _ and identical(decided, @session)
+}
+
+// The session is as it was, or else as a step left it at a time that was read from the clock.
+spec fn Runner.has_only_stepped(self, earlier: Session) -> Bool {
+  (Session.step never called and identical(@session, earlier))
+    or (@is_current() and any boot_clock.now returned time { @session.now == time })
 }
 
 spec fn Runner.remembers_request(self) -> Bool {
@@ -188,6 +202,9 @@ fn Runner.finish(edit self, outcome: Outcome) {
       and decided.now == end
   }
 
+  // The last line waits for make-safe.
+  claim before Report.finish(_, _, _) { not is_called_for(:make_safe) }
+
   now = boot_clock.now()
   @stop_making_ready()
   has_survivors = @script is some(started) and not started.kill()
@@ -223,6 +240,22 @@ fn Runner.supervise(edit self, command: Command, signals: sockets.SignalQueue) -
   // The script is let go only once the news is in the report, and whatever came during that write,
   // such as a `leave` or a Ctrl-C, has been heard.
   claim before Runner.release(runner, _) { runner.news.is_empty() and runner.has_listened() }
+
+  // So is make-ready.
+  claim before Runner.start_making_ready(runner) {
+    runner.news.is_empty() and runner.has_listened()
+  }
+
+  // No write or wait holds up make-safe, or leaves make-ready unattended.
+  claim before Runner.announce(runner, _, _) { runner.is_tended() }
+  claim before Runner.wait(runner) { runner.is_tended() }
+  claim before Runner.announce(runner, _, wait) {
+    wait == 0s or runner.session.plan.make_safe is none
+  }
+
+  // The script and the commands take turns.
+  claim before Runner.release(runner, _) { runner.errand is none }
+  claim before Errand.start(_, _, _, _) { processes.stop_below never failed }
 
   // Nobody can hold up the loop by not reading what it writes.
   claim never uses Stderr
@@ -278,12 +311,15 @@ fn Runner.supervise(edit self, command: Command, signals: sockets.SignalQueue) -
       continue
     }
 
+    prove @is_guarded() and @session.is_line_in_step()
+    prove if @is_make_ready_due() { @session.phase is :restarting and @may_start(:make_ready) }
     if (@session.phase is :running or @is_make_ready_due()) and @is_too_late_to_start() {
       @step(:interrupt(:went_stale))
       continue
     }
 
     if @is_make_ready_due() {
+      prove @may_start(:make_ready)
       @start_making_ready()
     } else if @session.phase is :running {
       @release(command)
@@ -307,6 +343,8 @@ fn Runner.hear_people(edit self) {
   claim if succeeds { @desks.is_empty() or Desk.receive called }
   claim @session.plan == old @session.plan and @asked == old @asked and @entered == old @entered
   claim @has_written or (not old @has_written and io.append_lines never returned _)
+  claim if succeeds { processes.stop_below never failed }
+  claim @has_only_stepped(old @session)
 
   for person in 0..@desks.size {
     for answer in @desks[person].receive() { @step(:answer(person, answer)) }
@@ -338,8 +376,17 @@ fn Runner.script_outcome(self) -> Outcome? {
 }
 
 fn Runner.step(edit self, input: Input) {
-  claim if succeeds { @is_guarded() and processes.stop_below never failed }
-  claim if succeeds { @is_current() }
+  proved require @can_take(input)
+  claim if succeeds {
+    @is_guarded() and @is_tended() and processes.stop_below never failed
+  }
+
+  claim @is_current()
+  claim before Session.step(_, _, given) { given == input or given is :tick }
+  claim before Errand.start(job, _, _, _) {
+    job is :make_safe and is_called_for(job) and processes.stop_below never failed
+  }
+
   claim if succeeds and @session.plan.make_safe is none { @news.is_empty() }
   claim @session.plan == old @session.plan and @asked == old @asked and @entered == old @entered
   claim @has_written or (not old @has_written and io.append_lines never returned _)
@@ -348,9 +395,7 @@ fn Runner.step(edit self, input: Input) {
   claim if succeeds and @session.phase is not :running { @lookout.is_off_duty() }
 
   // The session is brought up to a time that was just read, and from the clock that can't be set.
-  claim if succeeds {
-    any boot_clock.now returned time { @session.now == time }
-  }
+  claim any boot_clock.now returned time { @session.now == time }
 
   // The events are recorded at once, so that the report has them even if what follows fails.
   now = boot_clock.now()
@@ -366,7 +411,7 @@ fn Runner.step(edit self, input: Input) {
   if @session.phase is not :running and edit @script is some(started) { started.pause(now) }
   @update_watchdogs()
   if @session.phase is not :running { @lookout = Lookout.new() }
-  @start_making_safe()
+  if @session.line == :being_made_safe and @errand is none { @start_errand(:make_safe) }
   prove @is_guarded()
 
   @publish(events)
@@ -374,7 +419,9 @@ fn Runner.step(edit self, input: Input) {
 
 // Tells the session, and adds what happened to the news. It acts on none of it.
 fn Runner.decide(edit self, now: Duration, input: Input) -> List<Event> {
+  proved require @can_take(input)
   claim @is_current() and @session.now == now and @session.plan == old @session.plan
+  claim before Session.step(_, _, given) { given == input or given is :tick }
 
   // Each expiry is dealt with at its own time, so a late look doesn't add to anyone's coverage.
   claim before Runner.record(runner, time, _) { runner.session.crew_lasts_until(time) }
@@ -385,6 +432,7 @@ fn Runner.decide(edit self, now: Duration, input: Input) -> List<Event> {
 }
 
 fn Runner.record(edit self, now: Duration, input: Input) -> List<Event> {
+  proved require @can_take(input)
   claim before Coverage.record(_, time, _) { time == now }
 
   events = @session.step(now, input)
@@ -492,8 +540,8 @@ fn Runner.update_watchdogs(edit self) {
     @script?.last_stopped.map(at => at + time_to_stop_again)
   }
 
-  if edit @watchdog is some(watching) { watching.set_deadline(deadline) }
   if edit @ready_watchdog is some(watching) { watching.set_deadline(@session.next_expiry()) }
+  if edit @watchdog is some(watching) { watching.set_deadline(deadline) }
 }
 
 fn Runner.publish(edit self, events: [Event]) {

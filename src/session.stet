@@ -70,7 +70,7 @@ pub type Session {
 
 pub fn Session.new(take plan: Plan, now: Duration) -> Session {
   claim result.phase is :waiting and result.stage == 0 and result.next_stage == 0
-  claim result.crew.is_empty()
+  claim result.crew.is_empty() and result.line is none
   claim every person in result.people { person.confirmed is none and person.prompt is none }
 
   people = List.filled(plan.people.size, Presence.new())
@@ -84,6 +84,28 @@ spec fn Session.is_covered(self, age: Duration) -> Bool {
     and every post in @crew {
       post.person < @people.size and @people[post.person].confirmed is some(at) and @now - at < age
     }
+}
+
+pub spec fn Session.is_line_in_step(self) -> Bool {
+  match @line {
+    none =>
+      @phase is :waiting | :running | :ended or (@phase is :paused and @plan.make_safe is none)
+    some(:being_made_safe | :safe) => @phase is :paused | :ended and @plan.make_safe is not none
+    some(:not_safe(_)) => @phase is :ended and @plan.make_safe is not none
+    some(:being_made_ready | :ready) => @phase is :restarting and @plan.make_ready is not none
+  }
+}
+
+pub spec fn Session.calls_for(self, job: Job) -> Bool {
+  @line == if job is :make_safe { LineState.being_made_safe } else { :being_made_ready }
+}
+
+// Whether this command has yet to succeed before the script may go on.
+spec fn Session.owes(self, job: Job) -> Bool {
+  match job {
+    :make_safe => @line is some(:being_made_safe | :not_safe(_))
+    :make_ready => @plan.make_ready is not none and @line is not none | some(:ready)
+  }
 }
 
 // What a report has to know. The crew is the latest one, even while the script isn't running.
@@ -111,7 +133,8 @@ pub spec fn Duty.after_all(self, events: [Event]) -> Duty {
 // Moves the time on to `now`, takes one input, and returns what happened.
 pub fn Session.step(edit self, now: Duration, input: Input) -> List<Event> {
   require now >= @now
-  claim @now == now and @plan == old @plan
+  proved require @is_line_in_step()
+  claim @now == now and @plan == old @plan and @is_line_in_step()
 
   // The script and make-ready run only while their stage is covered.
   claim if @phase.is_attended { @is_covered(@plan.timing.lapse_after) }
@@ -217,6 +240,41 @@ pub fn Session.step(edit self, now: Duration, input: Input) -> List<Event> {
       if (old @people)[index].is_spent(code) { person.is_spent(code) }
     }
   }
+
+  // After a lapse, the plan's commands are owed. Only a command's success, while it's called for,
+  // pays that off. Make-ready waits for make-safe, and the script waits for both.
+  claim if (old @phase).is_attended and not @phase.is_attended and input is not :end(_) {
+    (@plan.make_safe is none or @calls_for(:make_safe))
+      and every job: Job { @owes(job) == (@plan.command(job) is not none) }
+  }
+
+  claim every job: Job {
+    if (old self).owes(job) and not @owes(job) {
+      input == :finished(job, :succeeded) and (old self).calls_for(job)
+    }
+  }
+
+  claim if @calls_for(:make_ready) { @phase is :restarting and not @owes(:make_safe) }
+  claim if @phase is :running { not @owes(:make_safe) and not @owes(:make_ready) }
+
+  // A run that's cut short, or that ends while restarting, doesn't leave the line as it was.
+  claim if input is :end(is_clean) and @plan.make_safe is not none {
+    if old @phase is :restarting or (old @phase is :running and not is_clean) {
+      @calls_for(:make_safe)
+    }
+  }
+
+  // Only its verdict ends make-safe, which isn't repeated in one pause. A failure is never
+  // forgotten.
+  claim if (old self).calls_for(:make_safe) {
+    match input {
+      :finished(:make_safe, :succeeded) => @line == :safe
+      :finished(:make_safe, :failed(reason)) => @line == :not_safe(reason)
+      else => @line == old @line
+    }
+  }
+
+  claim if old @line is some(:safe | :not_safe(_)) and not @phase.is_attended { @line == old @line }
 
   // No change of stage or crew, and no halt or restart, goes without its event.
   claim (old self).duty().after_all(result) == @duty()

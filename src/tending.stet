@@ -1,7 +1,36 @@
 // Runs the plan's make-safe and make-ready when the Session calls for them.
 part of runner
 
+// Make-safe is under way if it's called for. Make-ready is under way only if it's called for, and
+// then its watchdog has the crew's deadline.
+spec fn Runner.is_tended(self) -> Bool {
+  current = @errand else return not @session.calls_for(:make_safe)
+  @session.calls_for(current.job) and (current.job is :make_safe or @is_make_ready_watched())
+}
+
+spec fn Runner.is_make_ready_watched(self) -> Bool {
+  @ready_watchdog is some(watching) and @session.is_next_expiry(watching.deadline)
+}
+
+// The session hears that a command has finished only once its processes have been killed.
+spec fn Runner.can_take(self, input: Input) -> Bool {
+  input is not :finished(_, _) or @errand is none
+}
+
+spec fn Runner.may_start(self, job: Job) -> Bool {
+  @session.calls_for(job)
+    and @errand is none
+    and if @script is some(started) { started.is_paused() }
+}
+
 fn Runner.start_errand(edit self, job: Job) {
+  proved require @may_start(job) and (job is :make_safe or @is_make_ready_watched())
+  claim before Errand.start(started, command, stage, _) {
+    started == job
+      and (old @session.plan).command(job) == command
+      and (old @session.plan.stages).get(old @session.stage)?.name == stage
+  }
+
   command = @session.plan.command(job) else panic("the session only asks for the plan's commands")
   @errand = if @has_survivors {
     Errand.unstarted(job)
@@ -20,13 +49,12 @@ fn Runner.warn_of_survivors(edit self, owner: Str) {
   @news += @report.line(@session.now, "WARNING: some of {owner}'s processes may still be running")
 }
 
-fn Runner.start_making_safe(edit self) {
-  if @session.line == :being_made_safe and @errand is none { @start_errand(:make_safe) }
-}
-
 fn Runner.is_make_ready_due(self) -> Bool { @session.line == :being_made_ready and @errand is none }
 
 fn Runner.start_making_ready(edit self) {
+  proved require @may_start(:make_ready)
+  claim if succeeds { @is_guarded() and @is_tended() }
+
   @ready_watchdog = Watchdog.start()
   @update_watchdogs()
   @start_errand(:make_ready)
@@ -40,6 +68,11 @@ fn Runner.stop_making_ready(edit self) {
 }
 
 fn Runner.hear_verdict(edit self) {
+  claim if succeeds { processes.stop_below never failed }
+  claim @session.plan == old @session.plan and @asked == old @asked and @entered == old @entered
+  claim @has_written or (not old @has_written and io.append_lines never returned _)
+  claim @has_only_stepped(old @session)
+
   current = @errand else return
   (job, found) = (current.job, current.verdict() else return)
   @stop_errand()
@@ -49,7 +82,11 @@ fn Runner.hear_verdict(edit self) {
 
 // No signal or failure cuts this short. Lines that can't be written are kept for the final write.
 fn Runner.wait_for_make_safe(edit self) {
+  claim @has_only_stepped(old @session) and not @session.calls_for(:make_safe)
+
   while @session.line == :being_made_safe {
+    invariant @has_only_stepped(old @session)
+
     @step(:tick) catch _ {}
     @hear_people() catch _ {}
     @screen.send_some()
