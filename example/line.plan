@@ -10,3 +10,6 @@ person cy:  safety
 stage warm-up: operator
 stage conveyor: operator safety
 stage overspeed ends-on-lapse: operator safety
+
+make-safe  10s: example/line.sh stop      # after a lapse, or a run that ends badly
+make-ready 30s: example/line.sh restore   # at a restart, before the script goes on
