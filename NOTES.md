@@ -1,9 +1,7 @@
 # Notes
 
 ## Open questions
-- Should make-safe run even when a process of the script's, or of make-ready's, can't be killed (as
-  under sudo)? That would break rule 10, so for now it doesn't. The report warns that the line may
-  not be safe (`can't be run`), and the exit code is 125.
+None.
 
 ## Rules that must always hold
 1. My script runs only while every role of its stage is filled by someone who is still confirming.
@@ -17,13 +15,21 @@
    causes a lapse.
 9. After a lapse, my script goes on only once the plan's make-safe and then its make-ready have
    succeeded since that lapse.
-10. No two of my script, make-safe and make-ready ever run at once.
+10. No two of my script, make-safe and make-ready ever run at once. The only exception is that
+    make-safe runs beside a process that the wrapper has given up on killing.
 11. make-ready runs only after a restart, and only while every role of the stage is filled by
     someone who is still confirming.
+12. A confirmation's age counts from when its own code's prompt was issued, however late it's typed.
+13. A plan without `typing-time` accepts a code only for the open prompt, within `prompt-every`.
 
 ## Other rules
-- A confirmation's age counts from when its prompt was issued, so holding an answer back gains
-  nothing. A new prompt follows each right answer, and a wrong one leaves the prompt open.
+- A new prompt follows each right answer to the open one, and a wrong answer leaves that open.
+- The typing time is only for a code that's still good. One that has been used, or withdrawn by a
+  lapse or a `leave`, is refused at once (rule 4).
+- If a new prompt comes late, as from a stuck wrapper, the typing time counts from when it was due.
+  So no answer is accepted that's already stale, or past its warning.
+- Someone who has answered the newer prompt can still send the earlier code in its typing time. They
+  keep the newer confirmation.
 - Setting the machine's date changes no confirmation's age, and time that it spends asleep counts.
 - A plan gives all four times. `prompt-every` is at most `fresh-for` and `warn-after`, `fresh-for`
   is at most `lapse-after`, and `warn-after` is less than it.
@@ -66,7 +72,7 @@
 - A machine with `hidepid` isn't refused, and the script gets no cgroup.
 - The script's standard input is empty, and whatever it leaves running is killed when it exits. If a
   process can't be killed, however the run ends, the report warns of it. The exit code is unchanged,
-  unless that keeps make-safe from running.
+  unless make-safe runs beside it. Then it's 125, and the line is never reported as safe.
 - A folder serves one run at a time. Each run adds to its report.txt, with times in UTC. A run
   that's killed outright leaves its events there, but no summary. What can't be written to the
   report at the end is shown on the console.
