@@ -60,3 +60,36 @@ test "check refuses a plan whose commands are wrong" with scenarios {
     expect run_command("check wrong").exit_code == 2
   })
 }
+
+const brisk_plan = """
+  prompt-every 2s
+  fresh-for 3s
+  warn-after 4s
+  lapse-after 5s
+  person ann: operator
+  person bo: operator
+  stage a: operator
+  """
+
+fn check_text(text: Str) -> CommandResult {
+  scenarios.write_file("plan", text)
+  run_command("check plan")
+}
+
+test "check prints the same with a typing-time" with scenarios {
+  with_plans(() => {
+    expect check_text(brisk_plan + each("", "\ntyping-time 1s"))
+      == CommandResult { stdout: "a needs operator; a lapse pauses the script\n" }
+  })
+}
+
+test "check refuses a plan whose typing-time is wrong" with scenarios {
+  text = each(
+    "{brisk_plan}\ntyping-time 0s",
+    "{brisk_plan}\ntyping-time 1001ms",
+    "{brisk_plan}\ntyping-time 1s\ntyping-time 1s",
+    "{brisk_plan.replace("fresh-for 3s", "fresh-for 4s")}\ntyping-time 2s",
+  )
+
+  with_plans(() => { expect check_text(text).exit_code == 2 })
+}

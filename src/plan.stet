@@ -11,9 +11,11 @@ pub data Plan {
   make_ready: LineCommand? = none,
 } where make_ready is none or make_safe is not none
 
-// A prompt changes after `prompt_every`. The other three are ages of a confirmation.
+// A prompt changes after `prompt_every`, and its code is good for `typing_time` more. The other
+// three are ages of a confirmation.
 pub data Timing {
   prompt_every: Duration,
+  typing_time: Duration = 0s,
   fresh_for: Duration,
   warn_after: Duration,
   lapse_after: Duration,
@@ -35,7 +37,9 @@ pub fn LineCommand.words(self) -> List<Text> { [@program] + @arguments }
 
 pub data Invalid { message: Text }
 
-const timing_names: List<Text> = ["prompt-every", "fresh-for", "warn-after", "lapse-after"]
+const timing_names: List<Text> = [
+  "prompt-every", "typing-time", "fresh-for", "warn-after", "lapse-after",
+]
 
 type Draft {
   times: Map<Text, Duration> = Map(),
@@ -186,6 +190,7 @@ fn Draft.time(self, name: Str) -> Duration {
 
 fn Draft.timing(self) -> Timing {
   prompt_every = @time("prompt-every")
+  typing_time = @times.get("typing-time") else 0s
   fresh_for = @time("fresh-for")
   warn_after = @time("warn-after")
   lapse_after = @time("lapse-after")
@@ -196,6 +201,17 @@ fn Draft.timing(self) -> Timing {
     fail Invalid { message: "prompt-every can't be longer than fresh-for or warn-after" }
   }
 
+  if typing_time > min(fresh_for, warn_after) - prompt_every {
+    fail Invalid {
+      message: "prompt-every and typing-time together can't be longer than fresh-for or warn-after",
+    }
+  }
+
+  // So only one earlier code is good at a time.
+  if typing_time >= prompt_every {
+    fail Invalid { message: "typing-time has to be shorter than prompt-every" }
+  }
+
   if fresh_for > lapse_after {
     fail Invalid { message: "fresh-for can't be longer than lapse-after" }
   }
@@ -204,5 +220,5 @@ fn Draft.timing(self) -> Timing {
     fail Invalid { message: "warn-after has to be shorter than lapse-after" }
   }
 
-  Timing { prompt_every, fresh_for, warn_after, lapse_after }
+  Timing { prompt_every, typing_time, fresh_for, warn_after, lapse_after }
 }

@@ -61,6 +61,26 @@ test "a plan needs a stage, and four times that fit together" {
     == "warn-after has to be shorter than lapse-after"
 }
 
+test "typing-time is optional, given at most once, and above zero" {
+  start = times + one_stage
+  expect parse(start).timing.typing_time == 0s
+  expect parse(start + "typing-time 5s").timing.typing_time == 5s
+  expect complaint(start + "typing-time 5s\n".repeat(2)) == "line 8: typing-time is given twice"
+  expect complaint(start + "typing-time " + each("0s", "-1s", "5"))
+    == "line 7: typing-time has to be a length of time above zero, such as 30s"
+}
+
+test "typing-time has to fit with the other times" {
+  expect complaint(times + one_stage + "typing-time 9999ms") == "none"
+  expect complaint(times + one_stage + "typing-time 10s")
+    == "typing-time has to be shorter than prompt-every"
+
+  (text, age) = (times + one_stage + "typing-time 5s", each("20s", "45s"))
+  expect complaint(text.replace(age, "15s")) == "none"
+  expect complaint(text.replace(age, "14999ms"))
+    == "prompt-every and typing-time together can't be longer than fresh-for or warn-after"
+}
+
 test "a stage that everyone together can't cover is refused" {
   expect complaint(times + "person ann: operator safety\nstage spin: operator safety")
     == "stage spin can never start: nobody is left for safety"
