@@ -19,7 +19,9 @@ pub data Timing {
   fresh_for: Duration,
   warn_after: Duration,
   lapse_after: Duration,
-} where prompt_every <= fresh_for <= lapse_after
+}
+  where prompt_every + typing_time <= min(fresh_for, warn_after)
+    and prompt_every <= fresh_for <= lapse_after
 
 pub data Person { name: Text, roles: List<Text> }
 

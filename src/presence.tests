@@ -46,3 +46,53 @@ test "a typing mistake can be corrected" {
   expect not person.confirm(Code { serial: 1, digits: 8 }, 101s, timing)
   expect person.confirm(first, 102s, timing)
 }
+
+const with_typing = Timing { ..timing, typing_time: 4s }
+const second = Code { serial: 2, digits: 8 }
+
+// The first prompt was replaced on time, at 110s.
+fn prompted_twice() -> Presence {
+  var person = prompted()
+  person.issue_prompt(8, 110s)
+  person
+}
+
+test "a replaced code is good for just the typing time, and is as old as its own prompt" {
+  var person = prompted_twice()
+  expect not person.confirm(first, 110s, timing) and not person.confirm(first, 114s, with_typing)
+  expect person.confirm(first, each(110s, 114s - 1us), with_typing) and person.confirmed == 100s
+  expect person.confirm(second, 115s, with_typing) and person.confirmed == 110s
+}
+
+test "a prompt that comes late leaves no gap, and gives the earlier code no more time" {
+  var person = prompted()
+  if each(false, true) { person.issue_prompt(8, 113s) }
+  expect not person.confirm(first, 114s, with_typing)
+  expect person.confirm(first, 113s, with_typing) and person.confirmed == 100s
+}
+
+test "the prompt that follows an answer gives the used code no typing time" {
+  var person = prompted()
+  expect person.confirm(first, 101s, with_typing)
+  person.issue_prompt(8, 101s)
+  expect not person.confirm(first, 102s, with_typing)
+}
+
+test "a replaced code can be used only once" {
+  var person = prompted_twice()
+  expect person.confirm(first, 111s, with_typing) and not person.confirm(first, 111s, with_typing)
+}
+
+test "a withdrawn code gets no typing time" {
+  var person = prompted_twice()
+  person.reset()
+  person.issue_prompt(9, 111s)
+  expect not person.confirm(each(first, second), 111s, with_typing)
+}
+
+test "an earlier code doesn't undo a newer one's confirmation" {
+  var person = prompted_twice()
+  expect person.confirm(second, 111s, with_typing)
+  person.issue_prompt(9, 111s)
+  expect person.confirm(first, 112s, with_typing) and person.confirmed == 110s
+}

@@ -151,14 +151,12 @@ pub fn Session.step(edit self, now: Duration, input: Input) -> List<Event> {
 
   claim if @next_stage is some(next) { input == :request(next) or old @next_stage == next }
 
-  // Only a restart resumes a paused script. It has to answer an open prompt in time, and come from
+  // Only a restart resumes a paused script. It has to have a code that's still good, and come from
   // someone who can fill one of the stage's roles.
   claim if old @phase is :paused and @phase is not :paused | :ended {
     @phase.is_attended
       and input is :answer(person, :restart(code))
-      and (old @people)[person].prompt is some(open)
-      and open.code == code
-      and now - open.issued < @plan.timing.prompt_every
+      and (old @people)[person].good_since(code, now, @plan.timing) is not none
       and any role in @plan.people[person].roles { @plan.stages[old @stage].roles.has(role) }
   }
 
@@ -178,14 +176,16 @@ pub fn Session.step(edit self, now: Duration, input: Input) -> List<Event> {
   // A lapse wipes every confirmation, and every code that was shown before it.
   claim if (old @phase).is_attended and not @phase.is_attended {
     every index, person in @people {
-      person.confirmed is none
-        and if (old @people)[index].prompt is some(open) { person.is_spent(open.code) }
+      person.confirmed is none and person.has_spent_all((old @people)[index], @plan.timing)
     }
   }
 
   // An interruption always halts the script, and someone who leaves stops counting at once.
   claim if (old @phase).is_attended and input is :interrupt(_) { not @phase.is_attended }
-  claim if input is :answer(person, :leave) { @people[person].confirmed is none }
+  claim if input is :answer(person, :leave) {
+    @people[person].confirmed is none
+      and @people[person].has_spent_all((old @people)[person], @plan.timing)
+  }
 
   // No input hides a lapse. If the script runs on, earlier answers covered it until now.
   claim if (old @phase).is_attended and @phase.is_attended {
@@ -203,41 +203,47 @@ pub fn Session.step(edit self, now: Duration, input: Input) -> List<Event> {
       or not Session { ..old self, now }.is_covered(@plan.timing.lapse_after)
   }
 
-  // A right answer in time does count, unless a lapse has come first.
+  // A right answer in time does count, unless a lapse has come first, or its prompt has been
+  // replaced and they have a newer confirmation.
   claim if input is :answer(person, :confirm(code)) | :answer(person, :restart(code))
-      and (old @people)[person].prompt is some(open)
-      and open.code == code
-      and now - open.issued < @plan.timing.prompt_every {
-    @people[person].confirmed == open.issued
+      and (old @people)[person].good_since(code, now, @plan.timing) is some(issued) {
+    @people[person].confirmed == issued
       or ((old @phase).is_attended and not @phase.is_attended)
+      or ((old @people)[person].prompt?.code != code
+        and @people[person].confirmed is some(at)
+        and at > issued)
   }
 
-  // Attendance is extended only by a person's own answer to their open prompt, given in time, and
-  // that code is then spent for good.
+  // Attendance is extended only by a person's own answer, with a code that's still good. It dates
+  // from that code's prompt, and the code is then spent for good.
   claim @people.size == old @people.size and every index, person in @people {
     was = (old @people)[index]
     person.confirmed is none
       or person.confirmed == was.confirmed
-      or (was.prompt is some(open)
-        and (input == :answer(index, :confirm(open.code))
-          or input == :answer(index, :restart(open.code)))
-        and now - open.issued < @plan.timing.prompt_every
-        and person.confirmed == open.issued
-        and person.is_spent(open.code))
+      or (input is :answer(sender, :confirm(code)) | :answer(sender, :restart(code))
+        and sender == index
+        and person.confirmed == was.good_since(code, now, @plan.timing)
+        and person.is_spent(code, @plan.timing))
   }
 
-  // A prompt is never given more time. A new one dates from now, and spends the one before it.
+  // A prompt is never given more time. A new one dates from now, and without a typing time it
+  // spends the one before it.
   claim every index, person in @people {
     was = (old @people)[index]
     person.prompt == was.prompt
       or ((if person.prompt is some(open) { open.issued == now })
-        and (if was.prompt is some(open) { person.is_spent(open.code) }))
+        and (if was.prompt is some(open) and @plan.timing.typing_time == 0s {
+          person.is_spent(open.code, @plan.timing)
+        }))
   }
+
+  // Nor is a code that was shown earlier given more time, or a newer date.
+  claim every index, person in @people { person.renews_no_code((old @people)[index], @plan.timing) }
 
   // A spent code is never good again.
   claim every index, person in @people {
     every code: Code {
-      if (old @people)[index].is_spent(code) { person.is_spent(code) }
+      if (old @people)[index].is_spent(code, @plan.timing) { person.is_spent(code, @plan.timing) }
     }
   }
 
@@ -291,9 +297,11 @@ pub fn Session.step(edit self, now: Duration, input: Input) -> List<Event> {
       @people[person].issue_prompt(digits, now)
       events.push(:reply(person, :prompt))
     }
-    :answer(person, :confirm(code)) => _ = @confirm(person, code, edit events)
-    :answer(person, :restart(code)) => {
-      if @confirm(person, code, edit events) { @restart(person, edit events) }
+    :answer(person, :confirm(code)) | :answer(person, :restart(code)) => {
+      if @confirm(person, code, edit events) {
+        if input is :answer(_, :restart(_)) { @restart(person, edit events) }
+        if @people[person].prompt is not none { events.push(:reply(person, :prompt)) }
+      }
     }
     :answer(person, :leave) => {
       if @people[person].confirmed is not none { events.push(:left(person)) }
@@ -442,9 +450,9 @@ fn Session.lapse(edit self, cause: Cause, edit events: List<Event>) {
   }
 
   claim @people.size == old @people.size and every index, person in @people {
-    person.confirmed is none and person.prompt is none and every code: Code {
-      if (old @people)[index].is_spent(code) { person.is_spent(code) }
-    }
+    person.confirmed is none
+      and person.prompt is none
+      and person.has_spent_all((old @people)[index], @plan.timing)
   }
 
   @phase = if @current_stage().ends_on_lapse { :ended } else { :paused }

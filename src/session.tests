@@ -279,6 +279,29 @@ test "whatever halts a restarting stage makes the line safe again" {
   expect not session.phase.is_attended
 }
 
+const typing_time = "\ntyping-time 4s"
+
+test "a replaced code has its usual effects, and then the newer prompt is shown again" {
+  var session = new_session(typing_time)
+  (code, newer) = (session.ask(bo, 0s), session.ask(bo, 10s))
+  expect session.step(13s, :answer(bo, :restart(code))) == [
+    :reply(bo, :confirmed),
+    :reply(bo, :not_paused),
+    :reply(bo, :prompt),
+    :started(0, [operator(bo)]),
+  ]
+  expect session.people[bo].prompt?.code == newer and session.next_expiry() == 1m
+}
+
+test "the typing time doesn't carry a code across a lapse" {
+  var session = warming_up(typing_time)
+  (earlier, newer) = (session.ask(bo, 49s), session.ask(bo, 59s))
+  if each(false, true) { _ = session.ask(bo, 1m) }
+  code = each(earlier, newer)
+  expect session.step(1m, :answer(bo, :restart(code))).has(:reply(bo, :wrong_code))
+  expect session.phase is :paused and session.people[bo].confirmed is none
+}
+
 // The rest of this file compares a Session with a slow model of the test's plan.
 type Who = Int where 0 <= it <= 2
 type StageNumber = Int where 0 <= it <= 2
