@@ -317,15 +317,19 @@ type Action =
   | request(StageNumber)
   | finish(Job, is_success: Bool)
 
+type ShownCode { at: Int, good_until: Int }
+
 type Model {
   jobs: List<Job>,
+  typing_seconds: Int,
   // The jobs that have yet to succeed since the last lapse, in order.
   owed: List<Job> = [],
   second: Int = 0,
   phase: Phase = :waiting,
   stage: Int = 0,
   wanted: Int? = 0,
-  shown_at: [Int?; 3] = [none; 3],
+  // Each person's codes, newest first.
+  shown: List<List<ShownCode>> = [[], [], []],
   seen_at: [Int?; 3] = [none; 3],
 }
 
@@ -334,9 +338,15 @@ fn Model.is_staffed(self, stage: Int, seconds: Int) -> Bool {
   if stage == spin { here[ann] and here[bo] } else { here[ann] or here[bo] }
 }
 
+fn Model.forget(edit self, who: Who) {
+  @seen_at[who] = none
+  for edit code in @shown[who] { code.good_until = @second }
+}
+
 fn Model.lapse(edit self) {
   @phase = if @stage == overspeed { :ended } else { :paused }
-  (@shown_at, @seen_at, @owed) = ([none; 3], [none; 3], @jobs)
+  @owed = @jobs
+  for who in 0..3 { @forget(who) }
 }
 
 fn Model.finish(edit self, job: Job, is_success: Bool) {
@@ -346,7 +356,8 @@ fn Model.finish(edit self, job: Job, is_success: Bool) {
   } else if job is :make_ready {
     @lapse()
   } else {
-    (@phase, @shown_at, @seen_at, @owed) = (:ended, [none; 3], [none; 3], [])
+    (@phase, @owed) = (:ended, [])
+    for who in 0..3 { @forget(who) }
   }
 }
 
@@ -358,11 +369,25 @@ fn Model.settle(edit self) {
   }
 }
 
-// The person sends the last code that they were shown.
-fn Model.answer(edit self, who: Who, restart: Bool) {
-  shown = @shown_at[who] else return
-  if @second >= shown + 10 { return }
-  (@seen_at[who], @shown_at[who]) = (shown, none)
+fn Model.show_prompt(edit self, who: Who) {
+  // Only one earlier code is good at a time. In a real run, any before it have run out by now.
+  if @shown[who].first() is some(last) and @second < last.good_until {
+    for edit code in @shown[who][1..] { code.good_until = @second }
+  }
+
+  for edit code in @shown[who] {
+    code.good_until = min(code.good_until, @second + @typing_seconds)
+  }
+
+  @shown[who].insert(0, ShownCode { at: @second, good_until: @second + 10 + @typing_seconds })
+}
+
+// The person sends the code that they were shown `back` prompts before their last.
+fn Model.answer(edit self, who: Who, restart: Bool, back: Int = 0) {
+  edit code = @shown[who].get(back) else return
+  if @second >= code.good_until { return }
+  code.good_until = @second
+  @seen_at[who] = max(code.at, @seen_at[who] else 0)
   if restart and @phase is :paused and who != cy and @is_staffed(@stage, 20) {
     if not @owed.has(:make_safe) { @phase = :restarting }
   }
@@ -374,14 +399,16 @@ fn Model.act(edit self, action: Action) {
       @second += 1
       @settle()
     }
-    :show_prompt(who) => @shown_at[who] = @second
+    :show_prompt(who) => @show_prompt(who)
     :answer(who, restart) => @answer(who, restart)
     :attend(who, restart) => {
-      @shown_at[who] = @second
+      @show_prompt(who)
       @answer(who, restart)
     }
-    :replay(_, _, _) => {}
-    :leave(who) => (@shown_at[who], @seen_at[who]) = (none, none)
+    :replay(who, which, restart) => if @shown[who].size > 1 {
+      @answer(who, restart, back: 1 + Int(which) % (@shown[who].size - 1))
+    }
+    :leave(who) => @forget(who)
     :request(stage) => if stage != @stage { @wanted = stage }
     :finish(job, is_success) => @finish(job, is_success)
   }
@@ -396,17 +423,19 @@ fn Session.send(edit self, who: Who, code: Code?, restart: Bool, now: Duration) 
 
 test "a session agrees with a model that looks at every second" (actions: List<Action>) {
   (commands, count) = each(("", 0), (make_safe, 1), (both_commands, 2))
-  var session = new_session(commands), model = Model { jobs: Job.all[..count] }, now = 0s
+  (typing, typing_seconds) = each(("", 0), (typing_time, 4))
+  var session = new_session(commands + typing), now = 0s
+  var model = Model { jobs: Job.all[..count], typing_seconds }
   var codes = List.filled(3, List<Code>())
 
-  // Few random runs would get as far as make-ready, so some begin there.
-  lead_in: List<Action> = [
-    :attend(1, false),
-    :leave(1),
-    :finish(:make_safe, true),
-    :attend(1, true),
+  // Few random runs would get as far as make-ready, or a prompt that has just changed, so some
+  // begin there.
+  lead_ins: List<List<Action>> = [
+    [],
+    [:attend(1, false), :leave(1), :finish(:make_safe, true), :attend(1, true)],
+    [:show_prompt(0), :show_prompt(1), :wait(10), :show_prompt(0), :show_prompt(1)],
   ]
-  for action in if each(false, true) { lead_in + actions } else { actions } {
+  for action in lead_ins[each(0..3)] + actions {
     model.act(action)
     match action {
       // The session isn't told, so the next input has to notice what the wait has done.
@@ -421,7 +450,8 @@ test "a session agrees with a model that looks at every second" (actions: List<A
         session.send(who, codes[who].last(), restart, now)
       }
       :replay(who, which, restart) => if codes[who].size > 1 {
-        session.send(who, codes[who][Int(which) % (codes[who].size - 1)], restart, now)
+        back = 1 + Int(which) % (codes[who].size - 1)
+        session.send(who, codes[who][codes[who].size - 1 - back], restart, now)
       }
       :leave(who) => _ = session.step(now, :answer(who, :leave))
       :request(stage) => _ = session.step(now, :request(stage))
