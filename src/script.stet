@@ -111,7 +111,9 @@ pub fn Script.kill(self) -> Bool { kill_tree(@child, @bystanders) }
 // Returns whether all its processes were seen to end. There's no grace period, since a cleanup
 // handler would run with nobody watching.
 pub fn kill_tree(child: exec.Child, bystanders: [Int]) -> Bool {
-  has_ended = exec.stop(child, :kill, 0s) is not :timed_out
+  // `exec.stop` would also continue a paused process that can't be killed.
+  _ = Exec.signal(child, :kill, true)
+  has_ended = tasks.limit_waits(time_to_die, () => exec.wait_for_end(child)) is not :timed_out
   deadline = boot_clock.now() + time_to_die
   while Exec.adopted() is :ok(adopted) and boot_clock.now() < deadline {
     strays = adopted.filter(pid => not bystanders.has(pid))

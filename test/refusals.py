@@ -7,8 +7,8 @@ import platform
 import signal
 import struct
 import subprocess
-from contextlib import contextmanager
-from line_rig import expect_last_events, logged, start_making_ready, start_working
+from contextlib import contextmanager, suppress
+from line_rig import expect_last_events, expect_turns, logged, start_making_ready, start_working
 from rig import LONG, PRELUDE, Person, Run, expect_still, expect_working, read, run_tests, write
 
 PR_SET_NO_NEW_PRIVS, PR_SET_SECCOMP, SECCOMP_MODE_FILTER = 38, 22, 2
@@ -17,6 +17,8 @@ CALL_NUMBER, SECOND_ARGUMENT = 0, 24
 ALLOW, FAIL_WITH = 0x7FFF0000, 0x50000
 PIDFD_SEND_SIGNAL = 424
 KILL = {"x86_64": 62, "aarch64": 129}.get(platform.machine())
+
+WORKER = "echo $$ >> pids; while :; do echo script >> notes; sleep 0.02; done"
 
 
 def refuse(call, what):
@@ -94,7 +96,18 @@ def lingering():
         yield "setsid -w sh -c 'echo $$ >> pids; exec sleep 100'"
     finally:
         for pid in read("pids").split():
-            os.kill(int(pid), signal.SIGKILL)
+            with suppress(ProcessLookupError):  # A stopped script is hung up on when the run ends.
+                os.kill(int(pid), signal.SIGKILL)
+
+
+def test_a_paused_script_that_cannot_be_killed_stays_paused():
+    with lingering():
+        run, ann = start_working(script=WORKER, preexec_fn=refuse_kills)
+        ann.send("leave")
+        run.reports("the line is safe")
+        run.process.terminate()
+        run.expect_exit(-signal.SIGTERM)
+        expect_turns("script safe")
 
 
 def test_make_safe_does_not_run_beside_a_script_that_cannot_be_killed():
