@@ -21,8 +21,6 @@ pub fn Errand.start(job: Job, command: LineCommand, stage: Str, folder: Path) ->
   Errand { job, minder: start_minder(command, stage, folder) }
 }
 
-pub fn Errand.unstarted(job: Job) -> Errand { Errand { job, minder: none } }
-
 fn start_minder(command: LineCommand, stage: Str, folder: Path) -> Minder? {
   :done = Exec.adopt_orphans() else return none
   :ok(bystanders) = Exec.adopted() else return none

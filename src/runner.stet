@@ -80,7 +80,7 @@ type Runner {
   errand: Errand? = none,
   // Make-ready has its own, since the script's has to keep that paused meanwhile.
   ready_watchdog: Watchdog? = none,
-  // Whether a process has outlived its kill. Nothing may be started beside it.
+  // Whether a process has outlived its kill. Only make-safe may be started beside it.
   has_survivors: Bool = false,
   // The stage that the script is waiting to be granted.
   asked: Size? = none,

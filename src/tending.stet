@@ -32,16 +32,15 @@ fn Runner.start_errand(edit self, job: Job) {
   }
 
   command = @session.plan.command(job) else panic("the session only asks for the plan's commands")
-  @errand = if @has_survivors {
-    Errand.unstarted(job)
-  } else {
-    Errand.start(job, command, @session.current_stage().name, @folder)
-  }
+  @errand = Errand.start(job, command, @session.current_stage().name, @folder)
 }
 
-fn Runner.stop_errand(edit self) {
-  stopped = @errand.take() else return
-  if not stopped.kill() { @warn_of_survivors(stopped.job.title) }
+// Returns whether all its processes were seen to end.
+fn Runner.stop_errand(edit self) -> Bool {
+  stopped = @errand.take() else return true
+  is_gone = stopped.kill()
+  if not is_gone { @warn_of_survivors(stopped.job.title) }
+  is_gone
 }
 
 fn Runner.warn_of_survivors(edit self, owner: Str) {
@@ -64,7 +63,7 @@ fn Runner.start_making_ready(edit self) {
 }
 
 fn Runner.stop_making_ready(edit self) {
-  if @errand?.job == :make_ready { @stop_errand() }
+  if @errand?.job == :make_ready { _ = @stop_errand() }
 }
 
 fn Runner.hear_verdict(edit self) {
@@ -75,9 +74,12 @@ fn Runner.hear_verdict(edit self) {
 
   current = @errand else return
   (job, found) = (current.job, current.verdict() else return)
-  @stop_errand()
-  is_unfinished = found is :succeeded and @has_survivors
-  @step(:finished(job, if is_unfinished { :failed(:timed_out) } else { found }))
+  is_gone = @stop_errand()
+  @step(:finished(job, match found {
+    :succeeded if not is_gone => :failed(:timed_out)
+    :succeeded if @has_survivors => :failed(:cannot_kill)
+    else => found
+  }))
 }
 
 // No signal or failure cuts this short. Lines that can't be written are kept for the final write.

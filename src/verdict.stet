@@ -3,7 +3,7 @@ import json { Json }
 
 pub type Verdict = succeeded | failed(Reason)
 
-pub type Reason = exited(Int) | killed(Int) | timed_out | cannot_run
+pub type Reason = exited(Int) | killed(Int) | timed_out | cannot_run | cannot_kill
 
 pub Verdict is Json
 
@@ -13,5 +13,6 @@ pub fn Reason.describe(self) -> Text {
     :killed(signal) => "signal {signal}"
     :timed_out => "timed out"
     :cannot_run => "can't be run"
+    :cannot_kill => "a process can't be killed"
   }
 }

@@ -8,7 +8,8 @@ import signal
 import struct
 import subprocess
 from contextlib import contextmanager, suppress
-from line_rig import expect_last_events, expect_turns, logged, start_making_ready, start_working
+from line_rig import (events, expect_last_events, expect_turns, logged, start_making_ready,
+                      start_working)
 from rig import LONG, PRELUDE, Person, Run, expect_still, expect_working, read, run_tests, write
 
 PR_SET_NO_NEW_PRIVS, PR_SET_SECCOMP, SECCOMP_MODE_FILTER = 38, 22, 2
@@ -18,6 +19,7 @@ ALLOW, FAIL_WITH = 0x7FFF0000, 0x50000
 PIDFD_SEND_SIGNAL = 424
 KILL = {"x86_64": 62, "aarch64": 129}.get(platform.machine())
 
+CANNOT_KILL = "WARNING: the line may not be safe: a process can't be killed"
 WORKER = "echo $$ >> pids; while :; do echo script >> notes; sleep 0.02; done"
 
 
@@ -110,24 +112,39 @@ def test_a_paused_script_that_cannot_be_killed_stays_paused():
         expect_turns("script safe")
 
 
-def test_make_safe_does_not_run_beside_a_script_that_cannot_be_killed():
+def survivors_of(owner):
+    return f"WARNING: some of {owner}'s processes may still be running"
+
+
+def expect_make_safe_beside_the_script(safe, *warnings):
     with lingering() as linger:
-        run, _ = start_working(script=f"echo script >> notes; {linger}", preexec_fn=refuse_kills)
+        run, _ = start_working(script=f"echo script >> notes; {linger}", safe=safe,
+                               preexec_fn=refuse_kills)
         run.process.terminate()
         run.expect_exit(125)
-        assert logged() == []
-        expect_last_events(run, "WARNING: the line may not be safe: can't be run",
+        assert logged() == ["safe a"]
+        expect_last_events(run, survivors_of("the script"), "the line is being made safe", *warnings,
                            "run ended: stopped by signal 15")
 
 
-def test_make_safe_does_not_run_beside_a_make_ready_that_cannot_be_killed():
+def test_make_safe_runs_beside_a_script_that_cannot_be_killed():
+    expect_make_safe_beside_the_script("exit 0", CANNOT_KILL)
+
+
+def test_a_make_safe_that_fails_beside_it_gives_its_own_reason():
+    expect_make_safe_beside_the_script("exit 3", "WARNING: the line may not be safe: exit code 3")
+
+
+def test_make_safe_runs_beside_a_make_ready_that_cannot_be_killed():
     with lingering() as linger:
-        run, ann = start_making_ready(script=f"echo script >> notes; {linger}",
-                                      ready=f"echo ready >> notes; {linger}", preexec_fn=refuse_kills)
+        run, ann = start_making_ready(script=WORKER, ready=f"echo ready >> notes; {linger}",
+                                      preexec_fn=refuse_kills)
         ann.send("leave")
         run.expect_exit(125)
-        assert logged() == ["safe a", "ready a"]
-        assert "some of make-ready's processes may still be running" in run.report()
+        assert logged() == ["safe a", "ready a", "safe a"]
+        assert survivors_of("make-ready") in events(run) and CANNOT_KILL in events(run)
+        expect_last_events(run, "run ended: make-safe failed")
+        expect_turns("script safe ready safe")
 
 
 def test_a_make_safe_that_leaves_something_running_has_not_succeeded():
