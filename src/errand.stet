@@ -55,8 +55,18 @@ pub fn Errand.verdict(self) -> Verdict? {
   )
 }
 
+// While the minder lasts, its own keeper adopts the command's orphans. So any that this program has
+// adopted by then are someone else's.
+pub fn Errand.update_bystanders(edit self) {
+  claim @job == old @job
+
+  edit minder = @minder else return
+  :ok(adopted) = Exec.adopted() else return
+  if not Exec.has_ended(minder.child) { minder.bystanders = adopted }
+}
+
 // Returns whether all its processes were seen to end.
-pub fn Errand.kill(self) -> Bool {
+pub fn Errand.kill(self, survivors: [Int]) -> Bool {
   minder = @minder else return true
-  script.kill_tree(minder.child, minder.bystanders)
+  script.kill_tree(minder.child, minder.bystanders + survivors)
 }

@@ -53,7 +53,7 @@ claim before Session.step(_, _, input) {
 }
 
 // Make-safe isn't killed until it has a verdict.
-claim before Errand.kill(doomed) {
+claim before Errand.kill(doomed, _) {
   doomed.job is :make_ready or last Errand.verdict returned some(_)
 }
 

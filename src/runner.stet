@@ -82,6 +82,8 @@ type Runner {
   ready_watchdog: Watchdog? = none,
   // Whether a process has outlived its kill. Only make-safe may be started beside it.
   has_survivors: Bool = false,
+  // Those that have passed to this program. A later kill neither waits for them nor counts them.
+  survivors: List<Int> = [],
   // The stage that the script is waiting to be granted.
   asked: Size? = none,
   // The stage that the script is in. The session's is ahead of it until the grant has been sent.
@@ -207,7 +209,7 @@ fn Runner.finish(edit self, outcome: Outcome) {
 
   now = boot_clock.now()
   @stop_making_ready()
-  has_survivors = @script is some(started) and not started.kill()
+  has_survivors = @script is some(started) and not started.kill(@survivors)
 
   // A launch begins with the watchdog, and may fail after the script has begun to run.
   was_launched = @watchdog is not none and outcome is not :cannot_start(_)

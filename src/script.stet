@@ -106,7 +106,7 @@ pub fn Script.resume(edit self) {
   if @last_stopped.take() is not none and @keeper is some(root) { processes.continue_below(root) }
 }
 
-pub fn Script.kill(self) -> Bool { kill_tree(@child, @bystanders) }
+pub fn Script.kill(self, survivors: [Int]) -> Bool { kill_tree(@child, @bystanders + survivors) }
 
 // Returns whether all its processes were seen to end. There's no grace period, since a cleanup
 // handler would run with nobody watching.

@@ -38,13 +38,14 @@ fn Runner.start_errand(edit self, job: Job) {
 // Returns whether all its processes were seen to end.
 fn Runner.stop_errand(edit self) -> Bool {
   stopped = @errand.take() else return true
-  is_gone = stopped.kill()
+  is_gone = stopped.kill(@survivors)
   if not is_gone { @warn_of_survivors(stopped.job.title) }
   is_gone
 }
 
 fn Runner.warn_of_survivors(edit self, owner: Str) {
   @has_survivors = true
+  if Exec.adopted() is :ok(adopted) { @survivors = adopted }
   @news += @report.line(@session.now, "WARNING: some of {owner}'s processes may still be running")
 }
 
@@ -72,6 +73,7 @@ fn Runner.hear_verdict(edit self) {
   claim @has_written or (not old @has_written and io.append_lines never returned _)
   claim @has_only_stepped(old @session)
 
+  if @has_survivors and edit @errand is some(working) { working.update_bystanders() }
   current = @errand else return
   (job, found) = (current.job, current.verdict() else return)
   is_gone = @stop_errand()

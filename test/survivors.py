@@ -1,0 +1,53 @@
+#!/usr/bin/env python3
+"""A process that outlives its kill is waited for once, and blamed only on whatever started it."""
+import os
+import signal
+from line_rig import expect_last_events, expect_turns, parent_of, start_making_ready, start_working
+from refusal_rig import (CANNOT_KILL, LINGER, expect_make_safe_beside_the_script, lingering,
+                         refuse_kills, run_tests_if_possible, survivors_of)
+from rig import eventually, read
+
+
+def test_a_survivor_of_make_ready_is_not_waited_for_again_with_the_script():
+    with lingering() as linger:
+        run, _ = start_making_ready(script="echo $$ > pid; echo script >> notes; exec sleep 100",
+                                    ready=f"echo $PPID > minder; echo ready >> notes; {linger}",
+                                    preexec_fn=refuse_kills)
+        keeper = parent_of(int(read("minder")))
+        run.process.terminate()
+        eventually("make-ready's keeper to give up", lambda: not os.path.exists(f"/proc/{keeper}"))
+        os.kill(int(read("pid")), signal.SIGKILL)  # The filter keeps the wrapper from doing this.
+        run.expect_exit(125)
+        expect_last_events(run, survivors_of("make-ready"), "the line is being made safe",
+                           CANNOT_KILL, "run ended: stopped by signal 15")
+
+
+def test_a_make_safe_that_is_under_way_is_not_blamed_for_the_script():
+    with lingering() as linger:
+        run, ann = start_working(script=f"echo script >> notes; {linger}", preexec_fn=refuse_kills)
+        eventually("it to linger", lambda: read("pids"))
+        ann.send("leave")
+        expect_turns("script safe")
+        run.process.terminate()
+        run.expect_exit(125)
+        expect_last_events(run, "the line is being made safe", survivors_of("the script"),
+                           CANNOT_KILL, "run ended: stopped by signal 15")
+
+
+def test_make_safe_is_not_blamed_for_what_a_survivor_leaves_behind():
+    with lingering() as linger:
+        script = f"(echo script >> notes; until [ -e begun ]; do sleep 0.02; done; {linger} &) & wait"
+        run, _ = start_working(script=script, safe="echo > begun; sleep 1.5", preexec_fn=refuse_kills)
+        run.process.terminate()
+        run.expect_exit(125)
+        assert read("pids")
+        expect_last_events(run, "the line is being made safe", CANNOT_KILL,
+                           "run ended: stopped by signal 15")
+
+
+def test_a_make_safe_that_leaves_its_own_survivor_too_has_timed_out():
+    expect_make_safe_beside_the_script(f"{LINGER} &", survivors_of("make-safe"),
+                                       "WARNING: the line may not be safe: timed out")
+
+
+run_tests_if_possible(globals())
