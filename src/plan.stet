@@ -20,7 +20,7 @@ pub data Timing {
   warn_after: Duration,
   lapse_after: Duration,
 }
-  where prompt_every + typing_time <= min(fresh_for, warn_after)
+  where typing_time <= min(fresh_for, warn_after) - prompt_every
     and prompt_every <= fresh_for <= lapse_after
 
 pub data Person { name: Text, roles: List<Text> }

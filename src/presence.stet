@@ -16,7 +16,7 @@ pub data Prompt { code: Code, issued: Duration }
 
 // The next prompt may come late. That neither leaves a gap before the typing time nor adds to it.
 fn Prompt.accepts(self, code: Code, now: Duration, timing: Timing) -> Bool {
-  @code == code and now - @issued < timing.prompt_every + timing.typing_time
+  @code == code and now - @issued - timing.prompt_every < timing.typing_time
 }
 
 type Replaced { prompt: Prompt, at: Duration }
@@ -74,7 +74,7 @@ pub spec fn Presence.good_since(self, code: Code, now: Duration, timing: Timing)
     return none
   }
 
-  is_in_time = now - own.issued < timing.prompt_every + timing.typing_time
+  is_in_time = now - own.issued - timing.prompt_every < timing.typing_time
   if own.code == code and is_in_time { own.issued } else { none }
 }
 

@@ -22,6 +22,7 @@ import ./report { Report }
 import ./screen { Screen }
 import ./script { Script }
 import ./session { Event, Input, Session }
+import ./verdict { Verdict }
 import ./watchdog { Watchdog }
 
 // A start is written to the report before the script is let go. Confirmations that stop being fresh
@@ -347,6 +348,13 @@ fn Runner.hear_people(edit self) {
   claim @has_written or (not old @has_written and io.append_lines never returned _)
   claim if succeeds { processes.stop_below never failed }
   claim @has_only_stepped(old @session)
+
+  // A prompt doesn't change early, so each typing time is over before the next begins.
+  claim before Runner.step(runner, input) {
+    if input is :prompt(person, _) and runner.session.people.get(person)?.prompt is some(open) {
+      runner.session.now - open.issued >= runner.session.plan.timing.prompt_every
+    }
+  }
 
   for person in 0..@desks.size {
     for answer in @desks[person].receive() { @step(:answer(person, answer)) }

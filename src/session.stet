@@ -297,11 +297,12 @@ pub fn Session.step(edit self, now: Duration, input: Input) -> List<Event> {
       @people[person].issue_prompt(digits, now)
       events.push(:reply(person, :prompt))
     }
-    :answer(person, :confirm(code)) | :answer(person, :restart(code)) => {
-      if @confirm(person, code, edit events) {
-        if input is :answer(_, :restart(_)) { @restart(person, edit events) }
-        if @people[person].prompt is not none { events.push(:reply(person, :prompt)) }
-      }
+    :answer(person, :confirm(code)) => if @confirm(person, code, edit events) {
+      @show_open_prompt(person, edit events)
+    }
+    :answer(person, :restart(code)) => if @confirm(person, code, edit events) {
+      @restart(person, edit events)
+      @show_open_prompt(person, edit events)
     }
     :answer(person, :leave) => {
       if @people[person].confirmed is not none { events.push(:left(person)) }
@@ -320,6 +321,8 @@ pub fn Session.step(edit self, now: Duration, input: Input) -> List<Event> {
       if may_be_moving { @make_safe(edit events) }
     }
   }
+
+  prove (old self).duty().after_all(events) == @duty()
 
   // A slow write of `the line is ready` may leave the crew stale, so that verdict isn't enough.
   if input is :caught_up | :answer(_, _) { @go_on(edit events) }
@@ -438,6 +441,14 @@ fn Session.hand_over(edit self, take posts: List<Post>, edit events: List<Event>
   events.push(:handed_over(posts))
 }
 
+spec fn Session.has_reset(self, earlier: [Presence]) -> Bool {
+  @people.size == earlier.size and every index, person in @people {
+    person.confirmed is none
+      and person.prompt is none
+      and person.has_spent_all(earlier[index], @plan.timing)
+  }
+}
+
 // Nothing that was answered or shown before a lapse counts after it.
 fn Session.lapse(edit self, cause: Cause, edit events: List<Event>) {
   claim if @current_stage().ends_on_lapse { @phase is :ended } else { @phase is :paused }
@@ -449,11 +460,7 @@ fn Session.lapse(edit self, cause: Cause, edit events: List<Event>) {
       and events == old events + [:lapsed(cause)] + [:line(:being_made_safe)]
   }
 
-  claim @people.size == old @people.size and every index, person in @people {
-    person.confirmed is none
-      and person.prompt is none
-      and person.has_spent_all((old @people)[index], @plan.timing)
-  }
+  claim @has_reset(old @people)
 
   @phase = if @current_stage().ends_on_lapse { :ended } else { :paused }
   for edit person in @people { person.reset() }
@@ -463,6 +470,8 @@ fn Session.lapse(edit self, cause: Cause, edit events: List<Event>) {
 
 // Nobody has to attend after this, so no confirmation is left to draw a warning.
 fn Session.end(edit self, edit events: List<Event>) {
+  claim @has_reset(old @people)
+
   @phase = :ended
   for edit person in @people { person.reset() }
   events.push(:ended)
@@ -506,6 +515,13 @@ fn Session.confirm(edit self, person: Size, code: Code, edit events: List<Event>
   is_right = @people[person].confirm(code, @now, @plan.timing)
   events.push(:reply(person, if is_right { :confirmed } else { :wrong_code }))
   is_right
+}
+
+// An answer with the earlier code leaves the newer prompt open.
+fn Session.show_open_prompt(self, person: Size, edit events: List<Event>) {
+  claim every duty: Duty { duty.after_all(events) == duty.after_all(old events) }
+
+  if @people[person].prompt is not none { events.push(:reply(person, :prompt)) }
 }
 
 // A restart that's refused isn't remembered, or a later confirmation would resume the script.

@@ -25,6 +25,7 @@ spec fn Runner.may_start(self, job: Job) -> Bool {
 
 fn Runner.start_errand(edit self, job: Job) {
   proved require @may_start(job) and (job is :make_safe or @is_make_ready_watched())
+  claim Errand.start called
   claim before Errand.start(started, command, stage, _) {
     started == job
       and (old @session.plan).command(job) == command
@@ -37,6 +38,8 @@ fn Runner.start_errand(edit self, job: Job) {
 
 // Returns whether all its processes were seen to end.
 fn Runner.stop_errand(edit self) -> Bool {
+  claim @errand is none
+
   stopped = @errand.take() else return true
   is_gone = stopped.kill(@survivors)
   if not is_gone { @warn_of_survivors(stopped.job.title) }
@@ -73,15 +76,23 @@ fn Runner.hear_verdict(edit self) {
   claim @has_written or (not old @has_written and io.append_lines never returned _)
   claim @has_only_stepped(old @session)
 
+  // Once a process has outlived its kill, the line is never taken to be safe or ready. So the
+  // session calls for neither make-ready nor the script again.
+  claim before Runner.step(_, input) {
+    if input is :finished(_, :succeeded) { not old @has_survivors and Errand.kill returned true }
+  }
+
   if @has_survivors and edit @errand is some(working) { working.update_bystanders() }
   current = @errand else return
   (job, found) = (current.job, current.verdict() else return)
   is_gone = @stop_errand()
-  @step(:finished(job, match found {
+  outcome: Verdict = match found {
     :succeeded if not is_gone => :failed(:timed_out)
     :succeeded if @has_survivors => :failed(:cannot_kill)
     else => found
-  }))
+  }
+
+  @step(:finished(job, outcome))
 }
 
 // No signal or failure cuts this short. Lines that can't be written are kept for the final write.
