@@ -1,4 +1,5 @@
-prompt-every 20s   # how long each prompt can be answered
+prompt-every 20s   # how long an unanswered prompt lasts
+typing-time  5s    # how long its code stays good once it has changed
 fresh-for    40s   # how recent a confirmation has to be, to start or restart a stage
 warn-after   45s   # the age at which it draws a warning
 lapse-after  60s   # the age at which it stops counting
