@@ -62,7 +62,7 @@ def lingering():
         yield LINGER
     finally:
         for pid in read("pids").split():
-            os.kill(int(pid), signal.SIGKILL)
+            os.killpg(int(pid), signal.SIGKILL)
 
 
 def survivors_of(owner):
