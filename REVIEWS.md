@@ -89,3 +89,94 @@ I saw each of these. README.md or NOTES.md allows them, but they could hurt some
   that's such a link is refused at once.
 - **A code that a lapse withdraws gets no typing time,** though a new prompt follows, and the ticket
   says "whenever a person gets a new prompt". That's the safer reading.
+
+## 2027-01-08, a second review, at 8013ac2
+
+I looked where the first review didn't: how the wrapper is launched, the processes around it, and
+what happens during a kill. These held up: a run inside another run; a report cut short; deleting
+the run's folder or the working folder (make-safe still ran); `nohup`, closed standard streams, and
+blocked or ignored signals; a console that's a file, a socket or a terminal; Unicode stage names;
+an argument that isn't UTF-8; odd and huge times in `check`; pausing an ordinary script beside 3,000
+other processes; and 45 s of orphans and fast prompts, with no leak to speak of. I didn't retry the
+first review's bugs, or try what it says that it left out.
+
+Unless an input says otherwise, the plan has `person ann: operator`, `stage a: operator` and
+`make-safe 1s: true`, and ann has just confirmed.
+
+### Bugs, worst first
+
+7. **A step that keeps relaunching itself is never paused, and the line is called safe.**
+   - Input: the script is `setsid ./hop; sleep 60`, or the same with `timeout 60 ./hop`. ./hop is a
+     shell script that adds a line to a file, runs `./hop &` and exits. (Give it a stop file.) The
+     machine has about 400 processes. Ann leaves.
+   - Right: the file stops growing (rules 1 and 10), or else the run ends, as NOTES.md says that it
+     does when a process can't be paused.
+   - Seen: `the script is paused` and `the line is safe`, with no warning. The file went on growing
+     by about 2,700 lines a second, in 19 pauses of 19, for as long as I watched (up to 10 s). Ending
+     the run did stop it. It takes very short steps: with `sleep 0.01` in ./hop it was always paused,
+     though up to 0.6 s after `the line is safe` when there were 3,000 processes.
+
+8. **Ending a paused script can wake a step, which runs its cleanup after the line is safe.**
+   - Input: the script is `script -qec ./step log`. ./step is a bash script that sets
+     `trap 'echo moved >> cleanup' EXIT`, and loops on `sleep .05`. Ann leaves. After `the line is
+     safe`, send the wrapper SIGINT.
+   - Right: nothing is written. "An ended script gets no time to clean up", nobody is attending, and
+     nobody restarted it (rules 1 and 5).
+   - Seen: the trap ran in 10 runs of 20, and make-safe didn't run again. It also ran at 13 of 20
+     lapses in an `ends-on-lapse` stage. Under `setsid -w sh -c 'timeout 30 ./step; :'` it was 19 of
+     20 each way, and for a plain `./step`, never. It has only a moment, but one write can move a line.
+
+9. **A make-safe that finds the simulator by `pkill -f` gets the wrong verdict, either way.**
+   - Input: `make-safe 2s: pkill -USR1 -f line_sim.py`, and a `python3 line_sim.py` that runs outside
+     the script and handles SIGUSR1. Ann leaves. (I added `-s`, to keep to my own session.)
+   - Right: `the line is safe`, and she can restart. The command did its job.
+   - Seen: the simulator got its signal, but then came `WARNING: the line may not be safe: signal 10`.
+     The script was killed, and the exit code was 125. With `-STOP`, the reason is `timed out`.
+   - Also: with `pkill -TERM -f line_sim.py` and no such simulator, as after a typo, it should fail
+     with exit code 1. The report says `the line is safe`.
+
+10. **The wrapper kills a process that neither the script nor a command started.**
+    - Input: launch it by `sh -c './start-sim & exec main run plan run ./script'`, where ./start-sim
+      is `setsid ./sim & sleep 1`. Ann confirms at 0.3 s. The script is `sleep 2; exit 1`, and
+      make-safe needs the simulator to be alive.
+    - Right: the simulator is left alone, the line is safe, and the exit code is 1. That's what
+      happens without the `exec`.
+    - Seen: the simulator is killed without a word, so make-safe fails, and the exit code is 125.
+
+11. **After Ctrl-Z, a run that's piped into `tee` restarts and then hangs, with no warning.**
+    - Input: at an interactive bash, `main run plan run ./script 2>&1 | tee log`, with no make-safe
+      and a script that prints as it works. Press Ctrl-Z, and have ann restart.
+    - Right: the script goes on, since Ctrl-Z is just a lapse. At the least, the crew is told.
+    - Seen: `tee` stays stopped, so the script blocks mid-step once the pipe is full. Ten seconds
+      after the restart, prompts still said `stage a is running`. The terminal shows nothing after
+      `^Z`, not even the lapse, and there's no shell prompt at which to type `fg`.
+
+12. **A script that gives up waiting for one stage, and asks for another, is granted the first.**
+    - Input: add `person cy: safety`, `stage fast ends-on-lapse: operator safety` and
+      `stage cool: operator`. The script asks for fast, gives up by `read -t 1`, and asks for cool.
+      Cy confirms three seconds later.
+    - Right: no grant of fast. README.md says that a stage is granted "only if the script last asked
+      for that one", and lists that as proved.
+    - Seen: cool doesn't start, though ann is fresh. When cy confirms, the script reads `granted
+      fast`. In the same millisecond the report moves on to cool, which needs nobody as safety.
+
+### For the owner to decide
+
+I saw each of these too. The documents allow them or say nothing, but they could hurt someone.
+
+- **A long run's summary can wipe out `WARNING: the line may not be safe`.** After 1,000 stage
+  changes and a failed make-safe, a reader that emptied its pipe every 0.1 s missed the warning in
+  9 runs of 9. `attend` got it, but its summary was usually cut off. report.txt was whole.
+- **A paused script keeps its locks.** If it and make-safe both use `flock port …`, a lapse during
+  that step ends in `timed out`, with the line never stopped.
+- **The script's own log can lose its end.** With `exec > >(FILTER)`, where the filter is a shell loop
+  that dates each line, the last line was lost in 20 runs of 20. `tee` and `gzip` kept it.
+- **The script can't open an argument such as `<(seq 3)`.** Mine did none of its steps, and exited
+  with 0.
+- **Tidying the folder during a run isn't noticed.** After `rm run/*`, `echo leave > run/ann.answers`
+  succeeds and the script works on. After `mv run old`, a second run starts in run, and its report
+  gets the first run's `ann left` and `LAPSE`.
+- **Two `attend`s for one person share out their lines.** One got 18 prompts and the other 4, so a
+  forgotten terminal can take a warning.
+- **Asking for the current stage needs no fresh crew.** A script that sets up for a while, and then
+  asks for the plan's first stage, is granted it on a confirmation older than `fresh-for`.
