@@ -21,10 +21,10 @@ note() { timeout "$2" sh -c 'while :; do echo $0 >> notes; sleep 0.02; done' "$1
 
 
 def begin(script="note script 100", safe="note safe 1", ready="note ready 1", times=TIMES,
-          commands=COMMANDS, **options):
+          cast=CAST, commands=COMMANDS, **options):
     for name, body in [("safe", safe), ("ready", ready)]:
         write(name, f'{NOTE}echo "{name} $ATTENDED_STAGE"\n{body}\n', 0o755)
-    return Run(times + CAST + commands, NOTE + script, **options), Person("ann")
+    return Run(times + cast + commands, NOTE + script, **options), Person("ann")
 
 
 def start_working(**options):
