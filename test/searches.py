@@ -1,9 +1,10 @@
 #!/usr/bin/env python3
 """A command that looks for a process by its command line finds what it would by hand."""
+import os
 import subprocess
 import uuid
-from line_rig import start_working
-from rig import Person, expect_still, read, run_tests, started
+from line_rig import TIMES, logged, start_working
+from rig import Person, eventually, expect_still, read, run_tests, start, started, write
 
 
 def made_up_name():
@@ -43,6 +44,36 @@ def test_a_make_ready_that_finds_no_simulator_fails():
     ann.restart()
     run.reports("LAPSE in stage a: make-ready failed (exit code 1); the script is paused")
     expect_still("notes")
+
+
+def test_no_word_of_the_users_is_in_a_command_line_but_the_run_line():
+    folder, stage, person, role, program, argument = words = [made_up_name() for _ in range(6)]
+    write("words", "\n".join(words + ["31415926"]))
+    write(program, '#!/bin/sh\nexec pgrep -af "$(paste -sd "|" words)"\n', 0o755)
+    write("plan", f"{TIMES}person {person}: {role}\nstage {stage}: {role}\n" + "".join(
+        f"{job} 31415926ms: ./{program} {argument}\n" for job in ["make-safe", "make-ready"]))
+    os.symlink(folder, "run")
+    wrapper = start("run", "plan", folder, "sleep", "60", stderr=open("console", "w"))
+    eventually("the run to begin", lambda: read("run/report.txt"))
+    operator = Person(person)
+    operator.confirm()
+    operator.send("leave")
+    operator.hear("Z  the line is safe")
+    operator.restart()
+    operator.hear("Z  the line is ready")
+    assert logged() == [f"{wrapper.pid} {' '.join(wrapper.args)}"] * 2, logged()
+
+
+def test_a_command_gets_all_its_words_and_no_variable_but_its_stage():
+    words = [f"{n}\"\\é{'x' * 10_000}" for n in range(100)]
+    run, ann = start_working(script="env > script.env; note script 100",
+                             safe='env > safe.env; echo "$#"; printf "%s\\n" "$@"',
+                             commands=f"make-safe 3s: ./safe {' '.join(words)}\n")
+    ann.send("leave")
+    run.reports("the line is safe")
+    assert logged() == ["safe a", "100"] + words
+    scripts, safes = (set(read(name).splitlines()) for name in ["script.env", "safe.env"])
+    assert scripts ^ safes == {"ATTENDED_STAGE=a"}
 
 
 run_tests(globals())
