@@ -3,6 +3,6 @@ stet 55 sha384:26ddffcae810c9e652173bd82c143449b901fbec22662ef3d37be99e9c436ea6b
 // All that this program may access. If its code needs more, stet check says what to add.
 limits src/main.stet
   may read args, /proc
-  may edit args
+  may edit args, $ATTENDED_FOLDER  // That's how a minder is given the run's folder.
   may run anything  // The operator names the script and its arguments.
   only src/main may use exec.any_program

@@ -1,7 +1,9 @@
 // One run of make-safe or make-ready, as the wrapper sees it. The work is a minder process's.
-import exec { any_argument }
+import exec
 import json
+import net
 import ./boot_clock
+import ./minder { Order }
 import ./plan { Job, LineCommand }
 import ./processes { Pid }
 import ./script
@@ -24,16 +26,34 @@ pub fn Errand.start(job: Job, command: LineCommand, stage: Str, folder: Path) ->
 fn start_minder(command: LineCommand, stage: Str, folder: Path) -> Minder? {
   :done = Exec.adopt_orphans() else return none
   :ok(bystanders) = Exec.adopted() else return none
-  operands: List<Text> = [stage, "{command.limit.micros()}"] + command.words()
+  LineCommand { limit, program, arguments } = command
+  order = Order { program, arguments, micros: limit.micros(), stage }
+  options = exec.Start {
+    input: :pipe,
+    output: :pipe,
+    settings: [exec.any_env("ATTENDED_FOLDER", exec.path_argument(folder))],
+    input_permit: exec.any_input(),
+    // Whatever the command starts is killed when the minder ends, or when this program does.
+    group: :tree(0s),
+  }
 
-  // Whatever the command starts is killed when the minder ends, or when this program does.
-  options = exec.Start { output: :pipe, group: :tree(0s) }
-  :started(child) = exec.start(
-    "/proc/self/exe minder -- {any_argument(folder)} {any_argument(operands)}",
-    options,
-  ) else return none
+  :started(child) = exec.start("/proc/self/exe minder", options) else return none
+  input = Exec.stream(child, :input) else panic("the input is a pipe")
+  if not send_all(input, json.encode(order)) { return none }
+  Net.close(input)
+  Minder { child, bystanders, overdue_at: boot_clock.now() + limit + margin }
+}
 
-  Minder { child, bystanders, overdue_at: boot_clock.now() + command.limit + margin }
+// A very long order doesn't fit in the pipe. Returns false if the minder stops reading it.
+fn send_all(input: net.ConnId, order: [u8]) -> Bool {
+  var unsent = order
+  while Net.write_some(input, unsent) is :sent(count) and count > 0 {
+    unsent = unsent[count..]
+    if unsent.is_empty() { return true }
+    boot_clock.wait_for_any([:writable(input)], margin)
+  }
+
+  false
 }
 
 pub fn Errand.find_keeper(self) -> Pid? { script.find_keeper((try @minder).child) }

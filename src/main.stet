@@ -1,6 +1,8 @@
 import cli
+import error
 import exec
 import io
+import json
 import printf
 import sockets
 import system
@@ -65,8 +67,7 @@ type Attended =
   | check(plan: cli.File)                 // read a plan, and list its stages
   | watchdog                              // only for run to start
   | lookout(keeper: processes.Pid)        // only for run to start
-  // only for run to start
-  | minder(folder: cli.File, stage: Text, micros: Int, program: Text, arguments: List<Text>)
+  | minder                                // only for run to start
 
 Attended is cli.Cli
 
@@ -149,6 +150,13 @@ fn run_script(plan_path: Path, folder: Path, command: Command) -> u8 {
   exit_code(outcome)
 }
 
+fn follow_order() {
+  order = json.decode<minder.Order>(io.read_stdin().utf8_lossy())
+  folder = Env.get("ATTENDED_FOLDER") else fail error.other("the minder has no folder")
+  command = exec.any_program(order.program, order.arguments)
+  minder.mind(command, 1us * order.micros, order.stage, "{folder}")
+}
+
 fn main() -> u8 {
   command = cli.read<Attended>("attended") catch e { return cli.report(e) }
   match command {
@@ -168,8 +176,8 @@ fn main() -> u8 {
       lookout.look_out(keeper) catch e { return complain(run_failed, "{e}") }
       0
     }
-    :minder(folder, stage, micros, program, arguments) => {
-      minder.mind(exec.any_program(program, arguments), 1us * micros, stage, folder.path())
+    :minder => {
+      follow_order() catch e { return complain(run_failed, "{e}") }
       0
     }
   }

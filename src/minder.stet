@@ -10,6 +10,12 @@ import unix
 import ./boot_clock { tick }
 import ./verdict { Verdict }
 
+// A minder gets its order on standard input, and the run's folder in ATTENDED_FOLDER. As arguments,
+// they'd be found by a command that searches command lines, as `pkill -f` does.
+pub data Order { program: Text, arguments: List<Text>, micros: Int, stage: Text }
+
+pub Order is json.Json
+
 pub fn mind(command: Command, limit: Duration, stage: Str, folder: Path) {
   // A signal that's meant for the wrapper may come here too, as from `kill $(pidof main)`.
   outcome = sockets.ignore_signals([:int, :term, :hup, :quit], () => {
@@ -25,6 +31,7 @@ fn run(command: Command, limit: Duration, stage: Str, log: Path) -> Verdict {
     output: :pipe,
     error: :same_as_output,
     env: [exec.Variable { name: "ATTENDED_STAGE", value: stage }],
+    settings: [exec.unset("ATTENDED_FOLDER")],
     group: :new_session,
   }
 

@@ -10,9 +10,11 @@ from rig import PATIENCE, PROGRAM, read, run_tests, write
 LOG = "commands.log"
 
 
-def verdict(*command, seconds=PATIENCE, **options):
-    line = [PROGRAM, "minder", "--", ".", "-a", str(int(seconds * 1e6)), *command]
-    return json.loads(subprocess.check_output(line, input=b"typed\n", timeout=PATIENCE, **options))
+def verdict(program, *arguments, seconds=PATIENCE, **options):
+    order = {"program": program, "arguments": arguments, "micros": int(seconds * 1e6), "stage": "-a"}
+    return json.loads(subprocess.check_output(
+        [PROGRAM, "minder"], input=json.dumps(order).encode(), timeout=PATIENCE,
+        env={**os.environ, "ATTENDED_FOLDER": "."}, **options))
 
 
 def test_only_exiting_with_0_in_time_is_success():
@@ -27,8 +29,9 @@ def test_only_exiting_with_0_in_time_is_success():
 
 def test_a_command_gets_its_stage_and_no_input_and_is_added_to_the_log():
     write(LOG, "earlier\n")
-    verdict("sh", "-c", 'cat; pwd -P; echo "$ATTENDED_STAGE" "$@" >&2', "sh", "--help", "--", "$x")
-    assert read(LOG) == f"earlier\n{os.getcwd()}\n-a --help -- $x\n"
+    verdict("sh", "-c", 'readlink /proc/$$/fd/0; pwd -P; echo "$ATTENDED_STAGE" "$@" >&2',
+            "sh", "--help", "--", "$x")
+    assert read(LOG) == f"earlier\n/dev/null\n{os.getcwd()}\n-a --help -- $x\n"
 
 
 def expect_a_long_print_to_succeed(**options):
