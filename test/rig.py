@@ -40,6 +40,11 @@ def start(*arguments, **options):
     return process
 
 
+def start_idlers(count):
+    """Other people's processes, which make a search of /proc slow."""
+    started.extend(subprocess.Popen(["sleep", "300"]) for _ in range(count))
+
+
 def eventually(what, test, within=PATIENCE):
     deadline = time.monotonic() + within
     while not test():
