@@ -60,9 +60,9 @@ None.
   second, or in about two seconds if the wrapper has just got stuck.
 - A pause stops parents before their children, so that a shell doesn't skip a stopped job. On an
   overloaded machine that can delay the children by up to half a second.
-- The run ends if one of the script's processes can't be paused (as under sudo), if the report can't
-  be written, if /proc hides the script at its launch, or if the watchdog dies. A pause that fails
-  still stops all that it can.
+- The run ends if one of the script's processes can't be paused (as under sudo), if they keep
+  starting faster than they can be paused, if the report can't be written, if /proc hides the script
+  at its launch, or if the watchdog dies. A pause that fails still stops all that it can.
 - A lookout process looks for stopped processes every half second while the script may run. One that
   a debugger holds counts, and brief stops don't add up. A break of under about a second between two
   stops may draw no second warning, and a new stage draws none. A lookout that dies, or can't be

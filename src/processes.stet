@@ -8,8 +8,11 @@ import ./boot_clock
 
 pub type Pid = Int where it > 1
 
-// The longest that a pause waits, in all, for parents to stop. After that, halting comes first.
+// The longest that a pause waits, in all, for processes to stop. After that, halting comes first.
 const patience = 500ms
+
+// How many more looks it then takes before it fails. A time limit would fail on a slow machine.
+const max_late_looks = 10
 
 type State = active | stopped | zombie | other
 
@@ -21,7 +24,16 @@ table state_of(letter: u8) -> State {
 }
 
 // With its start time, a pid can't be taken for a later process's.
-type Entry { pid: Pid, parent: Int, start_time: Int, state: State = :active }
+type Entry {
+  pid: Pid,
+  parent: Int,
+  start_time: Int,
+  state: State = :active,
+  // The page faults of the children that it has reaped.
+  child_faults: Int = 0,
+  // /proc doesn't list a process's later threads, but they can be looked up.
+  is_thread: Bool = false,
+}
 
 // Reads /proc/PID/stat. The name in its parentheses may have spaces and parentheses of its own.
 fn parse_stat(pid: Pid, stat: [u8]) -> Entry? {
@@ -31,6 +43,8 @@ fn parse_stat(pid: Pid, stat: [u8]) -> Entry? {
     parent: try (try fields.get(1)).to_int(),
     start_time: try (try fields.get(19)).to_int(),
     state: state_of(try (try fields.get(0)).first()),
+    child_faults: try (try fields.get(8)).to_int(),
+    is_thread: fields.get(35)?.to_int() == -1,
   }
 }
 
@@ -53,6 +67,15 @@ fn look_up(pid: Pid) -> Entry? {
 }
 
 pub fn parent_of(pid: Pid) -> Pid? { Pid.of((try look_up(pid)).parent) }
+
+// This grows whenever the process reaps a child, since none gets by without a page fault.
+fn reaped_by(pid: Pid) -> Int? { look_up(pid)?.child_faults }
+
+// The last pid that the system gave out, or 0 if it doesn't say.
+fn newest_pid() -> Int {
+  load = read_file("/proc/loadavg") else return 0
+  load.words().last()?.to_int() else 0
+}
 
 // Each parent comes before its children.
 fn descendants(root: Pid, all: [Entry]) -> List<Entry> {
@@ -144,7 +167,8 @@ fn send(entry: Entry, signal: unix.SignalKind) {
 
 // Parents stop first and continue last, so that a shell never sees its job stopped and moves on.
 // If one can't be stopped, the rest are before this fails, since the watchdog can do no more.
-pub fn stop_below(root: Pid) {
+// One that's blocked in the system may be forking, or may stay blocked for good, as on a hung disk.
+pub fn stop_below(root: Pid, awaits_blocked: Bool = false) {
   // It succeeds only if each process that it found at its last look has been stopped, or has ended.
   claim if succeeds {
     no_signal_was_refused() and last list_below(root) returned found and every entry in found {
@@ -152,32 +176,80 @@ pub fn stop_below(root: Pid) {
     }
   }
 
-  // A process may start another before its signal comes, so look again until there are no more.
+  // A process may start or continue another before its signal comes, so look until nothing changes.
   var signaled = Set<(Int, Int)>(), refusal: error.Error? = none
+  var earlier = List<Entry>(), late_looks = 0
   deadline = boot_clock.now() + patience
   loop {
     invariant refusal is not none or no_signal_was_refused()
 
-    known = signaled.size
+    is_late = boot_clock.now() >= deadline
+    (known, reaped, newest) = (signaled.size, reaped_by(root), newest_pid())
     found = list_below(root)
     for at, entry in found {
       invariant refusal is not none or no_signal_was_refused()
       invariant every key in signaled { ProcessControl.signal_exact(key.0, key.1, :stop) called }
       invariant every done in found[..at] { signaled.has((done.pid, done.start_time)) }
 
-      if not signaled.add((entry.pid, entry.start_time)) { continue }
-      if entry.parent != root and Pid.of(entry.parent) is some(parent) {
-        wait_until_stopped(parent, deadline)
+      is_new = signaled.add((entry.pid, entry.start_time))
+      if is_new or entry.state is :active {
+        stop(entry, root, deadline) catch error.Error(e) { refusal = e }
       }
-
-      send(entry, :stop) catch e { refusal = e }
     }
 
+    // One that ended before the look got to it may have started another, which the look missed.
+    is_complete = signaled.size == known and reaped_by(root) == reaped
+
+    // So may one that hadn't yet stopped when the look began, since a signal waits for a fork.
+    is_still = found == earlier
+      and not found.any(
+        entry => entry.state is :active or (awaits_blocked and entry.state is :other)
+      )
+
+    if is_complete and (is_still or is_late) { break }
+
     // One that can't be stopped might go on starting others forever.
-    if signaled.size == known or (refusal is not none and boot_clock.now() >= deadline) { break }
+    if refusal is not none and boot_clock.now() >= deadline { break }
+    if is_late { late_looks += 1 }
+    if late_looks == max_late_looks {
+      fail error.other("the script starts processes faster than they can be paused")
+    }
+
+    stop_newcomers(root, found, newest, deadline) catch error.Error(e) { refusal = e }
+    earlier = found
   }
 
   if refusal is some(failure) { fail failure }
+}
+
+// A step that keeps relaunching itself is quicker than a search. But pids are given out in order,
+// so this follows it through those after `newest`. It may miss, and then the next look isn't
+// complete.
+fn stop_newcomers(root: Pid, found: [Entry], newest: Int, deadline: Duration) {
+  claim if succeeds { no_signal_was_refused() }
+
+  var family = Set.of([Int(root)] + found.map(entry => Int(entry.pid))), seen = newest
+  until = boot_clock.now() + boot_clock.tick
+  while boot_clock.now() < until {
+    latest = newest_pid()
+    if latest <= seen { return }
+    for pid in seen + 1..=latest {
+      entry = look_up(Pid.of(pid) else continue) else continue
+      if entry.is_thread or not family.has(entry.parent) { continue }
+      family.add(pid)
+      stop(entry, root, deadline)
+    }
+
+    seen = latest
+  }
+}
+
+fn stop(entry: Entry, root: Pid, deadline: Duration) {
+  if entry.parent != root and Pid.of(entry.parent) is some(parent) {
+    wait_until_stopped(parent, deadline)
+  }
+
+  send(entry, :stop)
 }
 
 // A signal only takes effect when its process next gets a CPU. A shell that's waiting for a job

@@ -3,7 +3,7 @@ import unix { FakeProcess }
 
 test "a process's name can't pass for its other fields" {
   stat = "77 (a) S 1 (b) S 42 77 9 0 -1 4194304 76 134 1 0 0 0 0 0 20 0 1 0 50302 2654208 389\n"
-  expect parse_stat(77, stat) == Entry { pid: 77, parent: 42, start_time: 50302 }
+  expect parse_stat(77, stat) == Entry { pid: 77, parent: 42, start_time: 50302, child_faults: 134 }
   expect parse_stat(77, stat.replace("S 42", "T 42"))?.state == :stopped
   expect parse_stat(77, "77 (sh) S 42") is none
 }
@@ -22,8 +22,8 @@ const keeper: Pid = 50
 // The script is 60, and has started 61 and 62. 70 is someone else's.
 const family: List<(Int, Int)> = [(50, 1), (60, 50), (61, 60), (62, 60), (70, 1)]
 
-fn stat_file(pid: Int, parent: Int) -> List<u8> {
-  concat(["{pid} (sh) T {parent} 0 0 0 0 0 0 0 0 0 0 0 0 0 0 0 0 0 {pid * 100}\n"])
+fn stat_file(pid: Int, parent: Int, child_faults: Int = 0) -> List<u8> {
+  concat(["{pid} (sh) T {parent} 0 0 0 0 0 0 {child_faults} 0 0 0 0 0 0 0 0 0 0 {pid * 100}\n"])
 }
 
 fn proc_folder() -> FakeDisk {
@@ -74,7 +74,8 @@ test "a process that can't be continued is a failure" {
 }
 
 // Each signal takes 10 ms, and meanwhile process 62 starts another, until it has started enough.
-type Breeder { to_start: Int, refuses: Bool, last_pid: Int = 100 }
+// The keeper reaps brief ones before anything can see them.
+type Breeder { to_start: Int, refuses: Bool, are_brief: Bool = false, last_pid: Int = 100 }
 
 Breeder is ProcessControl {
   forward signal,
@@ -95,7 +96,11 @@ Breeder is ProcessControl {
     Process.time_asleep += 10ms
     if @to_start > 0 {
       (@to_start, @last_pid) = (@to_start - 1, @last_pid + 1)
-      Fs.write_file("/proc/{@last_pid}/stat", stat_file(@last_pid, 62))
+      if @are_brief {
+        Fs.write_file("/proc/{keeper}/stat", stat_file(keeper, 1, child_faults: @last_pid))
+      } else {
+        Fs.write_file("/proc/{@last_pid}/stat", stat_file(@last_pid, 62))
+      }
     }
 
     if pid == 62 and @refuses { :failed(:denied) } else { :done }
@@ -115,6 +120,46 @@ test "a process that can't be stopped can't keep a pause going by starting other
     expect stop_below(keeper) fails _
     expect boot_clock.now() - began < 1s
   }
+}
+
+test "processes that start faster than they're stopped fail the pause" {
+  with ProcessControl = Breeder { to_start: Int.max_value(), refuses: false } {
+    expect stop_below(keeper) fails _
+  }
+}
+
+test "a pause doesn't succeed while the script's processes are coming and going unseen" {
+  Fs.write_file("/proc/61/stat", stat_file(61, 60).replace(" T ", " S "))
+  with ProcessControl = Breeder { to_start: max_late_looks, refuses: false, are_brief: true } {
+    expect stop_below(keeper) succeeds
+  }
+
+  with ProcessControl = Breeder { to_start: Int.max_value(), refuses: false, are_brief: true } {
+    expect stop_below(keeper) fails _
+  }
+}
+
+test "a process that's blocked is waited for only on request, and not for long" {
+  Fs.write_file("/proc/61/stat", stat_file(61, 60).replace(" T ", " D "))
+  answer_signals(List.filled(6, :done))
+  stop_below(keeper)  // The clock is standing still, so a wait would never end.
+
+  for _ in 0..50 { Process.read_clock.answer_next(0) }
+  Process.time_asleep = patience
+  stop_below(keeper, awaits_blocked: true)
+  expect boot_clock.now() >= patience
+}
+
+test "the newcomers that are stopped are the script's, and aren't threads" {
+  for (pid, parent) in [(101, 50), (102, 70), (104, 101), (105, 62)] {
+    Fs.write_file("/proc/{pid}/stat", stat_file(pid, parent))
+  }
+
+  Fs.write_file("/proc/106/stat", stat_file(106, 62).replace("\n", "{" 0".repeat(15)} -1\n"))
+  Fs.write_file("/proc/loadavg", "0.65 0.16 0.05 1/153 106\n")
+  answer_signals(List.filled(3, :done))
+  stop_newcomers(keeper, list_below(keeper), 100, 0s)
+  expect pids_sent(:stop) == [101, 104, 105]
 }
 
 fn show_thread(pid: Int, thread: Int, state: Str, switches: Int) {

@@ -93,11 +93,12 @@ pub fn Script.pause(edit self, now: Duration) {
   }
 
   if @last_stopped is some(at) and now - at < stop_again_every { return }
+  is_first = not @is_paused()
   @last_stopped = now
 
   // This stops most scripts at once. The search that follows reports any failure.
   _ = Exec.signal(@child, :stop, true)
-  if @keeper is some(root) { processes.stop_below(root) }
+  if @keeper is some(root) { processes.stop_below(root, awaits_blocked: is_first) }
 }
 
 pub fn Script.resume(edit self) {
