@@ -21,6 +21,8 @@ None.
     someone who is still confirming.
 12. A confirmation's age counts from when its own code's prompt was issued, however late it's typed.
 13. A plan without `typing-time` accepts a code only for the open prompt, within `prompt-every`.
+14. Once I'm told that my script is paused, the wrapper lets no part of it take another step before
+    a restart, however the run ends.
 
 ## Other rules
 - A new prompt follows each right answer to the open one, and a wrong answer leaves that open.
@@ -48,7 +50,8 @@ None.
 - A lapse withdraws every open prompt, so the whole crew confirms again. A restart that's refused
   counts as a confirmation, and has to be sent again.
 - Ctrl-Z at the wrapper is a lapse. Ctrl-C, or the wrapper's death, kills the script.
-- An ended script gets no time to clean up.
+- An ended script or make-ready gets no time to clean up. It's stopped before it's killed, so a
+  process that can be stopped but not killed stays stopped.
 - If the wrapper is stopped or stuck, a watchdog process pauses the script half a second after the
   crew's first confirmation runs out, and that's a lapse. Being stuck is no lapse before then.
 - If the wrapper can't tell whether the script's end or a lapse came first in an `ends-on-lapse`

@@ -21,14 +21,18 @@ import ./watchdog
 
 // The script is launched, continued or granted a stage only if the latest step left it running.
 claim before Script.start(_) { runner.may_run() }
-claim before ProcessControl.signal_exact(_, _, signal) { signal is :stop or runner.may_run() }
+
+claim before ProcessControl.signal_exact(_, _, signal) {
+  signal is :stop | :kill or runner.may_run()
+}
+
 claim before Script.grant(_, _) { runner.may_run() }
 
 // It's launched, continued or let into another stage only while its crew is still fresh.
 claim before Script.start(_) { runner.has_fresh_crew() }
 
 claim before ProcessControl.signal_exact(_, _, signal) {
-  signal is :stop or runner.has_fresh_crew()
+  signal is :stop | :kill or runner.has_fresh_crew()
 }
 
 claim before Script.grant(_, _) { runner.has_fresh_crew() or runner.stays_in_its_stage() }

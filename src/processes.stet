@@ -1,5 +1,5 @@
-// Stops, continues and looks at every process below a given one. The script's group isn't enough,
-// since common tools such as timeout(1) and setsid(1) leave it.
+// Stops, continues, kills and looks at every process below a given one. The script's group isn't
+// enough, since common tools such as timeout(1) and setsid(1) leave it.
 import error
 import io
 import tasks
@@ -29,6 +29,9 @@ type Entry {
   parent: Int,
   start_time: Int,
   state: State = :active,
+  group: Int = 0,
+  session: Int = 0,
+  has_terminal: Bool = false,
   // The page faults of the children that it has reaped.
   child_faults: Int = 0,
   // /proc doesn't list a process's later threads, but they can be looked up.
@@ -43,6 +46,9 @@ fn parse_stat(pid: Pid, stat: [u8]) -> Entry? {
     parent: try (try fields.get(1)).to_int(),
     start_time: try (try fields.get(19)).to_int(),
     state: state_of(try (try fields.get(0)).first()),
+    group: try (try fields.get(2)).to_int(),
+    session: try (try fields.get(3)).to_int(),
+    has_terminal: (try (try fields.get(4)).to_int()) != 0,
     child_faults: try (try fields.get(8)).to_int(),
     is_thread: fields.get(35)?.to_int() == -1,
   }
@@ -78,7 +84,7 @@ fn newest_pid() -> Int {
 }
 
 // Each parent comes before its children.
-fn descendants(root: Pid, all: [Entry]) -> List<Entry> {
+fn descendants(root: Int, all: [Entry]) -> List<Entry> {
   var children = all.group_by(entry => entry.parent)
   var found = children.swap_remove(root) else [], visited = 0
   while visited < found.size {
@@ -206,7 +212,7 @@ pub fn stop_below(root: Pid, awaits_blocked: Bool = false) {
         entry => entry.state is :active or (awaits_blocked and entry.state is :other)
       )
 
-    if is_complete and (is_still or is_late) { break }
+    if is_complete and (is_still or is_late or refusal is not none) { break }
 
     // One that can't be stopped might go on starting others forever.
     if refusal is not none and boot_clock.now() >= deadline { break }
@@ -264,4 +270,61 @@ pub fn continue_below(root: Pid) {
   claim if succeeds { no_signal_was_refused() }
 
   for entry in list_below(root).reversed() { send(entry, :cont) }
+}
+
+// `spared` is the keeper's own child, at whose death it would kill the rest from the top down.
+pub fn kill_below(keeper: Pid, spared: Int) {
+  kill_each(killing_order(keeper, list_below(keeper)).filter(entry => entry.pid != spared))
+}
+
+// Kills these children of this process, and all that's below them.
+pub fn kill_families(children: [Int]) {
+  own_pid = Process.pid()
+  all = list_all().filter(entry => entry.parent != own_pid or children.has(entry.pid))
+  kill_each(killing_order(own_pid, descendants(own_pid, all)))
+}
+
+// One that hasn't been stopped is left to the caller, since its parent would see it die and move
+// on. The caller also finds out whether any has survived.
+fn kill_each(doomed: [Entry]) {
+  for entry in doomed {
+    if entry.state is not :active {
+      send(entry, :kill) catch _ {}
+    }
+  }
+}
+
+// Linux sends SIGHUP and SIGCONT to a stopped group that loses its last anchor, which is a member
+// whose parent is in another group of its session. It does the same to a session's leader when its
+// terminal is closed. In this order, each process comes before any whose death could wake it.
+fn killing_order(root: Int, found: [Entry]) -> List<Entry> {
+  by_pid = Map.of(found, entry => (Int(entry.pid), entry))
+  var anchors = Map<Int, Int>()
+  for entry in found {
+    parent = by_pid.get(entry.parent) else continue
+    if parent.session == entry.session and parent.group != entry.group {
+      anchors[entry.group] = entry.pid
+    }
+  }
+
+  // Children come before parents, and an orphan counts as a child of its group's anchor.
+  family = descendants(root, found.map(entry => {
+    if by_pid.get(entry.parent)?.session == entry.session { return entry }
+    Entry { ..entry, parent: anchors.get(entry.group) else entry.parent }
+  }))
+
+  // Anyone may be holding a terminal open, so what's on one comes first, the newest before the
+  // rest.
+  var terminal_since = Map<Int, Int>()
+  for entry in family {
+    own = if by_pid.get(entry.session) is some(leader) and leader.has_terminal {
+      leader.start_time
+    } else {
+      0
+    }
+
+    terminal_since[entry.pid] = max(own, terminal_since.get(entry.parent) else 0)
+  }
+
+  family.sorted_by(entry => terminal_since[entry.pid]).reversed()
 }

@@ -112,18 +112,39 @@ pub fn Script.kill(self, survivors: [Int]) -> Bool { kill_tree(@child, @bystande
 // Returns whether all its processes were seen to end. There's no grace period, since a cleanup
 // handler would run with nobody watching.
 pub fn kill_tree(child: exec.Child, bystanders: [Int]) -> Bool {
+  halt_and_kill_below(child) catch _ {}  // The rest of this needs no search.
+
   // `exec.stop` would also continue a paused process that can't be killed.
   _ = Exec.signal(child, :kill, true)
   has_ended = tasks.limit_waits(time_to_die, () => exec.wait_for_end(child)) is not :timed_out
   deadline = boot_clock.now() + time_to_die
-  while Exec.adopted() is :ok(adopted) and boot_clock.now() < deadline {
-    strays = adopted.filter(pid => not bystanders.has(pid))
+  if list_strays(bystanders) is some(strays) and not strays.is_empty() {
+    processes.kill_families(strays) catch _ {}
+  }
+
+  while list_strays(bystanders) is some(strays) and boot_clock.now() < deadline {
     if strays.is_empty() { return has_ended }
     for pid in strays { _ = Exec.signal_adopted(pid, :kill) }
-    _ = tasks.sleep(1ms)
+    if tasks.sleep(1ms) is not :woke { break }
   }
 
   false
+}
+
+// What has passed to this program, from a keeper that was killed or has given up.
+fn list_strays(bystanders: [Int]) -> List<Int>? {
+  :ok(adopted) = Exec.adopted() else return none
+  adopted.filter(pid => not bystanders.has(pid))
+}
+
+// Left to itself, a keeper kills from the top down, and that lets some processes take another step.
+fn halt_and_kill_below(child: exec.Child) {
+  keeper = find_keeper(child) else return
+  if Exec.has_ended(child) { return }  // Then that wasn't its keeper.
+
+  _ = Exec.signal(child, :stop, true)
+  processes.stop_below(keeper) catch _ {}
+  processes.kill_below(keeper, spared: Exec.pid(child))
 }
 
 pub fn Script.ending(self) -> exec.StopResult? {

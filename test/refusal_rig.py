@@ -47,6 +47,12 @@ def refuse_kills():
         refuse(call, signal.SIGKILL)
 
 
+def refuse_both():
+    refuse_kills()
+    for call in [PIDFD_SEND_SIGNAL, KILL]:
+        refuse(call, signal.SIGSTOP)
+
+
 def can_refuse_stops():
     try:
         os.close(os.pidfd_open(os.getpid()))

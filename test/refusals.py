@@ -4,8 +4,8 @@ import os
 import signal
 from line_rig import (events, expect_last_events, expect_turns, logged, start_making_ready,
                       start_working)
-from refusal_rig import (CANNOT_KILL, expect_make_safe_beside_the_script, lingering, refuse_kills,
-                         refuse_stops, run_tests_if_possible, survivors_of)
+from refusal_rig import (CANNOT_KILL, expect_make_safe_beside_the_script, lingering, refuse_both,
+                         refuse_kills, refuse_stops, run_tests_if_possible, survivors_of)
 from rig import LONG, PRELUDE, Person, Run, expect_still, expect_working, read, write
 
 WORKER = "setsid -w sh -c 'echo $$ >> pids; while :; do echo script >> notes; sleep 0.02; done'"
@@ -25,7 +25,7 @@ def test_a_script_that_cannot_be_paused_is_killed():
 
 def test_the_report_says_if_a_process_could_not_be_killed():
     write("worker", PRELUDE + 'echo $$ > pid; work "$1"\n', 0o755)
-    run, bo = Run(LONG, "setsid ./worker out & wait", preexec_fn=refuse_kills), Person("bo")
+    run, bo = Run(LONG, "setsid ./worker out & wait", preexec_fn=refuse_both), Person("bo")
     bo.confirm()
     expect_working("out")
     try:

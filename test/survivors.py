@@ -4,7 +4,7 @@ import os
 import signal
 from line_rig import expect_last_events, expect_turns, parent_of, start_making_ready, start_working
 from refusal_rig import (CANNOT_KILL, LINGER, expect_make_safe_beside_the_script, lingering,
-                         refuse_kills, run_tests_if_possible, survivors_of)
+                         refuse_both, refuse_kills, run_tests_if_possible, survivors_of)
 from rig import eventually, read
 
 
@@ -37,7 +37,7 @@ def test_a_make_safe_that_is_under_way_is_not_blamed_for_the_script():
 def test_make_safe_is_not_blamed_for_what_a_survivor_leaves_behind():
     with lingering() as linger:
         script = f"(echo script >> notes; until [ -e begun ]; do sleep 0.02; done; {linger} &) & wait"
-        run, _ = start_working(script=script, safe="echo > begun; sleep 1.5", preexec_fn=refuse_kills)
+        run, _ = start_working(script=script, safe="echo > begun; sleep 1.5", preexec_fn=refuse_both)
         run.process.terminate()
         run.expect_exit(125)
         assert read("pids")
