@@ -113,6 +113,11 @@ class Listener:
             assert chunk, f"the pipe closed before {pattern}"
             self.unread += chunk
 
+    def hear_the_rest(self):
+        """Returns all that's left, once the writer has gone."""
+        with open(self.descriptor, "rb") as pipe:
+            return (self.unread + pipe.read()).decode()
+
 
 class Person(Listener):
     def __init__(self, name):
@@ -192,3 +197,12 @@ def run_tests(names):
                     process = started.pop()
                     process.kill()
                     process.wait()
+
+
+def run_side_by_side(groups):
+    """Runs several groups of tests at once, since they're mostly waiting."""
+    for group in groups:
+        if os.fork() == 0:
+            run_tests(group)
+            sys.exit()
+    assert not any([os.wait()[1] for _ in groups])

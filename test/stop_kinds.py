@@ -4,7 +4,7 @@ import ctypes
 import os
 import signal
 import sys
-from rig import SOLO, STOPPED, Person, Run, eventually, read, run_tests, write
+from rig import SOLO, STOPPED, Person, Run, eventually, read, run_side_by_side, write
 
 PTRACE_SEIZE, PTRACE_INTERRUPT, PTRACE_DETACH = 0x4206, 0x4207, 17
 
@@ -72,9 +72,4 @@ groups.append({
     "test_a_debugger": case(PLACES["a_grandchild"], *DEBUGGER),
 })
 
-# Each case is mostly waiting, so the groups run side by side.
-for group in groups:
-    if os.fork() == 0:
-        run_tests(group)
-        sys.exit()
-assert not any([os.wait()[1] for _ in groups])
+run_side_by_side(groups)
