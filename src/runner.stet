@@ -208,6 +208,9 @@ fn Runner.finish(edit self, outcome: Outcome) {
   // The last line waits for make-safe.
   claim before Report.finish(_, _, _) { not is_called_for(:make_safe) }
 
+  // Everyone is shown the news that's left, whether or not the report takes it.
+  claim any Runner.show(_, shown) returned _ { shown.starts_with(@news) }
+
   now = boot_clock.now()
   @stop_making_ready()
   has_survivors = @script is some(started) and not started.kill(@survivors)

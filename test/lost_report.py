@@ -4,6 +4,7 @@ import contextlib
 import os
 import re
 import resource
+import shutil
 import subprocess
 from line_rig import start_working
 from rig import Person, run_side_by_side, slow_report
@@ -13,9 +14,32 @@ BEGUN = "the line is being made safe"
 VERDICTS = {0: "the line is safe", 3: "WARNING: the line may not be safe: exit code 3"}
 
 
-def full(run):
-    size = os.path.getsize("run/report.txt")
+def full(run, room=0):
+    size = os.path.getsize("run/report.txt") + room
     resource.prlimit(run.process.pid, resource.RLIMIT_FSIZE, (size, size))
+    return contextlib.nullcontext()
+
+
+def full_partway(run):
+    return full(run, room=200)
+
+
+def replaced_by(make):
+    os.remove("run/report.txt")
+    make("run/report.txt")
+    return contextlib.nullcontext()
+
+
+def a_folder(_run):
+    return replaced_by(os.mkdir)
+
+
+def a_pipe(_run):
+    return replaced_by(os.mkfifo)
+
+
+def without_its_folder(_run):
+    shutil.rmtree("run")
     return contextlib.nullcontext()
 
 
@@ -26,6 +50,11 @@ def locked(_run):
 def leave(_run, ann):
     ann.send("leave")
     return ["ann left", LAPSE]
+
+
+def terminate(run, _ann):
+    run.process.terminate()
+    return []
 
 
 def case(trouble, halt, code):
@@ -44,4 +73,6 @@ def case(trouble, halt, code):
     return {f"test_{trouble.__name__}_{halt.__name__}_{code}": test}
 
 
-run_side_by_side([case(trouble, leave, code) for trouble in [full, locked] for code in VERDICTS])
+TROUBLES = [full, full_partway, a_folder, a_pipe, without_its_folder, locked]
+run_side_by_side([case(trouble, halt, code)
+                  for trouble in TROUBLES for halt in [leave, terminate] for code in VERDICTS])
