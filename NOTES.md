@@ -23,6 +23,7 @@ None.
 13. A plan without `typing-time` accepts a code only for the open prompt, within `prompt-every`.
 14. Once I'm told that my script is paused, the wrapper lets no part of it take another step before
     a restart, however the run ends.
+15. Whatever happens to the report, the crew is told when the line may not be safe.
 
 ## Other rules
 - A new prompt follows each right answer to the open one, and a wrong answer leaves that open.
@@ -77,8 +78,9 @@ None.
   process can't be killed, however the run ends, the report warns of it. The exit code is unchanged,
   unless make-safe runs beside it. Then it's 125, and the line is never reported as safe.
 - A folder serves one run at a time. Each run adds to its report.txt, with times in UTC. A run
-  that's killed outright leaves its events there, but no summary. What can't be written to the
-  report at the end is shown on the console.
+  that's killed outright leaves its events there, but no summary. Events that the report hasn't
+  taken are shown to everyone once the run is over and make-safe has its verdict. A summary that it
+  can't take is shown only on the console.
 - New pipes are private to the wrapper's user. Existing ones keep their owner and mode, so they can
   be given to each person's account. Everyone sees the report's lines, and a prompt pipe that fills
   up loses its unread ones.

@@ -70,7 +70,7 @@ type Runner {
   news: Text = "",
   // When they first found the report locked.
   locked_out_at: Duration? = none,
-  // Warnings that everyone has been shown, and that the report has yet to take.
+  // Lines that everyone has been shown, and that the report has yet to take.
   unfiled: Text = "",
   desks: List<Desk>,
   screen: Screen,
@@ -226,9 +226,16 @@ fn Runner.finish(edit self, outcome: Outcome) {
   _ = @decide(now, :end(is_clean: outcome is :exited(0) or not was_launched))
   @wait_for_make_safe()
 
-  rest = "{@news}{@report.finish(@session.now, outcome.describe())}\n"
-  @announce(rest) catch e {
-    @screen.show(rest)
+  // A warning doesn't wait for a report that may never take it.
+  @show(@news)
+  @unfiled += @news
+
+  ending = "{@report.finish(@session.now, outcome.describe())}\n"
+  @announce(ending) catch e {
+    // A long summary would push the warning out of the pipes, with no report to find it in.
+    (last_line, summary) = ending.cut('\n')
+    @show("{last_line}\n")
+    @screen.show(summary else "")
     @screen.send_rest()
     fail e
   }
