@@ -24,6 +24,7 @@ None.
 14. Once I'm told that my script is paused, the wrapper lets no part of it take another step before
     a restart, however the run ends.
 15. Whatever happens to the report, the crew is told when the line may not be safe.
+16. My script's stage, and so the crew that it needs, changes only when it's granted another.
 
 ## Other rules
 - A new prompt follows each right answer to the open one, and a wrong answer leaves that open.
@@ -44,9 +45,11 @@ None.
 - A role that changes hands at a new stage, or across a pause, is reported as a handover too.
 - After the first, stages may come in any order and may repeat. Asking for the current stage is
   granted at once. Asking for one that isn't in the plan ends the run.
-- Between two stages, the earlier stage's crew attends.
+- `stage NAME started` is written before the grant, and the new crew's shifts and handovers date
+  from the grant. If one of them leaves first, or stopped being fresh over half a second ago, that's
+  no lapse. Whatever keeps a start from being granted, the report says again that it's waiting.
 - Anyone who can fill a role of the paused stage may restart it.
-- A start or a restart is written to the report before the script or make-ready is let go. If the
+- A launch or a restart is written to the report before the script or make-ready is let go. If the
   crew stopped being fresh over half a second ago by then, as after a slow write, that's a lapse.
 - A lapse withdraws every open prompt, so the whole crew confirms again. A restart that's refused
   counts as a confirmation, and has to be sent again.

@@ -62,8 +62,8 @@ pub fn Coverage.stage(self) -> Size { @visits[@visits.size - 1].stage }
 pub fn Coverage.record(edit self, now: Duration, event: Event) {
   claim @duty() == (old self).duty().after(event)
 
-  // The past is never rewritten, and only a stage's start adds a visit.
-  claim @visits.size == old @visits.size + if event is :started(_, _) { 1 } else { 0 }
+  // The past is never rewritten, and only entering a stage adds a visit.
+  claim @visits.size == old @visits.size + if event is :entered(_, _) { 1 } else { 0 }
   claim every number, visit in @visits {
     visit.continues((old @visits).get(number) else Visit { stage: visit.stage }, now)
   }
@@ -80,14 +80,20 @@ pub fn Coverage.record(edit self, now: Duration, event: Event) {
   }
 
   match event {
-    :started(stage, posts) => {
+    :entered(stage, posts) => {
       @end_shifts(now)
       @visits.push(Visit { stage })
       @take_over(now, posts)
     }
     :handed_over(posts) | :restarted(_, posts) => @take_over(now, posts)
     :lapsed(_) | :ended => @end_shifts(now)
-    :requested(_) | :line(_) | :left(_) | :aging(_, _) | :expired(_) | :reply(_, _) => {}
+    :requested(_)
+      | :started(_, _)
+      | :line(_)
+      | :left(_)
+      | :aging(_, _)
+      | :expired(_)
+      | :reply(_, _) => {}
   }
 }
 

@@ -46,8 +46,10 @@ fn Report.event_line(self, now: Duration, event: Event) -> Text {
         "stage {wanted.name} is waiting for fresh confirmations: {wanted.roles.join(", ")}",
       )
     }
-    :started(_, posts) => @line(now, "stage {@stage_name()} started: {@describe(posts)}")
-    :handed_over(_) => ""  // Each role that changed hands gets its own line.
+    :started(stage, posts) => {
+      @line(now, "stage {@plan.stages[stage].name} started: {@describe(posts)}")
+    }
+    :entered(_, _) | :handed_over(_) => ""  // Each role that changed hands gets its own line.
     :restarted(person, posts) => {
       @line(now, "{@name(person)} restarted stage {@stage_name()}: {@describe(posts)}")
     }

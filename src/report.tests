@@ -28,8 +28,10 @@ fn report_of(events: [(Duration, Event)]) -> Text {
 test "a report shows every handover: at a new stage, during one, and across a pause" {
   report = report_of([
     (1s, :started(0, [operator(ann)])),
+    (1s, :entered(0, [operator(ann)])),
     (10s, :requested(1)),
     (20s, :started(1, [operator(bo), safety(ann)])),
+    (20s, :entered(1, [operator(bo), safety(ann)])),
     (30s, :left(bo)),
     (30s, :handed_over([operator(cy), safety(ann)])),
     (40s, :reply(bo, :wrong_code)),
@@ -75,7 +77,7 @@ test "a run that never started says so" {
 }
 
 type Who = Int where 0 <= it <= 2
-type Action = wait(u8) | attend(Who) | restart(Who) | leave(Who) | request(spin: Bool)
+type Action = wait(u8) | attend(Who) | restart(Who) | leave(Who) | request(spin: Bool) | grant
 
 fn input_for(action: Action, run: session.Session) -> session.Input {
   match action {
@@ -84,6 +86,7 @@ fn input_for(action: Action, run: session.Session) -> session.Input {
     :restart(who) => :answer(who, :restart(run.people[who].prompt?.code else panic("no prompt")))
     :leave(who) => :answer(who, :leave)
     :request(spin) => :request(if spin { 1 } else { 0 })
+    :grant => :grant
   }
 }
 
@@ -162,10 +165,10 @@ test "the written report has everyone's time on duty, and each handover in both 
       events = run.step(now, input_for(action, run))
       text += report.record_all(now, events)
 
-      // One step may have two crews, as when a restart lets the next stage start too.
+      // One step may have two crews, as when a handover comes just before a grant.
       for event in events {
-        if event is :started(number, _) { stage = run.plan.stages[number].name }
-        if event is :started(_, posts) | :handed_over(posts) | :restarted(_, posts) {
+        if event is :entered(number, _) { stage = run.plan.stages[number].name }
+        if event is :entered(_, posts) | :handed_over(posts) | :restarted(_, posts) {
           handovers += role_changes(last_crew, posts).map(change => "{stage}: {change}")
           last_crew = posts
         }

@@ -21,13 +21,9 @@ import ./replies
 import ./report { Report }
 import ./screen { Screen }
 import ./script { Script }
-import ./session { Event, Input, Session }
+import ./session { Event, Input, Session, time_to_act }
 import ./verdict { Verdict }
 import ./watchdog { Watchdog }
-
-// A start is written to the report before the script is let go. Confirmations that stop being fresh
-// meanwhile are good for this much longer, so that an ordinary write doesn't cause a lapse.
-const time_to_act = 500ms
 
 // The watchdog's deadline while the script is paused. It leaves room for a slow search of /proc,
 // since a watchdog that steps in needlessly may undo a restart.
@@ -87,8 +83,6 @@ type Runner {
   survivors: List<Int> = [],
   // The stage that the script is waiting to be granted.
   asked: Size? = none,
-  // The stage that the script is in. The session's is ahead of it until the grant has been sent.
-  entered: Size = 0,
   // Whether the report has been written to in this round of the loop.
   has_written: Bool = false,
 }
@@ -149,12 +143,18 @@ spec fn Runner.has_only_stepped(self, earlier: Session) -> Bool {
     or (@is_current() and any boot_clock.now returned time { @session.now == time })
 }
 
+spec fn Runner.keeps_stage(self, earlier: Session) -> Bool {
+  next = @session.next_stage
+  @session.stage == earlier.stage and (next is none or next == earlier.next_stage or next == @asked)
+}
+
 spec fn Runner.remembers_request(self) -> Bool {
-  if @asked is some(stage) {
-    stage < @session.plan.stages.size
-      and last Plan.find_stage(_, name) returned _
-      and @session.plan.stages[stage].name == name
-  }
+  (@session.next_stage is none or @session.next_stage == @asked)
+    and if @asked is some(stage) {
+      stage < @session.plan.stages.size
+        and last Plan.find_stage(_, name) returned _
+        and @session.plan.stages[stage].name == name
+    }
 }
 
 // While the script may run, the watchdog has the crew's deadline. Otherwise the script is paused,
@@ -244,7 +244,7 @@ fn Runner.finish(edit self, outcome: Outcome) {
 }
 
 fn Runner.supervise(edit self, command: Command, signals: sockets.SignalQueue) -> Outcome {
-  proved require @asked is none and @entered == 0
+  proved require @asked is none and @session.stage == 0 and @session.next_stage is none
 
   // The script is guarded before anything that could take long, and one that's ended isn't kept.
   claim before Runner.announce(runner, _, _) { runner.is_guarded() }
@@ -287,7 +287,7 @@ fn Runner.supervise(edit self, command: Command, signals: sockets.SignalQueue) -
   loop {
     invariant processes.stop_below never failed
     invariant @remembers_request()
-    invariant is_script_in(@session.plan.stages, @entered)
+    invariant is_script_in(@session.plan.stages, @session.stage)
 
     @has_written = false
     if signals.next(wait: 0s) is some(signal) {
@@ -354,7 +354,7 @@ fn Runner.has_stalled(self) -> Bool {
 
 fn Runner.hear_people(edit self) {
   claim if succeeds { @desks.is_empty() or Desk.receive called }
-  claim @session.plan == old @session.plan and @asked == old @asked and @entered == old @entered
+  claim @session.plan == old @session.plan and @asked == old @asked and @keeps_stage(old @session)
   claim @has_written or (not old @has_written and io.append_lines never returned _)
   claim if succeeds { processes.stop_below never failed }
   claim @has_only_stepped(old @session)
@@ -368,6 +368,9 @@ fn Runner.hear_people(edit self) {
 
   for person in 0..@desks.size {
     for answer in @desks[person].receive() { @step(:answer(person, answer)) }
+
+    // A prompt says how things stand, so it waits a moment for a grant that's about to be sent.
+    if @session.next_crew is not none and @news.is_empty() { continue }
     if not @session.people[person].has_open_prompt(@session.now, @session.plan.timing) {
       @step(:prompt(person, Random.below(presence.digits_limit)))
     }
@@ -396,7 +399,8 @@ fn Runner.script_outcome(self) -> Outcome? {
 }
 
 fn Runner.step(edit self, input: Input) {
-  proved require @can_take(input)
+  proved require @can_take(input) and input is not :grant
+  proved require if input is :request(stage) { @asked == stage }
   claim if succeeds {
     @is_guarded() and @is_tended() and processes.stop_below never failed
   }
@@ -408,7 +412,7 @@ fn Runner.step(edit self, input: Input) {
   }
 
   claim if succeeds and @session.plan.make_safe is none { @news.is_empty() }
-  claim @session.plan == old @session.plan and @asked == old @asked and @entered == old @entered
+  claim @session.plan == old @session.plan and @asked == old @asked and @keeps_stage(old @session)
   claim @has_written or (not old @has_written and io.append_lines never returned _)
 
   // A pause is never taken for a stop, and after it the warning can come again.
@@ -460,16 +464,19 @@ fn Runner.record(edit self, now: Duration, input: Input) -> List<Event> {
   events
 }
 
-// Whether the script has yet to be launched, continued or granted its stage, and its crew is no
-// longer fresh.
+// Whether the script has yet to be launched or continued, and its crew is no longer fresh.
 fn Runner.is_too_late_to_start(self) -> Bool {
-  is_under_way = @script is some(started) and not started.is_paused() and @entered == @session.stage
+  is_under_way = @script is some(started) and not started.is_paused()
   not is_under_way
-    and not @session.is_crew_confirmed_within(@session.plan.timing.fresh_for + time_to_act)
+    and not @session.are_confirmed_within(
+      @session.crew,
+      @session.plan.timing.fresh_for + time_to_act,
+    )
 }
 
 spec fn has_armed_watchdog(decided: Session) -> Bool {
-  last Watchdog.set_deadline(_, deadline) returned _ and decided.is_next_expiry(deadline)
+  last Watchdog.set_deadline(_, deadline) returned _
+    and decided.is_first_expiry(decided.both_crews(), deadline)
 }
 
 fn Runner.release(edit self, command: Command) {
@@ -477,29 +484,25 @@ fn Runner.release(edit self, command: Command) {
   claim if succeeds and @session.phase is :running { @is_guarded() }
 
   // The wrapper can be stopped at any point, so the watchdog has the crew's deadline before the
-  // script is let go in any way.
+  // script is let go in any way. Across a change of stage, that's the earlier of the two crews'.
   claim before Script.start(_) { has_armed_watchdog(old @session) }
   claim before Script.resume(_) { has_armed_watchdog(old @session) }
   claim before Script.grant(_, _) { has_armed_watchdog(old @session) }
 
-  // A script that's waiting for the stage that has started is granted it, and just once.
+  // A script that's waiting for the stage that's now in force is granted it, and just once.
   claim if succeeds {
     Script.grant.calls.size == if old @asked == @session.stage { 1 } else { 0 }
       and @asked == if old @asked == @session.stage { none } else { old @asked }
   }
 
-  claim if succeeds {
-    if old @asked == @session.stage {
-      @entered == @session.stage
-        and last Script.grant(_, name) returned _
-        and @session.plan.stages.get(@entered)?.name == name
-    } else {
-      @entered == old @entered
-    }
-  }
+  // Even if this fails, the stage changes only with a grant.
+  claim (@session.stage == old @session.stage and Script.grant never called)
+    or (last Script.grant(_, name) returned _
+      and @session.plan.stages.get(@session.stage)?.name == name)
 
   if @watchdog is none { @watchdog = Watchdog.start() }
-  @update_watchdogs()
+  deadline = @session.first_expiry(@session.both_crews())
+  if edit @watchdog is some(watching) { watching.set_deadline(deadline) }
   if @script is none {
     @script = Script.start(command)
     if @script?.keeper is some(keeper) and @watchdog is some(watching) {
@@ -507,12 +510,17 @@ fn Runner.release(edit self, command: Command) {
     }
   }
 
-  edit started = @script else panic("the script was just started")
-  started.resume()
+  if edit @script is some(started) { started.resume() }
+
+  // Nothing that can fail comes between the session's change of stage and the script's.
+  if @session.next_crew is not none { _ = @record(@session.now, :grant) }
   if @asked == @session.stage {
+    edit started = @script else panic("the script was just started")
     started.grant(@session.current_stage().name)
-    (@asked, @entered) = (none, @session.stage)
+    @asked = none
   }
+
+  @update_watchdogs()
 }
 
 fn Runner.warn_of_stops(edit self) {

@@ -5,6 +5,10 @@ import ./plan { Job, Plan, Stage }
 import ./presence { Answer, Code, Presence }
 import ./verdict { Reason, Verdict }
 
+// A start is written to the report before the script is let go. Confirmations that stop being fresh
+// meanwhile are good for this much longer, so that an ordinary write doesn't undo the start.
+pub const time_to_act = 500ms
+
 // While a stage is restarting its script is still paused, but the line may move.
 pub table Phase | is_attended: Bool {
   waiting       | false
@@ -24,6 +28,8 @@ pub type Input =
   | prompt(person: Size, digits: Int)
   | answer(person: Size, Answer)
   | request(stage: Size)
+  // The script is being let into the next stage, if its crew is still there.
+  | grant
   | interrupt(Cause)
   | finished(Job, Verdict)
   // The run is over. That's clean if the script exited with 0, or was never launched.
@@ -33,7 +39,9 @@ pub type Cause = short_of(roles: List<Text>) | suspended | stalled | went_stale 
 
 pub type Event =
   | requested(stage: Size)
+  // The report tells of a start beforehand. The stage and its crew take over when it's entered.
   | started(stage: Size, crew: List<Post>)
+  | entered(stage: Size, crew: List<Post>)
   | handed_over(crew: List<Post>)
   | lapsed(Cause)
   | restarted(person: Size, crew: List<Post>)
@@ -62,14 +70,22 @@ pub type Session {
   pub readonly phase: Phase = :waiting,
   pub readonly stage: Size = 0,
   pub readonly crew: List<Post> = [],
-  // The stage that's waiting for its crew. The current one stays in force meanwhile.
-  pub readonly next_stage: Size? = 0,
+  // The stage that's waiting to be granted. The current one stays in force meanwhile.
+  pub readonly next_stage: Size? = none,
+  // Its crew, once the report has been told of its start.
+  pub readonly next_crew: List<Post>? = none,
   // It's none while the line is left to the script, and so always if the plan has no make-safe.
   pub readonly line: LineState? = none,
 }
+  claim @next_stage != @stage
+  claim if @next_crew is some(posts) {
+    @next_stage is some(next)
+      and next < @plan.stages.size
+      and is_crew(posts, @plan.stages[next].roles, @plan.people)
+  }
 
 pub fn Session.new(take plan: Plan, now: Duration) -> Session {
-  claim result.phase is :waiting and result.stage == 0 and result.next_stage == 0
+  claim result.phase is :waiting and result.stage == 0 and result.next_stage is none
   claim result.crew.is_empty() and result.line is none
   claim every person in result.people { person.confirmed is none and person.prompt is none }
 
@@ -118,10 +134,16 @@ pub spec fn Session.duty(self) -> Duty {
 // What an event tells its reader.
 pub spec fn Duty.after(self, event: Event) -> Duty {
   match event {
-    :started(stage, posts) => Duty { stage, crew: posts, is_running: true }
+    :entered(stage, posts) => Duty { stage, crew: posts, is_running: true }
     :handed_over(posts) | :restarted(_, posts) => Duty { ..self, crew: posts, is_running: true }
     :lapsed(_) | :ended => Duty { ..self, is_running: false }
-    :requested(_) | :line(_) | :left(_) | :aging(_, _) | :expired(_) | :reply(_, _) => self
+    :requested(_)
+      | :started(_, _)
+      | :line(_)
+      | :left(_)
+      | :aging(_, _)
+      | :expired(_)
+      | :reply(_, _) => self
   }
 }
 
@@ -140,13 +162,19 @@ pub fn Session.step(edit self, now: Duration, input: Input) -> List<Event> {
   claim if @phase.is_attended { @is_covered(@plan.timing.lapse_after) }
 
   // A stage starts only when its whole crew is fresh.
-  claim if @phase is :running and (old @phase is not :running or @stage != old @stage) {
-    @is_covered(@plan.timing.fresh_for)
+  claim if @phase is :running and old @phase is not :running { @is_covered(@plan.timing.fresh_for) }
+  claim if @next_crew is some(posts)
+      and (@next_crew != old @next_crew or @next_stage != old @next_stage) {
+    @are_confirmed_within(posts, @plan.timing.fresh_for)
   }
 
-  // The stage changes only to the one that was asked for, and only as it starts.
+  // The stage changes only at a grant, to the one that was asked for and the crew that started it.
   claim if @stage != old @stage {
-    @phase is :running and (input == :request(@stage) or old @next_stage == @stage)
+    input is :grant
+      and @phase is :running
+      and old @next_stage == @stage
+      and old @next_crew == @crew
+      and @is_covered(@plan.timing.fresh_for + time_to_act)
   }
 
   claim if @next_stage is some(next) { input == :request(next) or old @next_stage == next }
@@ -312,6 +340,7 @@ pub fn Session.step(edit self, now: Duration, input: Input) -> List<Event> {
     :answer(person, :repeat_prompt) => events.push(:reply(person, :prompt))
     :answer(person, :unreadable) => events.push(:reply(person, :unreadable))
     :request(stage) => @request(stage, edit events)
+    :grant => @enter_next_stage(edit events)
     :interrupt(cause) => if @phase.is_attended { @lapse(cause, edit events) }
     :finished(:make_safe, outcome) => if was_being_made_safe { @made_safe(outcome, edit events) }
     :finished(:make_ready, outcome) => @made_ready(outcome, edit events)
@@ -326,28 +355,33 @@ pub fn Session.step(edit self, now: Duration, input: Input) -> List<Event> {
 
   // A slow write of `the line is ready` may leave the crew stale, so that verdict isn't enough.
   if input is :caught_up | :answer(_, _) { @go_on(edit events) }
+  @start_first_stage(edit events)
+  @review_next_crew(edit events)
   @start_next_stage(edit events)
   events
 }
 
 pub fn Session.current_stage(self) -> read Stage { @plan.stages[@stage] }
 
-pub fn Session.is_crew_confirmed_within(self, age: Duration) -> Bool {
-  @crew.all(post => @people[post.person].is_confirmed_within(age, @now))
+pub fn Session.are_confirmed_within(self, posts: [Post], age: Duration) -> Bool {
+  posts.all(post => @people[post.person].is_confirmed_within(age, @now))
 }
 
 spec fn Session.expiry_of(self, person: Size) -> Duration? {
   (try (try @people.get(person)).confirmed) + @plan.timing.lapse_after
 }
 
-// While the stage is attended, it's when one of the crew runs out, and none of them does sooner.
-pub spec fn Session.is_next_expiry(self, time: Duration?) -> Bool {
+pub spec fn Session.is_next_expiry(self, time: Duration?) -> Bool { @is_first_expiry(@crew, time) }
+
+// While the stage is attended, it's when one of these people runs out, and none of them does
+// sooner.
+pub spec fn Session.is_first_expiry(self, posts: [Post], time: Duration?) -> Bool {
   expiry = time
-    else return not @phase.is_attended or every post in @crew { @expiry_of(post.person) is none }
+    else return not @phase.is_attended or every post in posts { @expiry_of(post.person) is none }
 
   @phase.is_attended
-    and (any post in @crew { @expiry_of(post.person) == expiry })
-    and every post in @crew {
+    and (any post in posts { @expiry_of(post.person) == expiry })
+    and every post in posts {
       if @expiry_of(post.person) is some(own) { expiry <= own }
     }
 }
@@ -372,8 +406,16 @@ pub fn Session.next_expiry(self) -> Duration? {
     }
   }
 
+  @first_expiry(@crew)
+}
+
+pub fn Session.both_crews(self) -> List<Post> { @crew + (@next_crew else []) }
+
+pub fn Session.first_expiry(self, posts: [Post]) -> Duration? {
+  claim @is_first_expiry(posts, result)
+
   if not @phase.is_attended { return none }
-  oldest = try @crew.filter_map(post => @people[post.person].confirmed).min()
+  oldest = try posts.filter_map(post => @people[post.person].confirmed).min()
   oldest + @plan.timing.lapse_after
 }
 
@@ -560,17 +602,42 @@ fn Session.refusal_to_restart(self, person: Size) -> Reply? {
 // The script is launched in the first stage, so asking for the current one changes nothing.
 fn Session.request(edit self, stage: Size, edit events: List<Event>) {
   if stage == @stage { return }
-  @next_stage = stage
+  (@next_stage, @next_crew) = (stage, none)
   events.push(:requested(stage))
 }
 
+fn Session.start_first_stage(edit self, edit events: List<Event>) {
+  if @phase is not :waiting { return }
+  :complete(found) = @staff(@stage, @plan.timing.fresh_for) else return
+  (@phase, @crew) = (:running, found)
+  events.push(:started(@stage, found))
+  events.push(:entered(@stage, found))
+}
+
 fn Session.start_next_stage(edit self, edit events: List<Event>) {
-  if @phase is not :waiting | :running { return }
+  if @phase is not :running or @next_crew is not none { return }
   stage = @next_stage else return
   :complete(found) = @staff(stage, @plan.timing.fresh_for) else return
-  @phase = :running
-  @stage = stage
-  @crew = found
-  @next_stage = none
+  @next_crew = found
   events.push(:started(stage, found))
+}
+
+fn Session.can_take_over(self, posts: [Post]) -> Bool {
+  age = min(@plan.timing.fresh_for + time_to_act, @plan.timing.lapse_after)
+  @phase is :running and @are_confirmed_within(posts, age)
+}
+
+// A start that can no longer be granted goes back to waiting.
+fn Session.review_next_crew(edit self, edit events: List<Event>) {
+  (some(stage), some(posts)) = (@next_stage, @next_crew) else return
+  if @can_take_over(posts) { return }
+  @next_crew = none
+  events.push(:requested(stage))
+}
+
+fn Session.enter_next_stage(edit self, edit events: List<Event>) {
+  (some(stage), some(posts)) = (@next_stage, @next_crew) else return
+  if not @can_take_over(posts) { return }
+  (@stage, @crew, @next_stage, @next_crew) = (stage, copy posts, none, none)
+  events.push(:entered(stage, posts))
 }

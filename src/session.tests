@@ -47,7 +47,8 @@ test "the first stage waits for someone who can fill its role" {
   var session = new_session()
   _ = session.attend(cy, 1h)
   expect session.phase is :waiting
-  expect session.attend(bo, 2h) == [:reply(bo, :confirmed), :started(0, [operator(bo)])]
+  expect session.attend(bo, 2h)
+    == [:reply(bo, :confirmed), :started(0, [operator(bo)]), :entered(0, [operator(bo)])]
 }
 
 test "a stage needs fresh confirmations, and a different person for each role" {
@@ -65,6 +66,28 @@ test "the earlier stage still has to be attended while the next one waits" {
   expect session.phase is :paused
 }
 
+// The report has been told that bo and ann start spin, and both confirmed at 0s.
+fn about_to_spin() -> Session {
+  var session = warming_up()
+  _ = session.attend(ann, 0s)
+  expect session.step(1s, :request(spin)).has(:started(spin, [operator(bo), safety(ann)]))
+  session
+}
+
+test "a new crew takes over at the grant, if it was fresh until a moment ago" {
+  var session = about_to_spin()
+  expect session.stage == 0 and session.crew == [operator(bo)]
+  expect session.step(20499ms, :grant) == [:entered(spin, [operator(bo), safety(ann)])]
+}
+
+test "a new crew that breaks up or goes stale before the grant is no lapse" {
+  var session = about_to_spin()
+  (now, input) = each((2s, Input.answer(ann, :leave)), (20500ms, Input.grant))
+  expect session.step(now, input).last() == :requested(spin)
+  expect session.step(now, :grant).is_empty()
+  expect session.phase is :running and session.stage == 0 and session.next_stage == spin
+}
+
 test "a lapse comes exactly when the confirmation runs out" {
   var session = warming_up()
   _ = session.step(1m - 1us, :tick)
@@ -78,6 +101,7 @@ test "the next expiry is that of the crew's oldest confirmation, and nobody else
   var session = new_session()
   for (person, now) in [(cy, 0s), (first, 1s), (second, 5s)] { _ = session.attend(person, now) }
   _ = session.step(5s, :request(spin))
+  _ = session.step(5s, :grant)
   expect session.crew.size == 2 and session.next_expiry() == 61s
   _ = session.attend(first, 30s)
   expect session.next_expiry() == 65s
@@ -121,6 +145,7 @@ test "an interruption is a lapse, but only while the script is running" {
 test "a stage can end the script at a lapse" {
   var session = warming_up()
   _ = session.step(1s, :request(overspeed))
+  _ = session.step(1s, :grant)
   _ = session.step(1m, :tick)
   expect session.phase is :ended
 }
@@ -135,6 +160,7 @@ fn paused_in_spin() -> Session {
   var session = warming_up()
   _ = session.attend(ann, 0s)
   _ = session.step(0s, :request(spin))
+  _ = session.step(0s, :grant)
   _ = session.step(1m, :tick)
   session
 }
@@ -189,6 +215,7 @@ test "a stage that was requested before a lapse starts only after the restart" {
   for person in [ann, bo] { _ = session.attend(person, 61s) }
   expect session.phase is :paused and session.stage == 0
   _ = session.ask_to_restart(ann, 62s)
+  _ = session.step(62s, :grant)
   expect session.phase is :running and session.stage == spin
 }
 
@@ -289,6 +316,7 @@ test "a replaced code has its usual effects, and then the newer prompt is shown 
     :reply(bo, :not_paused),
     :reply(bo, :prompt),
     :started(0, [operator(bo)]),
+    :entered(0, [operator(bo)]),
   ]
   expect session.people[bo].prompt?.code == newer and session.next_expiry() == 1m
 }
@@ -315,6 +343,7 @@ type Action =
   | replay(Who, which: u8, restart: Bool)
   | leave(Who)
   | request(StageNumber)
+  | grant
   | finish(Job, is_success: Bool)
 
 type ShownCode { at: Int, good_until: Int }
@@ -327,7 +356,9 @@ type Model {
   second: Int = 0,
   phase: Phase = :waiting,
   stage: Int = 0,
-  wanted: Int? = 0,
+  wanted: Int? = none,
+  // Whom the report has named as starting that stage.
+  named: List<Size> = [],
   // Each person's codes, newest first.
   shown: List<List<ShownCode>> = [[], [], []],
   seen_at: [Int?; 3] = [none; 3],
@@ -364,9 +395,7 @@ fn Model.finish(edit self, job: Job, is_success: Bool) {
 fn Model.settle(edit self) {
   if @phase is :running | :restarting and not @is_staffed(@stage, 60) { @lapse() }
   if @phase is :restarting and @owed.is_empty() and @is_staffed(@stage, 20) { @phase = :running }
-  if @phase is :waiting | :running and @wanted is some(stage) and @is_staffed(stage, 20) {
-    (@phase, @stage, @wanted) = (:running, stage, none)
-  }
+  if @phase is :waiting and @is_staffed(@stage, 20) { @phase = :running }
 }
 
 fn Model.show_prompt(edit self, who: Who) {
@@ -410,6 +439,13 @@ fn Model.act(edit self, action: Action) {
     }
     :leave(who) => @forget(who)
     :request(stage) => if stage != @stage { @wanted = stage }
+    :grant => if @phase is :running and @wanted is some(stage) {
+      // Those who were named get another half second.
+      is_in_time = @named.all(who => @seen_at[who] is some(at) and @second <= at + 20)
+      if @is_staffed(stage, 20) or (is_in_time and not @named.is_empty()) {
+        (@stage, @wanted) = (stage, none)
+      }
+    }
     :finish(job, is_success) => @finish(job, is_success)
   }
 
@@ -428,14 +464,16 @@ test "a session agrees with a model that looks at every second" (actions: List<A
   var model = Model { jobs: Job.all[..count], typing_seconds }
   var codes = List.filled(3, List<Code>())
 
-  // Few random runs would get as far as make-ready, or a prompt that has just changed, so some
-  // begin there.
+  // Few random runs would get as far as make-ready, a prompt that has just changed or a later
+  // stage, so some begin there.
   lead_ins: List<List<Action>> = [
     [],
     [:attend(1, false), :leave(1), :finish(:make_safe, true), :attend(1, true)],
     [:show_prompt(0), :show_prompt(1), :wait(10), :show_prompt(0), :show_prompt(1)],
+    [:attend(0, false), :attend(1, false), :request(1), :grant, :request(2)],
+    [:attend(0, false), :attend(1, false), :request(2), :grant, :request(1)],
   ]
-  for action in lead_ins[each(0..3)] + actions {
+  for action in lead_ins[each(0..5)] + actions {
     model.act(action)
     match action {
       // The session isn't told, so the next input has to notice what the wait has done.
@@ -455,6 +493,7 @@ test "a session agrees with a model that looks at every second" (actions: List<A
       }
       :leave(who) => _ = session.step(now, :answer(who, :leave))
       :request(stage) => _ = session.step(now, :request(stage))
+      :grant => for input in [Input.caught_up, :grant] { _ = session.step(now, input) }
       :finish(job, is_success) => {
         _ = session.step(now, :tick)
         _ = session.step(
@@ -465,6 +504,7 @@ test "a session agrees with a model that looks at every second" (actions: List<A
     }
 
     _ = session.step(now, :caught_up)
+    model.named = (session.next_crew else []).map(post => post.person)
     expect session.phase == model.phase and session.stage == model.stage
     expect session.people.map(person => person.confirmed?.seconds()) == model.seen_at
   }

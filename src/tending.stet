@@ -72,7 +72,7 @@ fn Runner.stop_making_ready(edit self) {
 
 fn Runner.hear_verdict(edit self) {
   claim if succeeds { processes.stop_below never failed }
-  claim @session.plan == old @session.plan and @asked == old @asked and @entered == old @entered
+  claim @session.plan == old @session.plan and @asked == old @asked and @keeps_stage(old @session)
   claim @has_written or (not old @has_written and io.append_lines never returned _)
   claim @has_only_stepped(old @session)
 

@@ -46,7 +46,11 @@ def test_a_stage_is_not_granted_once_its_crew_is_stale():
     bo.confirm()
     run.reports("stage soak is waiting")
     answer_during_a_slow_write(Person("ann"))
-    expect_a_restart_to_be_needed(run, bo)
+    run.reports("stage soak is waiting", 2)
+    expect_still("out")
+    bo.confirm()
+    expect_working("out")
+    assert "LAPSE" not in run.report()
 
 
 def test_the_stage_that_the_script_is_in_needs_no_fresh_crew():
@@ -71,8 +75,8 @@ def test_a_stage_is_not_granted_after_someone_has_left():
         ann.send(code)
         time.sleep(0.5)
         ann.send("leave")
-    run.reports("LAPSE")
-    assert os.path.getsize("granted") == 0
+    run.reports("stage spin is waiting", 2)
+    assert os.path.getsize("granted") == 0 and "LAPSE" not in run.report()
 
 
 def test_a_stage_is_not_granted_after_ctrl_c():
