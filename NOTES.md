@@ -54,6 +54,8 @@ None.
 - A lapse withdraws every open prompt, so the whole crew confirms again. A restart that's refused
   counts as a confirmation, and has to be sent again.
 - Ctrl-Z at the wrapper is a lapse. Ctrl-C, or the wrapper's death, kills the script.
+- Any signal that would end the wrapper, and that it can catch, ends the run as SIGTERM does. One
+  that it was started with ignored does nothing, unless it's SIGINT, SIGQUIT or SIGTERM.
 - An ended script or make-ready gets no time to clean up. It's stopped before it's killed, so a
   process that can be stopped but not killed stays stopped.
 - If the wrapper is stopped or stuck, a watchdog process pauses the script half a second after the

@@ -18,6 +18,7 @@ import ./runner { Outcome }
 import ./screen { Screen }
 import ./script { Script }
 import ./session { Session }
+import ./signals
 import ./watchdog
 
 // The script is launched, continued or granted a stage only if the latest step left it running.
@@ -147,8 +148,8 @@ fn run_script(plan_path: Path, folder: Path, command: Command) -> u8 {
       return complain(run_failed, "another run is using {folder.display()}")
     }
 
-    sockets.receive_signals([:int, :term, :hup, :quit, :tstp], signals => {
-      runner.run(checked, folder, command, signals)
+    sockets.receive_signals(signals.deadly() + [:tstp], received => {
+      runner.run(checked, folder, command, received)
     })
   } catch e {
     // `complain` would wait forever for a console that nobody reads.

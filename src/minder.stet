@@ -8,6 +8,7 @@ import sockets
 import tasks
 import unix
 import ./boot_clock { tick }
+import ./signals
 import ./verdict { Verdict }
 
 // A minder gets its order on standard input, and the run's folder in ATTENDED_FOLDER. As arguments,
@@ -18,7 +19,7 @@ pub Order is json.Json
 
 pub fn mind(command: Command, limit: Duration, stage: Str, folder: Path) {
   // A signal that's meant for the wrapper may come here too, as from `kill $(pidof main)`.
-  outcome = sockets.ignore_signals([:int, :term, :hup, :quit], () => {
+  outcome = sockets.receive_signals(signals.deadly(), _ => {
     run(command, limit, stage, "{folder}/commands.log")
   })
 

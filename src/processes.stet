@@ -156,6 +156,17 @@ fn field_of(status: [u8], name: Str) -> [u8]? {
   (try status.cut_bytes("\n{name}:").1).words().first()
 }
 
+// The signals that this process is known to ignore.
+pub fn own_ignored_signals() -> List<unix.SignalKind> {
+  status = io.read("/proc/self/status") catch _ { return [] }
+  mask = field_of(status, "SigIgn") else return []
+  unix.SignalKind.all.filter(signal => has_bit(mask, signal.number - 1))
+}
+
+fn has_bit(hex: [u8], bit: Int) -> Bool {
+  hex.get(hex.size - 1 - bit / 4)?.to_digit(16) is some(digit) and ((digit >> (bit % 4)) & 1) == 1
+}
+
 // Each signal so far has reached its process, unless that had already ended.
 pub spec fn no_signal_was_refused() -> Bool {
   every ProcessControl.signal_exact(_, _, _) returned sent { sent is :done | :failed(:missing) }

@@ -41,10 +41,9 @@ def test_a_signal_that_would_not_end_the_wrapper_does_not_end_the_run():
     def shield():
         signal.signal(signal.SIGUSR1, signal.SIG_IGN)
         signal.signal(signal.SIGRTMAX, signal.SIG_IGN)
-        signal.pthread_sigmask(signal.SIG_BLOCK, [signal.SIGUSR2])
 
     run, _ = start_working(preexec_fn=shield)
-    for number in HARMLESS | numbers("USR1 USR2 RTMAX"):
+    for number in HARMLESS | numbers("USR1 RTMAX"):
         run.process.send_signal(number)
     time.sleep(0.5)
     expect_working("notes")
