@@ -411,6 +411,9 @@ fn Runner.step(edit self, input: Input) {
     job is :make_safe and is_called_for(job) and processes.stop_below never failed
   }
 
+  // The report's line for make-safe is dated as it starts.
+  claim before Errand.start(_, _, _, _) { is_make_safe_dated() }
+
   claim if succeeds and @session.plan.make_safe is none { @news.is_empty() }
   claim @session.plan == old @session.plan and @asked == old @asked and @keeps_stage(old @session)
   claim @has_written or (not old @has_written and io.append_lines never returned _)

@@ -23,6 +23,14 @@ spec fn Runner.may_start(self, job: Job) -> Bool {
     and if @script is some(started) { started.is_paused() }
 }
 
+// A pause and a kill both read the clock, so neither has come since.
+spec fn is_make_safe_dated() -> Bool {
+  last Report.line(_, date, message) returned _
+    and message == report.line_status(:being_made_safe)
+    and last boot_clock.now returned time
+    and date == time
+}
+
 fn Runner.start_errand(edit self, job: Job) {
   proved require @may_start(job) and (job is :make_safe or @is_make_ready_watched())
   claim Errand.start called

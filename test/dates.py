@@ -3,7 +3,7 @@
 import re
 import signal
 import time
-from line_rig import seconds, start_working, time_of
+from line_rig import seconds, start_making_ready, start_working, time_of
 from refusal_rig import lingering, refuse_kills, run_tests_if_possible
 from rig import eventually, read
 
@@ -41,6 +41,27 @@ def test_a_script_that_cannot_be_killed():
                                preexec_fn=refuse_kills)
         eventually("it to linger", lambda: read("pids"))
         run.process.terminate()
+        run.expect_exit(125)
+        expect_true_dates(run)
+
+
+def test_a_run_that_was_ended_while_the_wrapper_was_stopped():
+    run, _ = start_working(times=TIMES, safe=SAFE)
+    stall(run)
+    run.process.terminate()
+    run.process.send_signal(signal.SIGCONT)
+    run.expect_exit(-signal.SIGTERM)
+    expect_true_dates(run)
+
+
+def test_a_make_ready_that_cannot_be_killed():
+    with lingering() as linger:
+        run, ann = start_making_ready(script=f"echo script >> notes; {linger}",
+                                      safe=f"{SAFE}; note safe 0.1",
+                                      ready=f"echo ready >> notes; {linger}",
+                                      preexec_fn=refuse_kills)
+        eventually("both to linger", lambda: len(read("pids").split()) == 2)
+        ann.send("leave")
         run.expect_exit(125)
         expect_true_dates(run)
 
