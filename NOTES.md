@@ -91,6 +91,8 @@ None.
   up loses its unread ones.
 - A lapse that comes before the script's launch runs make-safe too. So does any end of the run while
   a stage is restarting, even if make-ready has yet to start or has finished.
+- `the line is being made safe` is dated when make-safe starts. A lapse is dated when the crew ran
+  out, even if the wrapper only learns of it later.
 - While a run that's ending waits for make-safe, nobody is on shift, prompts say that the stage has
   ended, and further signals change nothing.
 - A restart while the stage is restarting is refused, and counts as a confirmation. Once the line is

@@ -57,6 +57,7 @@ fn Report.event_line(self, now: Duration, event: Event) -> Text {
       action = if @plan.stages[@coverage.stage()].ends_on_lapse { "ended" } else { "paused" }
       @line(now, "LAPSE in stage {@stage_name()}: {explain(cause)}; the script is {action}")
     }
+    :line(:being_made_safe) => ""  // Its line is added when make-safe starts, which may be later.
     :line(state) => @line(now, line_status(state))
     :ended => ""  // Its line waits for make-safe, and comes from `finish`.
     :left(person) => @line(now, "{@name(person)} left")

@@ -438,7 +438,7 @@ fn Runner.step(edit self, input: Input) {
   if @session.phase is not :running and edit @script is some(started) { started.pause(now) }
   @update_watchdogs()
   if @session.phase is not :running { @lookout = Lookout.new() }
-  if @session.line == :being_made_safe and @errand is none { @start_errand(:make_safe) }
+  if @session.line == :being_made_safe and @errand is none { @start_making_safe() }
   prove @is_guarded()
 
   @publish(events)

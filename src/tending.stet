@@ -23,14 +23,6 @@ spec fn Runner.may_start(self, job: Job) -> Bool {
     and if @script is some(started) { started.is_paused() }
 }
 
-// A pause and a kill both read the clock, so neither has come since.
-spec fn is_make_safe_dated() -> Bool {
-  last Report.line(_, date, message) returned _
-    and message == report.line_status(:being_made_safe)
-    and last boot_clock.now returned time
-    and date == time
-}
-
 fn Runner.start_errand(edit self, job: Job) {
   proved require @may_start(job) and (job is :make_safe or @is_make_ready_watched())
   claim Errand.start called
@@ -58,6 +50,23 @@ fn Runner.warn_of_survivors(edit self, owner: Str) {
   @has_survivors = true
   if Exec.adopted() is :ok(adopted) { @survivors = adopted }
   @news += @report.line(@session.now, "WARNING: some of {owner}'s processes may still be running")
+}
+
+// A pause and a kill both read the clock, so neither has come since.
+spec fn is_make_safe_dated() -> Bool {
+  last Report.line(_, date, message) returned _
+    and message == report.line_status(:being_made_safe)
+    and last boot_clock.now returned time
+    and date == time
+}
+
+fn Runner.start_making_safe(edit self) {
+  proved require @may_start(:make_safe)
+
+  // A stall, a pause or a kill may have taken seconds since it fell due.
+  _ = @record(boot_clock.now(), :tick)
+  @news += @report.line(@session.now, report.line_status(:being_made_safe))
+  @start_errand(:make_safe)
 }
 
 fn Runner.is_make_ready_due(self) -> Bool { @session.line == :being_made_ready and @errand is none }

@@ -39,7 +39,9 @@ def test_a_script_that_exits_with_0():
 def test_a_script_that_exits_with_7():
     run, _ = start_working(script="note script 0.3; exit 7")
     expect_one_make_safe(run, 7, "the script exited with code 7")
-    assert shifts(run) == [(time_of(run, "stage a started"), time_of(run, "the line is being"))]
+    [(began, ended)] = shifts(run)
+    assert began == time_of(run, "stage a started")
+    assert 0 <= time_of(run, "the line is being") - ended < 0.5
 
 
 def test_a_lapse_that_ends_the_script():
