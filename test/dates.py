@@ -4,8 +4,8 @@ import re
 import signal
 import time
 from line_rig import seconds, start_making_ready, start_working, time_of
-from refusal_rig import lingering, refuse_kills, run_tests_if_possible
-from rig import eventually, read
+from refusal_rig import expect_lingerers, lingering, refuse_kills, run_tests_if_possible
+from rig import read
 
 SAFE = "date +%s.%N >> starts"
 TIMES = "prompt-every 1s\nfresh-for 1s\nwarn-after 1s\nlapse-after 2s\n"
@@ -39,7 +39,7 @@ def test_a_script_that_cannot_be_killed():
     with lingering() as linger:
         run, _ = start_working(script=f"echo script >> notes; {linger}", safe=SAFE,
                                preexec_fn=refuse_kills)
-        eventually("it to linger", lambda: read("pids"))
+        expect_lingerers(1)
         run.process.terminate()
         run.expect_exit(125)
         expect_true_dates(run)
@@ -60,7 +60,7 @@ def test_a_make_ready_that_cannot_be_killed():
                                       safe=f"{SAFE}; note safe 0.1",
                                       ready=f"echo ready >> notes; {linger}",
                                       preexec_fn=refuse_kills)
-        eventually("both to linger", lambda: len(read("pids").split()) == 2)
+        expect_lingerers(2)
         ann.send("leave")
         run.expect_exit(125)
         expect_true_dates(run)

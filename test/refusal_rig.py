@@ -8,7 +8,7 @@ import struct
 import subprocess
 from contextlib import contextmanager
 from line_rig import expect_last_events, logged, start_working
-from rig import read, run_tests, write
+from rig import eventually, read, run_tests, write
 
 PR_SET_NO_NEW_PRIVS, PR_SET_SECCOMP, SECCOMP_MODE_FILTER = 38, 22, 2
 LOAD, JUMP_IF_EQUAL, RETURN = 0x20, 0x15, 0x06
@@ -71,6 +71,11 @@ def lingering():
             os.killpg(int(pid), signal.SIGKILL)
 
 
+def expect_lingerers(count):
+    """One that was stopped before it had noted its pid would never be cleaned up."""
+    eventually("them to linger", lambda: len(read("pids").split()) == count)
+
+
 def survivors_of(owner):
     return f"WARNING: some of {owner}'s processes may still be running"
 
@@ -79,6 +84,7 @@ def expect_make_safe_beside_the_script(safe, *warnings):
     with lingering() as linger:
         run, _ = start_working(script=f"echo script >> notes; {linger}", safe=safe,
                                preexec_fn=refuse_kills)
+        expect_lingerers(1)
         run.process.terminate()
         run.expect_exit(125)
         assert logged() == ["safe a"]

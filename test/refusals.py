@@ -4,8 +4,9 @@ import os
 import signal
 from line_rig import (events, expect_last_events, expect_turns, logged, start_making_ready,
                       start_working)
-from refusal_rig import (CANNOT_KILL, expect_make_safe_beside_the_script, lingering, refuse_both,
-                         refuse_kills, refuse_stops, run_tests_if_possible, survivors_of)
+from refusal_rig import (CANNOT_KILL, expect_lingerers, expect_make_safe_beside_the_script,
+                         lingering, refuse_both, refuse_kills, refuse_stops, run_tests_if_possible,
+                         survivors_of)
 from rig import LONG, PRELUDE, Person, Run, expect_still, expect_working, read, write
 
 WORKER = "setsid -w sh -c 'echo $$ >> pids; while :; do echo script >> notes; sleep 0.02; done'"
@@ -67,6 +68,7 @@ def test_make_safe_runs_beside_a_make_ready_that_cannot_be_killed():
     with lingering() as linger:
         run, ann = start_making_ready(script=WORKER, ready=f"echo ready >> notes; {linger}",
                                       preexec_fn=refuse_kills)
+        expect_lingerers(2)
         ann.send("leave")
         run.expect_exit(125)
         assert logged() == ["safe a", "ready a", "safe a"]

@@ -3,8 +3,8 @@
 import os
 import signal
 from line_rig import expect_last_events, expect_turns, parent_of, start_making_ready, start_working
-from refusal_rig import (CANNOT_KILL, LINGER, expect_make_safe_beside_the_script, lingering,
-                         refuse_both, refuse_kills, run_tests_if_possible, survivors_of)
+from refusal_rig import (CANNOT_KILL, LINGER, expect_lingerers, expect_make_safe_beside_the_script,
+                         lingering, refuse_both, refuse_kills, run_tests_if_possible, survivors_of)
 from rig import eventually, read
 
 
@@ -13,6 +13,7 @@ def test_a_survivor_of_make_ready_is_not_waited_for_again_with_the_script():
         run, _ = start_making_ready(script="echo $$ > pid; echo script >> notes; exec sleep 100",
                                     ready=f"echo $PPID > minder; echo ready >> notes; {linger}",
                                     preexec_fn=refuse_kills)
+        expect_lingerers(1)
         keeper = parent_of(int(read("minder")))
         run.process.terminate()
         eventually("make-ready's keeper to give up", lambda: not os.path.exists(f"/proc/{keeper}"))
@@ -25,7 +26,7 @@ def test_a_survivor_of_make_ready_is_not_waited_for_again_with_the_script():
 def test_a_make_safe_that_is_under_way_is_not_blamed_for_the_script():
     with lingering() as linger:
         run, ann = start_working(script=f"echo script >> notes; {linger}", preexec_fn=refuse_kills)
-        eventually("it to linger", lambda: read("pids"))
+        expect_lingerers(1)
         ann.send("leave")
         expect_turns("script safe")
         run.process.terminate()
