@@ -13,7 +13,6 @@ import ./lookout
 import ./minder
 import ./plan { Job, Plan }
 import ./processes
-import ./report { Report }
 import ./runner { Outcome }
 import ./screen { Screen }
 import ./script { Script }
@@ -48,13 +47,6 @@ claim before Script.grant(_, name) {
   (last Session.step(run, _, _) returned _ and run.plan.stages.get(run.stage)?.name == name)
     and (last Plan.find_stage(_, asked) returned _ and asked == name)
 }
-
-// The stage that's in force is the one that it was last granted. That holds for each wait, each
-// command and each line of the report, and for the summary.
-claim before runner.Runner.wait(_) { runner.stays_in_its_stage() }
-claim before Errand.start(_, _, _, _) { runner.stays_in_its_stage() }
-claim before runner.Runner.publish(_, _) { runner.stays_in_its_stage() }
-claim before Report.finish(_, _, _) { runner.stays_in_its_stage() }
 
 // A command is started only when it's called for, and make-ready only while its crew is fresh.
 claim before Errand.start(job, _, _, _) { runner.is_called_for(job) }

@@ -209,20 +209,17 @@ pub fn stop_below(root: Pid, awaits_blocked: Bool = false) {
       invariant every done in found[..at] { signaled.has((done.pid, done.start_time)) }
 
       is_new = signaled.add((entry.pid, entry.start_time))
-      if is_new or entry.state is :active {
-        stop(entry, root, deadline) catch error.Error(e) { refusal = e }
-      }
+      if not is_new and entry.state is not :active { continue }
+      wait_for_parent(entry, root, deadline)
+      send(entry, :stop) catch e { refusal = e }
     }
 
     // One that ended before the look got to it may have started another, which the look missed.
     is_complete = signaled.size == known and reaped_by(root) == reaped
 
     // So may one that hadn't yet stopped when the look began, since a signal waits for a fork.
-    is_still = found == earlier
-      and not found.any(
-        entry => entry.state is :active or (awaits_blocked and entry.state is :other)
-      )
-
+    unsettled: List<State> = if awaits_blocked { [:active, :other] } else { [:active] }
+    is_still = found == earlier and not found.any(entry => unsettled.has(entry.state))
     if is_complete and (is_still or is_late or refusal is not none) { break }
 
     // One that can't be stopped might go on starting others forever.
@@ -240,8 +237,7 @@ pub fn stop_below(root: Pid, awaits_blocked: Bool = false) {
 }
 
 // A step that keeps relaunching itself is quicker than a search. But pids are given out in order,
-// so this follows it through those after `newest`. It may miss, and then the next look isn't
-// complete.
+// so this follows it through those after `newest`. If it misses, the next look isn't complete.
 fn stop_newcomers(root: Pid, found: [Entry], newest: Int, deadline: Duration) {
   claim if succeeds { no_signal_was_refused() }
 
@@ -254,24 +250,19 @@ fn stop_newcomers(root: Pid, found: [Entry], newest: Int, deadline: Duration) {
       entry = look_up(Pid.of(pid) else continue) else continue
       if entry.is_thread or not family.has(entry.parent) { continue }
       family.add(pid)
-      stop(entry, root, deadline)
+      wait_for_parent(entry, root, deadline)
+      send(entry, :stop)
     }
 
     seen = latest
   }
 }
 
-fn stop(entry: Entry, root: Pid, deadline: Duration) {
-  if entry.parent != root and Pid.of(entry.parent) is some(parent) {
-    wait_until_stopped(parent, deadline)
-  }
-
-  send(entry, :stop)
-}
-
 // A signal only takes effect when its process next gets a CPU. A shell that's waiting for a job
 // would first notice that the job had stopped.
-fn wait_until_stopped(pid: Pid, deadline: Duration) {
+fn wait_for_parent(child: Entry, root: Pid, deadline: Duration) {
+  pid = Pid.of(child.parent) else return
+  if pid == root { return }
   while look_up(pid) is some(entry) and entry.state is :active and boot_clock.now() < deadline {
     _ = tasks.sleep(200us)
   }

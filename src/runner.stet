@@ -10,6 +10,7 @@ import tasks
 import unix
 import ./boot_clock { tick }
 import ./coverage { Coverage }
+import ./crew { Post }
 import ./desk { Desk }
 import ./errand { Errand }
 import ./lines { Line }
@@ -90,7 +91,9 @@ type Runner {
 
   claim if @script?.last_stopped is some(at) { at <= @session.now }
 
+  claim @session.next_stage is none or @session.next_stage == @asked
   claim @session.is_line_in_step()
+  claim if @session.phase.is_attended { @session.is_covered(@session.plan.timing.lapse_after) }
   claim if @errand?.job == :make_safe { @session.calls_for(:make_safe) }
   claim if @errand?.job == :make_ready { @ready_watchdog is not none }
 
@@ -103,6 +106,10 @@ pub spec fn may_run() -> Bool {
 
 pub spec fn is_called_for(job: Job) -> Bool {
   last Session.step(decided, _, _) returned _ and decided.calls_for(job)
+}
+
+spec fn is_due_make_safe(job: Job) -> Bool {
+  job is :make_safe and is_called_for(job) and Script.pause never failed
 }
 
 pub spec fn has_fresh_crew() -> Bool {
@@ -143,18 +150,12 @@ spec fn Runner.has_only_stepped(self, earlier: Session) -> Bool {
     or (@is_current() and any boot_clock.now returned time { @session.now == time })
 }
 
-spec fn Runner.keeps_stage(self, earlier: Session) -> Bool {
-  next = @session.next_stage
-  @session.stage == earlier.stage and (next is none or next == earlier.next_stage or next == @asked)
-}
-
 spec fn Runner.remembers_request(self) -> Bool {
-  (@session.next_stage is none or @session.next_stage == @asked)
-    and if @asked is some(stage) {
-      stage < @session.plan.stages.size
-        and last Plan.find_stage(_, name) returned _
-        and @session.plan.stages[stage].name == name
-    }
+  if @asked is some(stage) {
+    stage < @session.plan.stages.size
+      and last Plan.find_stage(_, name) returned _
+      and @session.plan.stages[stage].name == name
+  }
 }
 
 // While the script may run, the watchdog has the crew's deadline. Otherwise the script is paused,
@@ -205,6 +206,8 @@ fn Runner.finish(edit self, outcome: Outcome) {
       and decided.now == end
   }
 
+  claim @session.is_in_stage_of(old @session)
+
   // The last line waits for make-safe.
   claim before Report.finish(_, _, _) { not is_called_for(:make_safe) }
 
@@ -246,6 +249,14 @@ fn Runner.finish(edit self, outcome: Outcome) {
 fn Runner.supervise(edit self, command: Command, signals: sockets.SignalQueue) -> Outcome {
   proved require @asked is none and @session.stage == 0 and @session.next_stage is none
 
+  // The session is in the stage that the script was last granted, however this ends. No step
+  // changes that, so each lapse and each command goes by it.
+  claim before Runner.wait(runner) {
+    is_script_in(runner.session.plan.stages, runner.session.stage)
+  }
+
+  claim is_script_in(@session.plan.stages, @session.stage)
+
   // The script is guarded before anything that could take long, and one that's ended isn't kept.
   claim before Runner.announce(runner, _, _) { runner.is_guarded() }
   claim before Runner.wait(runner) { runner.is_guarded() and runner.session.phase is not :ended }
@@ -253,6 +264,7 @@ fn Runner.supervise(edit self, command: Command, signals: sockets.SignalQueue) -
   // The script is let go only once the news is in the report, and whatever came during that write,
   // such as a `leave` or a Ctrl-C, has been heard.
   claim before Runner.release(runner, _) { runner.news.is_empty() and runner.has_listened() }
+  claim before Runner.grant(runner) { runner.news.is_empty() and runner.has_listened() }
 
   // So is make-ready.
   claim before Runner.start_making_ready(runner) {
@@ -268,7 +280,10 @@ fn Runner.supervise(edit self, command: Command, signals: sockets.SignalQueue) -
 
   // The script and the commands take turns.
   claim before Runner.release(runner, _) { runner.errand is none }
-  claim before Errand.start(_, _, _, _) { processes.stop_below never failed }
+  claim before Errand.start(_, _, _, _) { Script.pause never failed }
+  claim before Errand.start(job, _, _, _) {
+    is_called_for(job) and (job is :make_safe or has_fresh_crew())
+  }
 
   // Nobody can hold up the loop by not reading what it writes.
   claim never uses Stderr
@@ -282,10 +297,10 @@ fn Runner.supervise(edit self, command: Command, signals: sockets.SignalQueue) -
   claim before Runner.wait(runner) { runner.lookout.unweighed.is_empty() }
 
   // The run doesn't go on after a pause has failed.
-  claim before Runner.wait(_) { processes.stop_below never failed }
+  claim before Runner.wait(_) { Script.pause never failed }
 
   loop {
-    invariant processes.stop_below never failed
+    invariant Script.pause never failed
     invariant @remembers_request()
     invariant is_script_in(@session.plan.stages, @session.stage)
 
@@ -336,6 +351,7 @@ fn Runner.supervise(edit self, command: Command, signals: sockets.SignalQueue) -
       @start_making_ready()
     } else if @session.phase is :running {
       @release(command)
+      @grant()
       if @script?.keeper is some(keeper) { @lookout.keep_looking(keeper, @session.now) }
       @warn_of_stops()
     }
@@ -354,9 +370,10 @@ fn Runner.has_stalled(self) -> Bool {
 
 fn Runner.hear_people(edit self) {
   claim if succeeds { @desks.is_empty() or Desk.receive called }
-  claim @session.plan == old @session.plan and @asked == old @asked and @keeps_stage(old @session)
+  claim @session.is_in_stage_of(old @session) and @asked == old @asked
   claim @has_written or (not old @has_written and io.append_lines never returned _)
-  claim if succeeds { processes.stop_below never failed }
+  claim if succeeds { Script.pause never failed }
+  claim before Errand.start(job, _, _, _) { is_due_make_safe(job) }
   claim @has_only_stepped(old @session)
 
   // A prompt doesn't change early, so each typing time is over before the next begins.
@@ -387,6 +404,8 @@ fn stage_name(line: Line) -> Text {
 fn Runner.takes_requests(self) -> Bool { @session.phase is :running and @asked is none }
 
 fn Runner.next_request(edit self) -> Line? {
+  claim if result is not none { @asked is none and @session.next_stage is none }
+
   if @takes_requests() and edit @script is some(started) { started.next_request() } else { none }
 }
 
@@ -400,22 +419,17 @@ fn Runner.script_outcome(self) -> Outcome? {
 
 fn Runner.step(edit self, input: Input) {
   proved require @can_take(input) and input is not :grant
-  proved require if input is :request(stage) { @asked == stage }
-  claim if succeeds {
-    @is_guarded() and @is_tended() and processes.stop_below never failed
-  }
+  claim if succeeds { @is_guarded() and @is_tended() and Script.pause never failed }
 
   claim @is_current()
   claim before Session.step(_, _, given) { given == input or given is :tick }
-  claim before Errand.start(job, _, _, _) {
-    job is :make_safe and is_called_for(job) and processes.stop_below never failed
-  }
+  claim before Errand.start(job, _, _, _) { is_due_make_safe(job) }
 
   // The report's line for make-safe is dated as it starts.
   claim before Errand.start(_, _, _, _) { is_make_safe_dated() }
 
   claim if succeeds and @session.plan.make_safe is none { @news.is_empty() }
-  claim @session.plan == old @session.plan and @asked == old @asked and @keeps_stage(old @session)
+  claim @session.is_in_stage_of(old @session) and @asked == old @asked
   claim @has_written or (not old @has_written and io.append_lines never returned _)
 
   // A pause is never taken for a stop, and after it the warning can come again.
@@ -446,8 +460,8 @@ fn Runner.step(edit self, input: Input) {
 
 // Tells the session, and adds what happened to the news. It acts on none of it.
 fn Runner.decide(edit self, now: Duration, input: Input) -> List<Event> {
-  proved require @can_take(input)
-  claim @is_current() and @session.now == now and @session.plan == old @session.plan
+  proved require @can_take(input) and input is not :grant
+  claim @is_current() and @session.now == now and @session.is_in_stage_of(old @session)
   claim before Session.step(_, _, given) { given == input or given is :tick }
 
   // Each expiry is dealt with at its own time, so a late look doesn't add to anyone's coverage.
@@ -470,16 +484,12 @@ fn Runner.record(edit self, now: Duration, input: Input) -> List<Event> {
 // Whether the script has yet to be launched or continued, and its crew is no longer fresh.
 fn Runner.is_too_late_to_start(self) -> Bool {
   is_under_way = @script is some(started) and not started.is_paused()
-  not is_under_way
-    and not @session.are_confirmed_within(
-      @session.crew,
-      @session.plan.timing.fresh_for + time_to_act,
-    )
+  age = @session.plan.timing.fresh_for + time_to_act
+  not is_under_way and not @session.are_confirmed_within(@session.crew, age)
 }
 
-spec fn has_armed_watchdog(decided: Session) -> Bool {
-  last Watchdog.set_deadline(_, deadline) returned _
-    and decided.is_first_expiry(decided.both_crews(), deadline)
+spec fn has_armed_watchdog(decided: Session, posts: [Post]) -> Bool {
+  last Watchdog.set_deadline(_, deadline) returned _ and decided.is_first_expiry(posts, deadline)
 }
 
 fn Runner.release(edit self, command: Command) {
@@ -487,25 +497,12 @@ fn Runner.release(edit self, command: Command) {
   claim if succeeds and @session.phase is :running { @is_guarded() }
 
   // The wrapper can be stopped at any point, so the watchdog has the crew's deadline before the
-  // script is let go in any way. Across a change of stage, that's the earlier of the two crews'.
-  claim before Script.start(_) { has_armed_watchdog(old @session) }
-  claim before Script.resume(_) { has_armed_watchdog(old @session) }
-  claim before Script.grant(_, _) { has_armed_watchdog(old @session) }
-
-  // A script that's waiting for the stage that's now in force is granted it, and just once.
-  claim if succeeds {
-    Script.grant.calls.size == if old @asked == @session.stage { 1 } else { 0 }
-      and @asked == if old @asked == @session.stage { none } else { old @asked }
-  }
-
-  // Even if this fails, the stage changes only with a grant.
-  claim (@session.stage == old @session.stage and Script.grant never called)
-    or (last Script.grant(_, name) returned _
-      and @session.plan.stages.get(@session.stage)?.name == name)
+  // script is let go in any way.
+  claim before Script.start(_) { has_armed_watchdog(old @session, old @session.crew) }
+  claim before Script.resume(_) { has_armed_watchdog(old @session, old @session.crew) }
 
   if @watchdog is none { @watchdog = Watchdog.start() }
-  deadline = @session.first_expiry(@session.both_crews())
-  if edit @watchdog is some(watching) { watching.set_deadline(deadline) }
+  @update_watchdogs()
   if @script is none {
     @script = Script.start(command)
     if @script?.keeper is some(keeper) and @watchdog is some(watching) {
@@ -513,12 +510,47 @@ fn Runner.release(edit self, command: Command) {
     }
   }
 
-  if edit @script is some(started) { started.resume() }
+  edit started = @script else panic("the script was just started")
+  started.resume()
+}
 
-  // Nothing that can fail comes between the session's change of stage and the script's.
-  if @session.next_crew is not none { _ = @record(@session.now, :grant) }
+fn Runner.grant(edit self) {
+  proved require @session.phase is :running and @is_guarded()
+  claim @session.phase is :running and @session.plan == old @session.plan
+  claim if succeeds { @is_guarded() }
+
+  // The watchdog's deadline holds on both sides of the grant.
+  claim before Script.grant(_, _) {
+    has_armed_watchdog(old @session, (old @session).both_crews())
+  }
+
+  // A script that's waiting for the stage that's now in force is granted it, and just once.
+  claim if succeeds {
+    Script.grant.calls.size == if old @asked == @session.stage { 1 } else { 0 }
+      and @asked == if old @asked == @session.stage { none } else { old @asked }
+  }
+
+  claim before Script.grant(_, name) {
+    may_run()
+      and last Session.step(decided, _, _) returned _
+      and decided.plan == old @session.plan
+      and old @asked == decided.stage
+      and decided.plan.stages.get(decided.stage)?.name == name
+      and (has_fresh_crew() or decided.stage == old @session.stage)
+      and Script.grant never called
+  }
+
+  // Even if this fails, the stage changes only with a grant.
+  claim (@session.stage == old @session.stage and Script.grant never called)
+    or (last Script.grant(_, name) returned _
+      and @session.plan.stages.get(@session.stage)?.name == name)
+
+  if @session.next_crew is none and @asked != @session.stage { return }
+  deadline = @session.first_expiry(@session.both_crews())
+  if edit @watchdog is some(watching) { watching.set_deadline(deadline) }
+  _ = @record(@session.now, :grant)
   if @asked == @session.stage {
-    edit started = @script else panic("the script was just started")
+    edit started = @script else panic("only a script can ask for a stage")
     started.grant(@session.current_stage().name)
     @asked = none
   }

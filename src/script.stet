@@ -85,6 +85,7 @@ pub fn Script.pause(edit self, now: Duration) {
   claim @is_paused() and @keeper == old @keeper
   claim @last_stopped == now or @last_stopped == old @last_stopped
   claim before Exec.signal(_, signal, _) { signal is :stop }
+  claim if succeeds { processes.stop_below never failed }
 
   // It's only taken to be paused already if it was stopped a moment ago.
   claim if succeeds and @keeper is some(root) {

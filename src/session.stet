@@ -94,12 +94,22 @@ pub fn Session.new(take plan: Plan, now: Duration) -> Session {
 }
 
 // Each role of the stage has its own qualified person, whose confirmation is younger than `age`.
-spec fn Session.is_covered(self, age: Duration) -> Bool {
+pub spec fn Session.is_covered(self, age: Duration) -> Bool {
   @stage < @plan.stages.size
     and is_crew(@crew, @plan.stages[@stage].roles, @plan.people)
     and every post in @crew {
       post.person < @people.size and @people[post.person].confirmed is some(at) and @now - at < age
     }
+}
+
+spec fn Session.are_fresh(self, posts: [Post]) -> Bool {
+  every post in posts {
+    @people.get(post.person)?.confirmed is some(at) and @now - at < @plan.timing.fresh_for
+  }
+}
+
+pub spec fn Session.is_in_stage_of(self, other: Session) -> Bool {
+  @plan == other.plan and @stage == other.stage
 }
 
 pub spec fn Session.is_line_in_step(self) -> Bool {
@@ -165,7 +175,7 @@ pub fn Session.step(edit self, now: Duration, input: Input) -> List<Event> {
   claim if @phase is :running and old @phase is not :running { @is_covered(@plan.timing.fresh_for) }
   claim if @next_crew is some(posts)
       and (@next_crew != old @next_crew or @next_stage != old @next_stage) {
-    @are_confirmed_within(posts, @plan.timing.fresh_for)
+    @are_fresh(posts)
   }
 
   // The stage changes only at a grant, to the one that was asked for and the crew that started it.
@@ -356,8 +366,7 @@ pub fn Session.step(edit self, now: Duration, input: Input) -> List<Event> {
   // A slow write of `the line is ready` may leave the crew stale, so that verdict isn't enough.
   if input is :caught_up | :answer(_, _) { @go_on(edit events) }
   @start_first_stage(edit events)
-  @review_next_crew(edit events)
-  @start_next_stage(edit events)
+  @update_next_crew(edit events)
   events
 }
 
@@ -493,6 +502,7 @@ spec fn Session.has_reset(self, earlier: [Presence]) -> Bool {
 
 // Nothing that was answered or shown before a lapse counts after it.
 fn Session.lapse(edit self, cause: Cause, edit events: List<Event>) {
+  claim @stage < @plan.stages.size
   claim if @current_stage().ends_on_lapse { @phase is :ended } else { @phase is :paused }
   claim self == Session { ..old self, phase: @phase, people: @people, line: @line }
   claim if @plan.make_safe is none {
@@ -512,7 +522,8 @@ fn Session.lapse(edit self, cause: Cause, edit events: List<Event>) {
 
 // Nobody has to attend after this, so no confirmation is left to draw a warning.
 fn Session.end(edit self, edit events: List<Event>) {
-  claim @has_reset(old @people)
+  claim self == Session { ..old self, phase: :ended, people: @people }
+  claim @has_reset(old @people) and events == old events + [:ended]
 
   @phase = :ended
   for edit person in @people { person.reset() }
@@ -614,25 +625,28 @@ fn Session.start_first_stage(edit self, edit events: List<Event>) {
   events.push(:entered(@stage, found))
 }
 
-fn Session.start_next_stage(edit self, edit events: List<Event>) {
-  if @phase is not :running or @next_crew is not none { return }
-  stage = @next_stage else return
-  :complete(found) = @staff(stage, @plan.timing.fresh_for) else return
-  @next_crew = found
-  events.push(:started(stage, found))
-}
-
 fn Session.can_take_over(self, posts: [Post]) -> Bool {
   age = min(@plan.timing.fresh_for + time_to_act, @plan.timing.lapse_after)
   @phase is :running and @are_confirmed_within(posts, age)
 }
 
-// A start that can no longer be granted goes back to waiting.
-fn Session.review_next_crew(edit self, edit events: List<Event>) {
-  (some(stage), some(posts)) = (@next_stage, @next_crew) else return
-  if @can_take_over(posts) { return }
-  @next_crew = none
-  events.push(:requested(stage))
+// The next stage starts once it has a fresh crew, and goes back to waiting if they can't take over.
+fn Session.update_next_crew(edit self, edit events: List<Event>) {
+  claim identical(self, Session { ..old self, next_crew: @next_crew })
+  claim every duty: Duty { duty.after_all(events) == duty.after_all(old events) }
+  claim if @next_crew is some(posts) and @next_crew != old @next_crew { @are_fresh(posts) }
+
+  stage = @next_stage else return
+  if @next_crew is some(posts) {
+    if @can_take_over(posts) { return }
+    @next_crew = none
+    events.push(:requested(stage))
+  }
+
+  if @phase is :running and @staff(stage, @plan.timing.fresh_for) is :complete(found) {
+    @next_crew = found
+    events.push(:started(stage, found))
+  }
 }
 
 fn Session.enter_next_stage(edit self, edit events: List<Event>) {

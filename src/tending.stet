@@ -12,9 +12,14 @@ spec fn Runner.is_make_ready_watched(self) -> Bool {
   @ready_watchdog is some(watching) and @session.is_next_expiry(watching.deadline)
 }
 
-// The session hears that a command has finished only once its processes have been killed.
+// The session hears that a command has finished only once its processes have been killed, and
+// of a request only once that has been noted.
 spec fn Runner.can_take(self, input: Input) -> Bool {
-  input is not :finished(_, _) or @errand is none
+  match input {
+    :finished(_, _) => @errand is none
+    :request(stage) => @asked == stage
+    else => true
+  }
 }
 
 spec fn Runner.may_start(self, job: Job) -> Bool {
@@ -62,6 +67,7 @@ spec fn is_make_safe_dated() -> Bool {
 
 fn Runner.start_making_safe(edit self) {
   proved require @may_start(:make_safe)
+  claim @is_tended() and if (old self).is_guarded() { @is_guarded() }
 
   // A stall, a pause or a kill may have taken seconds since it fell due.
   _ = @record(boot_clock.now(), :tick)
@@ -88,8 +94,9 @@ fn Runner.stop_making_ready(edit self) {
 }
 
 fn Runner.hear_verdict(edit self) {
-  claim if succeeds { processes.stop_below never failed }
-  claim @session.plan == old @session.plan and @asked == old @asked and @keeps_stage(old @session)
+  claim if succeeds { Script.pause never failed }
+  claim before Errand.start(job, _, _, _) { is_due_make_safe(job) }
+  claim @session.is_in_stage_of(old @session) and @asked == old @asked
   claim @has_written or (not old @has_written and io.append_lines never returned _)
   claim @has_only_stepped(old @session)
 
@@ -115,9 +122,11 @@ fn Runner.hear_verdict(edit self) {
 // No signal or failure cuts this short. Lines that can't be written are kept for the final write.
 fn Runner.wait_for_make_safe(edit self) {
   claim @has_only_stepped(old @session) and not @session.calls_for(:make_safe)
+  claim @session.is_in_stage_of(old @session)
 
   while @session.line == :being_made_safe {
     invariant @has_only_stepped(old @session)
+    invariant @session.is_in_stage_of(old @session)
 
     @step(:tick) catch _ {}
     @hear_people() catch _ {}
