@@ -46,11 +46,17 @@ fn start_minder(command: LineCommand, stage: Str, folder: Path) -> Minder? {
 
 // A very long order doesn't fit in the pipe. Returns false if the minder stops reading it.
 fn send_all(input: net.ConnId, order: [u8]) -> Bool {
-  var unsent = order
-  while Net.write_some(input, unsent) is :sent(count) and count > 0 {
+  var unsent = order, last_sent = boot_clock.now()
+  while Net.write_some(input, unsent) is :sent(count) {
     unsent = unsent[count..]
     if unsent.is_empty() { return true }
-    boot_clock.wait_for_any([:writable(input)], margin)
+    if count > 0 {
+      last_sent = boot_clock.now()
+    } else if boot_clock.now() - last_sent > margin {
+      break
+    }
+
+    boot_clock.wait_for_any([:writable(input)], boot_clock.tick)
   }
 
   false
