@@ -1,7 +1,9 @@
 # Notes
 
 ## Open questions
-None.
+Does rule 14's "however the run ends" cover a `kill -9` of the wrapper, or of the script's first
+process? It's taken not to. Stet's own helper then does the killing, from the top down, and that can
+wake a paused step for an instant. README.md lists it among the limits.
 
 ## Rules that must always hold
 1. My script runs only while every role of its stage is filled by someone who is still confirming.
