@@ -11,7 +11,8 @@ LOG = "commands.log"
 
 
 def verdict(program, *arguments, seconds=PATIENCE, **options):
-    order = {"program": program, "arguments": arguments, "micros": int(seconds * 1e6), "stage": "-a"}
+    order = {"program": program, "arguments": arguments, "micros": int(seconds * 1e6),
+             "stage": "-a"}
     return json.loads(subprocess.check_output(
         [PROGRAM, "minder"], input=json.dumps(order).encode(), timeout=PATIENCE,
         env={**os.environ, "ATTENDED_FOLDER": "."}, **options))

@@ -57,7 +57,8 @@ def test_one_that_waits_for_the_next():
 
 
 def test_one_that_keeps_continuing_its_parent():
-    expect_pauses("setsid ./hop", "while kill -CONT $$; do :; done & while echo >> hop.out; do :; done")
+    expect_pauses("setsid ./hop",
+                  "while kill -CONT $$; do :; done & while echo >> hop.out; do :; done")
 
 
 def test_several_among_the_scripts_own_idle_processes():

@@ -38,7 +38,8 @@ def test_a_make_safe_that_is_under_way_is_not_blamed_for_the_script():
 def test_make_safe_is_not_blamed_for_what_a_survivor_leaves_behind():
     with lingering() as linger:
         script = f"(echo script >> notes; until [ -e begun ]; do sleep 0.02; done; {linger} &) & wait"
-        run, _ = start_working(script=script, safe="echo > begun; sleep 1.5", preexec_fn=refuse_both)
+        run, _ = start_working(script=script, safe="echo > begun; sleep 1.5",
+                               preexec_fn=refuse_both)
         run.process.terminate()
         run.expect_exit(125)
         assert read("pids")
