@@ -67,6 +67,8 @@ spec fn is_make_safe_dated() -> Bool {
 
 fn Runner.start_making_safe(edit self) {
   proved require @may_start(:make_safe)
+  claim @is_current() and any boot_clock.now returned time { @session.now == time }
+  claim @session.is_in_stage_of(old @session) and @asked == old @asked
   claim @is_tended() and if (old self).is_guarded() { @is_guarded() }
 
   // A stall, a pause or a kill may have taken seconds since it fell due.
