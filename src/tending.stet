@@ -70,6 +70,7 @@ fn Runner.start_making_safe(edit self) {
   claim @is_current() and any boot_clock.now returned time { @session.now == time }
   claim @session.is_in_stage_of(old @session) and @asked == old @asked
   claim @is_tended() and if (old self).is_guarded() { @is_guarded() }
+  claim before Errand.start(job, _, _, _) { is_due_make_safe(job) and is_make_safe_dated() }
 
   // A stall, a pause or a kill may have taken seconds since it fell due.
   _ = @record(boot_clock.now(), :tick)
