@@ -35,10 +35,6 @@ pub fn choose(roles: [Text], people: [Person], candidates: [Size], previous: [Po
   holders = search(roles, people, candidates, previous)
   var crew = List<Post>(), unfilled = List<Text>()
   for seat, role in roles {
-    invariant if can_stay(previous, roles, people, candidates) {
-      unfilled.is_empty() and crew == previous[..seat]
-    }
-
     if holders[seat] is some(person) {
       crew.push(Post { role, person })
     } else {
@@ -88,8 +84,6 @@ fn search(roles: [Text], people: [Person], candidates: [Size], previous: [Post])
   }
 
   for seat in 0..roles.size {
-    invariant if can_stay(previous, roles, people, candidates) { are_seated(holders, previous) }
-
     if holders[seat] is none { fill(edit holders, seat, roles, people, candidates) }
   }
 

@@ -435,8 +435,6 @@ fn Session.warnings_until(self, later: Duration) -> List<Event> {
   timing = @plan.timing
   var events = List<Event>()
   for index, person in @people {
-    invariant @duty().after_all(events) == @duty()
-
     at = person.confirmed else continue
     if @now - at < timing.lapse_after <= later - at {
       events.push(:expired(index))

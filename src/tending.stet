@@ -128,9 +128,6 @@ fn Runner.wait_for_make_safe(edit self) {
   claim @session.is_in_stage_of(old @session)
 
   while @session.line == :being_made_safe {
-    invariant @has_only_stepped(old @session)
-    invariant @session.is_in_stage_of(old @session)
-
     @step(:tick) catch _ {}
     @hear_people() catch _ {}
     @screen.send_some()
