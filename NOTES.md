@@ -5,6 +5,10 @@ Does rule 14's "however the run ends" cover a `kill -9` of the wrapper, or of th
 process? It's taken not to. Stet's own helper then does the killing, from the top down, and that can
 wake a paused step for an instant. README.md lists it among the limits.
 
+Does rule 15's "whatever happens to the report" cover a disk that hangs outright? It's taken to mean
+a report that's full, locked or gone. A write that never returns leaves the wrapper stuck, and the
+crew hears nothing until it does.
+
 ## Rules that must always hold
 1. My script runs only while every role of its stage is filled by someone who is still confirming.
 2. A stage starts only when all its roles are freshly confirmed.
