@@ -1,14 +1,5 @@
 # Notes
 
-## Open questions
-Does rule 14's "however the run ends" cover a `kill -9` of the wrapper, or of the script's first
-process? It's taken not to. Stet's own helper then does the killing, from the top down, and that can
-wake a paused step for an instant. README.md lists it among the limits.
-
-Does rule 15's "whatever happens to the report" cover a disk that hangs outright? It's taken to mean
-a report that's full, locked or gone. A write that never returns leaves the wrapper stuck, and the
-crew hears nothing until it does.
-
 ## Rules that must always hold
 1. My script runs only while every role of its stage is filled by someone who is still confirming.
 2. A stage starts only when all its roles are freshly confirmed.
@@ -28,8 +19,10 @@ crew hears nothing until it does.
 12. A confirmation's age counts from when its own code's prompt was issued, however late it's typed.
 13. A plan without `typing-time` accepts a code only for the open prompt, within `prompt-every`.
 14. Once I'm told that my script is paused, the wrapper lets no part of it take another step before
-    a restart, however the run ends.
-15. Whatever happens to the report, the crew is told when the line may not be safe.
+    a restart, however the run ends. The exception is an outright kill of the wrapper, or of the
+    script's first process.
+15. Whatever happens to the report, the crew is told when the line may not be safe. The exception is
+    a disk that hangs outright.
 16. My script's stage, and so the crew that it needs, changes only when it's granted another.
 
 ## Other rules
