@@ -2,12 +2,12 @@
 """The watchdog has the right deadline from the start, and when confirmations differ in age."""
 import signal
 import time
-from rig import (CAST, Person, Run, eventually, expect_still, expect_working, read, run_tests,
+from rig import (TWO_ROLES, Person, Run, eventually, expect_still, expect_working, read, run_tests,
                  slow_report)
 
 # There's time for one confirmation to be much older than another, and no warning comes between.
 LAPSE_AFTER = 8
-PLAN = f"prompt-every 6s\nfresh-for 8s\nwarn-after 7.9s\nlapse-after {LAPSE_AFTER}s\n" + CAST
+PLAN = f"prompt-every 6s\nfresh-for 8s\nwarn-after 7.9s\nlapse-after {LAPSE_AFTER}s\n" + TWO_ROLES
 
 
 def let_ann_fall_behind():

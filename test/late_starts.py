@@ -3,11 +3,10 @@
 import os
 import signal
 import time
-from rig import (CAST, LONG, Person, Run, eventually, expect_still, expect_working, run_tests,
-                 slow_report)
+from rig import (LONG, SOON_STALE, TWO_ROLES, Person, Run, eventually, expect_still, expect_working,
+                 run_tests, slow_report)
 
-# Confirmations soon stop being fresh, but go on counting.
-PLAN = "prompt-every 2s\nfresh-for 2s\nwarn-after 4m\nlapse-after 5m\n" + CAST
+PLAN = SOON_STALE + TWO_ROLES
 
 
 def answer_during_a_slow_write(person, word=""):

@@ -2,16 +2,8 @@
 import itertools
 import re
 from datetime import datetime
-from rig import Person, Run, eventually, read, write
+from rig import LONG_TIMES, TWO_OPERATORS, Person, Run, eventually, read, write
 
-TIMES = "prompt-every 1m\nfresh-for 2m\nwarn-after 4m\nlapse-after 5m\n"
-BRIEF = "prompt-every 1s\nfresh-for 1s\nwarn-after 1500ms\nlapse-after 2s\n"
-CAST = """
-person ann: operator
-person bo: operator
-stage a: operator
-stage b ends-on-lapse: operator
-"""
 COMMANDS = "make-safe 3s: ./safe\nmake-ready 5s: ./ready\n"
 
 # `note NAME SECONDS` works for that long.
@@ -20,8 +12,8 @@ note() { timeout "$2" sh -c 'while :; do echo $0 >> notes; sleep 0.02; done' "$1
 """
 
 
-def begin(script="note script 100", safe="note safe 1", ready="note ready 1", times=TIMES,
-          cast=CAST, commands=COMMANDS, **options):
+def begin(script="note script 100", safe="note safe 1", ready="note ready 1", times=LONG_TIMES,
+          cast=TWO_OPERATORS, commands=COMMANDS, **options):
     for name, body in [("safe", safe), ("ready", ready)]:
         write(name, f'{NOTE}echo "{name} $ATTENDED_STAGE"\n{body}\n', 0o755)
     return Run(times + cast + commands, NOTE + script, **options), Person("ann")

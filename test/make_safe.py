@@ -4,9 +4,9 @@ import os
 import signal
 import subprocess
 import time
-from line_rig import (CAST, TIMES, are_gone, begin, expect_last_events, expect_turns, logged, shifts,
+from line_rig import (are_gone, begin, expect_last_events, expect_turns, logged, shifts,
                       start_working, time_of)
-from rig import run_tests, start, write
+from rig import LONG_TIMES, TWO_OPERATORS, run_tests, start, write
 
 
 def test_a_restart_waits_for_the_line_to_be_safe_and_needs_no_make_ready():
@@ -106,7 +106,7 @@ def test_a_make_safe_that_hangs_is_killed_with_all_that_it_started():
 
 def test_a_missing_program_is_refused_before_anyone_is_prompted():
     for job, rest in [("make-safe", ""), ("make-ready", "make-safe 3s: true")]:
-        write("plan", f"{TIMES}{CAST}{job} 3s: ./missing\n{rest}")
+        write("plan", f"{LONG_TIMES}{TWO_OPERATORS}{job} 3s: ./missing\n{rest}")
         assert start("check", "plan", stdout=subprocess.DEVNULL).wait() == 0
         process = start("run", "plan", "run", "true", stderr=subprocess.PIPE, text=True)
         assert f"{job} can't be run" in process.stderr.read() and process.wait() == 127

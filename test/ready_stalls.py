@@ -3,14 +3,13 @@
 import os
 import signal
 import time
-from line_rig import BRIEF, begin, expect_turns, logged, start_making_ready, start_working
-from rig import expect_still, expect_working, read, run_tests, slow_report, write
-
-SOON_STALE = "prompt-every 2s\nfresh-for 2s\nwarn-after 4m\nlapse-after 5m\n"
+from line_rig import begin, expect_turns, logged, start_making_ready, start_working
+from rig import (BRIEF_TIMES, SOON_STALE, expect_still, expect_working, read, run_tests,
+                 slow_report, write)
 
 
 def test_the_watchdog_halts_it():
-    run, _ = start_making_ready(times=BRIEF, ready="note ready 4")
+    run, _ = start_making_ready(times=BRIEF_TIMES, ready="note ready 4")
     run.process.send_signal(signal.SIGSTOP)
     time.sleep(2.9)
     expect_still("notes")

@@ -12,16 +12,31 @@ import time
 PROGRAM = os.environ["PROGRAM"]
 PATIENCE = 30  # Seconds to wait for something that should take a moment.
 
-CAST = """
+# A plan is one of these sets of times, and one of the casts below.
+LONG_TIMES = "prompt-every 1m\nfresh-for 2m\nwarn-after 4m\nlapse-after 5m\n"
+SHORT_TIMES = "prompt-every 2s\nfresh-for 3s\nwarn-after 3s\nlapse-after 4s\n"
+BRIEF_TIMES = "prompt-every 1s\nfresh-for 1s\nwarn-after 1500ms\nlapse-after 2s\n"
+# Confirmations soon stop being fresh, but go on counting.
+SOON_STALE = "prompt-every 2s\nfresh-for 2s\nwarn-after 4m\nlapse-after 5m\n"
+
+ONE_OPERATOR = "person ann: operator\nstage a: operator\n"
+TWO_OPERATORS = """
+person ann: operator
+person bo: operator
+stage a: operator
+stage b ends-on-lapse: operator
+"""
+TWO_ROLES = """
 person ann: operator safety
 person bo: operator
 stage warm-up: operator
 stage spin: operator safety
 stage overspeed ends-on-lapse: operator
 """
-LONG = "prompt-every 1m\nfresh-for 2m\nwarn-after 4m\nlapse-after 5m\n" + CAST
-SHORT = "prompt-every 2s\nfresh-for 3s\nwarn-after 3s\nlapse-after 4s\n" + CAST
-SOLO = LONG.replace(CAST, "person ann: operator\nstage a: operator\n")
+
+LONG = LONG_TIMES + TWO_ROLES
+SHORT = SHORT_TIMES + TWO_ROLES
+SOLO = LONG_TIMES + ONE_OPERATOR
 
 STOPPED = "warning: part of the script is stopped; it may have tried to use the terminal"
 

@@ -3,9 +3,8 @@
 import os
 import signal
 import time
-from line_rig import (BRIEF, are_gone, expect_last_events, expect_turns, logged, parent_of,
-                      start_working)
-from rig import clog, eventually, expect_still, read, run_tests, slow_report, write
+from line_rig import are_gone, expect_last_events, expect_turns, logged, parent_of, start_working
+from rig import BRIEF_TIMES, clog, eventually, expect_still, read, run_tests, slow_report
 
 
 def test_a_leave_while_the_report_is_locked():
@@ -20,7 +19,7 @@ def test_a_leave_while_the_report_is_locked():
 
 
 def test_a_lapse_while_its_warning_is_waiting_for_the_report():
-    run, ann = start_working(times=BRIEF)
+    run, ann = start_working(times=BRIEF_TIMES)
     ann.confirm()
     with slow_report():
         expect_turns("script safe", within=3)

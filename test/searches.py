@@ -3,8 +3,8 @@
 import os
 import subprocess
 import uuid
-from line_rig import TIMES, logged, start_working
-from rig import Person, eventually, expect_still, read, run_tests, start, started, write
+from line_rig import logged, start_working
+from rig import LONG_TIMES, Person, eventually, expect_still, read, run_tests, start, started, write
 
 
 def made_up_name():
@@ -50,7 +50,7 @@ def test_no_word_of_the_users_is_in_a_command_line_but_the_run_line():
     folder, stage, person, role, program, argument = words = [made_up_name() for _ in range(6)]
     write("words", "\n".join(words + ["31415926"]))
     write(program, '#!/bin/sh\nexec pgrep -af "$(paste -sd "|" words)"\n', 0o755)
-    write("plan", f"{TIMES}person {person}: {role}\nstage {stage}: {role}\n" + "".join(
+    write("plan", f"{LONG_TIMES}person {person}: {role}\nstage {stage}: {role}\n" + "".join(
         f"{job} 31415926ms: ./{program} {argument}\n" for job in ["make-safe", "make-ready"]))
     os.symlink(folder, "run")
     wrapper = start("run", "plan", folder, "sleep", "60", stderr=open("console", "w"))

@@ -3,8 +3,8 @@
 import os
 import re
 import time
-from rig import (CAST, LONG, SHORT, Person, Run, eventually, expect_still, expect_working, read,
-                 run_tests)
+from rig import (LONG, SHORT, TWO_ROLES, Person, Run, eventually, expect_still, expect_working,
+                 read, run_tests)
 
 
 def test_each_stage_waits_for_its_people():
@@ -53,7 +53,7 @@ def test_old_answers_do_not_prevent_a_lapse_and_only_a_restart_ends_it():
 
 
 def test_a_warning_comes_with_the_open_prompt():
-    Run("prompt-every 6s\nfresh-for 6s\nwarn-after 6s\nlapse-after 1m\n" + CAST, "work out")
+    Run("prompt-every 6s\nfresh-for 6s\nwarn-after 6s\nlapse-after 1m\n" + TWO_ROLES, "work out")
     bo = Person("bo")
     time.sleep(3)  # So the warning comes halfway through the next prompt's time.
     bo.confirm()

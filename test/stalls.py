@@ -5,7 +5,7 @@ import re
 import signal
 import time
 from datetime import datetime
-from rig import (LONG, SHORT, Person, Run, clog, eventually, expect_still, expect_working, read,
+from rig import (LONG, SHORT, Person, Run, clog, eventually, expect_still, expect_working,
                  run_tests, slow_report)
 
 
