@@ -3,9 +3,9 @@
 import re
 import signal
 import time
-from line_rig import seconds, start_making_ready, start_working, time_of
+from line_rig import start_making_ready, start_on_line
 from refusal_rig import expect_lingerers, lingering, refuse_kills, run_tests_if_possible
-from rig import read
+from rig import read, seconds, time_of
 
 SAFE = "date +%s.%N >> starts"
 TIMES = "prompt-every 1s\nfresh-for 1s\nwarn-after 1s\nlapse-after 2s\n"
@@ -27,7 +27,7 @@ def stall(run):
 
 
 def test_a_wrapper_that_was_stopped():
-    run, _ = start_working(times=TIMES, safe=SAFE)
+    run, _ = start_on_line(times=TIMES, safe=SAFE)
     stall(run)
     run.process.send_signal(signal.SIGCONT)
     run.reports("the line is safe")
@@ -37,7 +37,7 @@ def test_a_wrapper_that_was_stopped():
 
 def test_a_script_that_cannot_be_killed():
     with lingering() as linger:
-        run, _ = start_working(script=f"echo script >> notes; {linger}", safe=SAFE,
+        run, _ = start_on_line(script=f"echo script >> notes; {linger}", safe=SAFE,
                                preexec_fn=refuse_kills)
         expect_lingerers(1)
         run.process.terminate()
@@ -46,7 +46,7 @@ def test_a_script_that_cannot_be_killed():
 
 
 def test_a_run_that_was_ended_while_the_wrapper_was_stopped():
-    run, _ = start_working(times=TIMES, safe=SAFE)
+    run, _ = start_on_line(times=TIMES, safe=SAFE)
     stall(run)
     run.process.terminate()
     run.process.send_signal(signal.SIGCONT)

@@ -3,8 +3,9 @@
 import re
 import signal
 import time
-from line_rig import events, expect_turns, logged, shifts, start_working, time_of
-from rig import Person, eventually, expect_working, read, run_side_by_side, slow_report
+from line_rig import expect_turns, logged, start_on_line
+from rig import (Person, events, eventually, expect_working, read, run_side_by_side, shifts,
+                 slow_report, time_of)
 
 WAITING = "stage b is waiting for fresh confirmations: safety"
 STARTED = "stage b started: cy as safety"
@@ -12,7 +13,7 @@ LAPSE = "LAPSE in stage a: nobody is attending as operator; the script is paused
 
 
 def ask_for_b(kind):
-    run, ann = start_working(
+    run, ann = start_on_line(
         script="echo b >&3; cat <&4 > granted & note script 100", safe="note safe 0.1",
         cast=f"person ann: operator\nperson cy: safety\nstage a: operator\nstage b {kind}: safety\n",
         commands="make-safe 3s: ./safe\n")

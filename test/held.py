@@ -3,14 +3,9 @@
 import os
 import signal
 import time
-from rig import LONG, SHORT, Person, Run, expect_still, expect_working, read, run_tests
+from rig import LONG, SHORT, expect_still, expect_working, read, run_tests, start_working
 
-
-def start_working(plan):
-    run, bo = Run(plan, "echo $$ > pid; work out"), Person("bo")
-    bo.confirm()
-    expect_working("out")
-    return run, bo
+SCRIPT = "echo $$ > pid; work out"
 
 
 def expect_it_to_stay_paused_until_a_restart(run, bo):
@@ -29,14 +24,14 @@ def expect_it_to_stay_paused_until_a_restart(run, bo):
 
 
 def test_after_the_watchdog_paused_it():
-    run, bo = start_working(SHORT)
+    run, bo = start_working(SHORT, SCRIPT)
     run.process.send_signal(signal.SIGSTOP)
     time.sleep(5)
     expect_it_to_stay_paused_until_a_restart(run, bo)
 
 
 def test_after_the_wrapper_paused_it():
-    run, bo = start_working(LONG)
+    run, bo = start_working(LONG, SCRIPT)
     bo.send("leave")
     run.reports("LAPSE")
     run.process.send_signal(signal.SIGSTOP)

@@ -3,19 +3,10 @@
 import os
 import signal
 import time
-from rig import (LONG, SOON_STALE, TWO_ROLES, Person, Run, eventually, expect_still, expect_working,
-                 run_tests, slow_report)
+from rig import (LONG, SOON_STALE, TWO_ROLES, Person, Run, answer_during_a_slow_write, eventually,
+                 expect_still, expect_working, run_tests, slow_report, start_working)
 
 PLAN = SOON_STALE + TWO_ROLES
-
-
-def answer_during_a_slow_write(person, word=""):
-    person.send("leave")  # This brings a new prompt, with all of its time left.
-    code = person.code()
-    with slow_report():
-        person.send(f"{word} {code}")
-        time.sleep(3)
-    person.hear("^confirmed")
 
 
 def expect_a_restart_to_be_needed(run, person):
@@ -32,9 +23,7 @@ def test_a_script_is_not_launched_once_its_crew_is_stale():
 
 
 def test_a_script_is_not_continued_once_its_crew_is_stale():
-    run, bo = Run(PLAN, "work out"), Person("bo")
-    bo.confirm()
-    expect_working("out")
+    run, bo = start_working(PLAN)
     answer_during_a_slow_write(bo, "restart")
     expect_a_restart_to_be_needed(run, bo)
 

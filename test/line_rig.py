@@ -1,7 +1,5 @@
 """A plan with make-safe and make-ready. They and the script all note their work in one file."""
 import itertools
-import re
-from datetime import datetime
 from rig import LONG_TIMES, TWO_OPERATORS, Person, Run, eventually, read, write
 
 COMMANDS = "make-safe 3s: ./safe\nmake-ready 5s: ./ready\n"
@@ -19,7 +17,7 @@ def begin(script="note script 100", safe="note safe 1", ready="note ready 1", ti
     return Run(times + cast + commands, NOTE + script, **options), Person("ann")
 
 
-def start_working(**options):
+def start_on_line(**options):
     run, ann = begin(**options)
     ann.confirm()
     eventually("the script", turns)
@@ -27,7 +25,7 @@ def start_working(**options):
 
 
 def start_making_ready(**options):
-    run, ann = start_working(**options)
+    run, ann = start_on_line(**options)
     ann.send("leave")
     run.reports("the line is safe")
     ann.confirm()  # This brings a new prompt, so the restart is as fresh as can be.
@@ -48,33 +46,3 @@ def expect_turns(names, **options):
 
 def logged():
     return read("run/commands.log").splitlines()
-
-
-def events(run):
-    return re.findall(r"^\S+Z  (.*)", run.report(), re.MULTILINE)
-
-
-def expect_last_events(run, *wanted):
-    assert events(run)[-len(wanted):] == list(wanted), run.report()
-
-
-def time_of(run, event):
-    return seconds(re.search(rf"^(\S+)Z  {event}", run.report(), re.MULTILINE)[1])
-
-
-def shifts(run):
-    spans = re.findall(r"(\S+)Z to (\S+)Z", run.report())
-    return [(seconds(start), seconds(end)) for start, end in spans]
-
-
-def seconds(date):
-    return datetime.fromisoformat(date + "+00:00").timestamp()
-
-
-def are_gone(pid_file):
-    pids = read(pid_file).split()
-    return pids and not any(read(f"/proc/{pid}/cmdline") for pid in pids)
-
-
-def parent_of(pid):
-    return int(read(f"/proc/{pid}/stat").rpartition(")")[2].split()[1])

@@ -3,23 +3,21 @@
 import os
 import signal
 import time
-from rig import (LONG, SHORT, STOPPED, Person, Run, eventually, expect_still, expect_working, read,
-                 run_tests, slow_report, write)
+from rig import (LONG, SHORT, STOPPED, Person, Run, break_report, eventually, expect_still,
+                 expect_working, read, run_tests, slow_report, start_working, write)
 
 # It works on throughout, and a child stops once there's a file called stop.
 SCRIPT = "sh -c 'until [ -e stop ]; do sleep 0.02; done; kill -STOP $$' & work out"
 
 
-def start_working(plan):
-    run, bo = Run(plan, SCRIPT), Person("bo")
-    bo.confirm()
-    expect_working("out")
+def start_looking(plan):
+    run, bo = start_working(plan, SCRIPT)
     eventually("the lookout", lambda: run.helper("lookout"))
     return run, bo
 
 
 def test_answers_and_leaving_are_heard_while_a_warning_waits_for_the_report():
-    run, bo = start_working(SHORT)
+    run, bo = start_looking(SHORT)
     ann = Person("ann")
     with slow_report():
         write("stop", "")
@@ -37,9 +35,8 @@ def test_answers_and_leaving_are_heard_while_a_warning_waits_for_the_report():
 
 
 def test_a_warning_that_cannot_be_written_ends_nothing_and_is_not_lost():
-    run, bo = start_working(LONG)
-    os.rename("run/report.txt", "aside")
-    os.mkdir("run/report.txt")
+    run, bo = start_looking(LONG)
+    break_report()
     write("stop", "")
     bo.hear(STOPPED)
     expect_working("out")
@@ -49,7 +46,7 @@ def test_a_warning_that_cannot_be_written_ends_nothing_and_is_not_lost():
 
 
 def test_a_lookout_that_hangs_holds_nothing_up():
-    run, bo = start_working(SHORT)
+    run, bo = start_looking(SHORT)
     os.kill(run.helper("lookout"), signal.SIGSTOP)
     for _ in range(10):
         bo.confirm()
@@ -61,7 +58,7 @@ def test_a_lookout_that_hangs_holds_nothing_up():
 
 
 def test_a_lookout_that_dies_is_replaced_without_a_second_warning():
-    run, bo = start_working(LONG)
+    run, bo = start_looking(LONG)
     os.kill(run.helper("lookout"), signal.SIGKILL)
     write("stop", "")
     run.reports(STOPPED, within=3)
@@ -72,7 +69,7 @@ def test_a_lookout_that_dies_is_replaced_without_a_second_warning():
 
 
 def test_a_lookout_does_not_outlive_the_wrapper():
-    run, _ = start_working(LONG)
+    run, _ = start_looking(LONG)
     lookout = run.helper("lookout")
     run.process.kill()
     time.sleep(2)

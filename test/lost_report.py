@@ -6,8 +6,8 @@ import re
 import resource
 import shutil
 import subprocess
-from line_rig import start_working
-from rig import Person, run_side_by_side, slow_report
+from line_rig import start_on_line
+from rig import Person, break_report, run_side_by_side, slow_report
 
 LAPSE = "LAPSE in stage a: nobody is attending as operator; the script is paused"
 BEGUN = "the line is being made safe"
@@ -24,18 +24,14 @@ def full_partway(run):
     return full(run, room=200)
 
 
-def replaced_by(make):
-    os.remove("run/report.txt")
-    make("run/report.txt")
+def a_folder(_run):
+    break_report()
     return contextlib.nullcontext()
 
 
-def a_folder(_run):
-    return replaced_by(os.mkdir)
-
-
 def a_pipe(_run):
-    return replaced_by(os.mkfifo)
+    break_report(os.mkfifo)
+    return contextlib.nullcontext()
 
 
 def without_its_folder(_run):
@@ -59,7 +55,7 @@ def terminate(run, _ann):
 
 def case(trouble, halt, code):
     def test():
-        run, ann = start_working(safe=f"exit {code}", stderr=subprocess.DEVNULL)
+        run, ann = start_on_line(safe=f"exit {code}", stderr=subprocess.DEVNULL)
         crew = [ann, Person("bo")]
         for person in crew:
             person.code()  # This reads all that came before.

@@ -2,13 +2,13 @@
 """make-ready runs between a restart and the script, and is attended."""
 import signal
 import time
-from line_rig import (events, expect_last_events, expect_turns, logged, shifts, start_making_ready,
-                      start_working, time_of)
-from rig import STOPPED, Person, expect_still, expect_working, run_tests, write
+from line_rig import expect_turns, logged, start_making_ready, start_on_line
+from rig import (STOPPED, Person, events, expect_last_events, expect_still, expect_working,
+                 run_tests, shifts, time_of, write)
 
 
 def test_from_a_lapse_to_the_script_going_on():
-    run, ann = start_working(safe="until [ -e enough ]; do note safe 1; done")
+    run, ann = start_on_line(safe="until [ -e enough ]; do note safe 1; done")
     ann.send("leave")
     expect_turns("script safe")
     ann.restart()

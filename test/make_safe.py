@@ -4,13 +4,13 @@ import os
 import signal
 import subprocess
 import time
-from line_rig import (are_gone, begin, expect_last_events, expect_turns, logged, shifts,
-                      start_working, time_of)
-from rig import LONG_TIMES, TWO_OPERATORS, run_tests, start, write
+from line_rig import begin, expect_turns, logged, start_on_line
+from rig import (LONG_TIMES, TWO_OPERATORS, are_gone, expect_last_events, run_tests, shifts, start,
+                 time_of, write)
 
 
 def test_a_restart_waits_for_the_line_to_be_safe_and_needs_no_make_ready():
-    run, ann = start_working(commands="make-safe 30s: ./safe\n",
+    run, ann = start_on_line(commands="make-safe 30s: ./safe\n",
                              safe="until [ -e enough ]; do note safe 0.2; done")
     ann.send("leave")
     expect_turns("script safe")
@@ -31,13 +31,13 @@ def expect_one_make_safe(run, code, ending, stage="a"):
 
 
 def test_a_script_that_exits_with_0():
-    run, _ = start_working(script="note script 0.3")
+    run, _ = start_on_line(script="note script 0.3")
     run.expect_exit(0)
     assert logged() == [] and "the line" not in run.report()
 
 
 def test_a_script_that_exits_with_7():
-    run, _ = start_working(script="note script 0.3; exit 7")
+    run, _ = start_on_line(script="note script 0.3; exit 7")
     expect_one_make_safe(run, 7, "the script exited with code 7")
     [(began, ended)] = shifts(run)
     assert began == time_of(run, "stage a started")
@@ -45,19 +45,19 @@ def test_a_script_that_exits_with_7():
 
 
 def test_a_lapse_that_ends_the_script():
-    run, ann = start_working(script="stage b; note script 100")
+    run, ann = start_on_line(script="stage b; note script 100")
     ann.send("leave")
     expect_one_make_safe(run, 124, "the script was ended by a lapse", "b")
 
 
 def test_ctrl_c_while_the_script_works():
-    run, _ = start_working(start_new_session=True)
+    run, _ = start_on_line(start_new_session=True)
     os.killpg(run.process.pid, signal.SIGINT)
     expect_one_make_safe(run, -signal.SIGINT, "stopped by signal 2")
 
 
 def test_ctrl_c_kills_the_script_at_once_but_lets_make_safe_finish():
-    run, ann = start_working(script="echo $$ > pid; note script 100", start_new_session=True,
+    run, ann = start_on_line(script="echo $$ > pid; note script 100", start_new_session=True,
                              commands="make-safe 30s: ./safe\n",
                              safe="until [ -e enough ]; do note safe 0.2; done")
     ann.send("leave")
@@ -71,7 +71,7 @@ def test_ctrl_c_kills_the_script_at_once_but_lets_make_safe_finish():
 
 
 def test_ctrl_c_once_the_line_is_safe():
-    run, ann = start_working()
+    run, ann = start_on_line()
     ann.send("leave")
     run.reports("the line is safe")
     run.process.send_signal(signal.SIGINT)
@@ -86,7 +86,7 @@ def test_ctrl_c_before_anyone_has_confirmed():
 
 
 def test_a_make_safe_that_fails_ends_the_run():
-    run, ann = start_working(script="echo $$ > pid; note script 100", safe="note safe 1; exit 3")
+    run, ann = start_on_line(script="echo $$ > pid; note script 100", safe="note safe 1; exit 3")
     ann.send("leave")
     run.expect_exit(125)
     assert are_gone("pid")
@@ -95,7 +95,7 @@ def test_a_make_safe_that_fails_ends_the_run():
 
 
 def test_a_make_safe_that_hangs_is_killed_with_all_that_it_started():
-    run, _ = start_working(script="note script 0.3; exit 7",
+    run, _ = start_on_line(script="note script 0.3; exit 7",
                            safe="setsid sleep 100 & echo $$ $! > pids; sleep 100")
     run.expect_exit(125)
     assert are_gone("pids")

@@ -4,8 +4,8 @@ import os
 import signal
 import subprocess
 import time
-from rig import (LONG, PRELUDE, Person, Run, expect_still, expect_working, read, run_tests, started,
-                 write)
+from rig import (LONG, PRELUDE, Person, Run, expect_still, expect_working, parent_of, read,
+                 run_tests, start_working, started, write)
 
 # Workers in the script's group, in a group of their own, and orphaned in a session of their own.
 FAMILY = """
@@ -46,9 +46,7 @@ def test_a_script_that_something_else_continues_is_stopped_again():
 def test_a_shell_with_job_control_does_not_skip_a_paused_command():
     write("worker", PRELUDE + 'work "$1"\n', 0o755)
     script = "echo $$ > pid; exec bash -c 'set -m; ./worker out; echo > skipped'"
-    run, bo = Run(LONG, script), Person("bo")
-    bo.confirm()
-    expect_working("out")
+    run, bo = start_working(LONG, script)
 
     # The shell has to compete for one CPU, so it's slow to notice its own signal.
     rivals = [subprocess.Popen(["sh", "-c", "while :; do :; done"]) for _ in range(3)]
@@ -83,8 +81,7 @@ def test_nothing_outlives_a_wrapper_that_is_killed():
 
 def test_nothing_outlives_a_run_whose_keeper_is_killed():
     run, _ = start_family()
-    keeper = int(read(f"/proc/{int(read('pid'))}/stat").rpartition(")")[2].split()[1])
-    os.kill(keeper, signal.SIGKILL)
+    os.kill(parent_of(int(read("pid"))), signal.SIGKILL)
     run.expect_exit(128 + signal.SIGKILL)
     expect_still(*WORKERS)
     assert "may still be running" not in run.report()

@@ -3,9 +3,9 @@
 import os
 import signal
 import time
-from line_rig import begin, expect_turns, logged, start_making_ready, start_working
-from rig import (BRIEF_TIMES, SOON_STALE, expect_still, expect_working, read, run_tests,
-                 slow_report, write)
+from line_rig import begin, expect_turns, logged, start_making_ready, start_on_line
+from rig import (BRIEF_TIMES, SOON_STALE, answer_during_a_slow_write, expect_still, expect_working,
+                 read, run_tests, slow_report, write)
 
 
 def test_the_watchdog_halts_it():
@@ -36,27 +36,20 @@ def test_a_stall_is_no_lapse_while_the_crew_lasts_and_the_script_stays_paused():
     assert run.report().count("LAPSE") == 1, run.report()
 
 
-def answer_during_a_slow_write(run, person, word=""):
-    person.send("leave")  # This brings a new prompt, with all of its time left.
-    code = person.code()
-    with slow_report():
-        person.send(f"{word} {code}")
-        time.sleep(3)
-    run.reports("confirmations went stale")
-
-
 def test_it_is_not_started_once_its_crew_is_stale():
-    run, ann = start_working(times=SOON_STALE)
+    run, ann = start_on_line(times=SOON_STALE)
     ann.send("leave")
     run.reports("the line is safe")
-    answer_during_a_slow_write(run, ann, "restart")
+    answer_during_a_slow_write(ann, "restart")
+    run.reports("confirmations went stale")
     run.reports("the line is safe", 2)
     assert logged() == ["safe a", "safe a"]
 
 
 def test_a_lapse_before_the_launch_needs_both_commands_too():
     run, ann = begin(times=SOON_STALE, ready="note ready 0.3")
-    answer_during_a_slow_write(run, ann)
+    answer_during_a_slow_write(ann)
+    run.reports("confirmations went stale")
     run.reports("the line is safe")
     ann.restart()
     ann.confirm()

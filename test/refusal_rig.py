@@ -7,7 +7,6 @@ import signal
 import struct
 import subprocess
 from contextlib import contextmanager
-from line_rig import expect_last_events, logged, start_working
 from rig import eventually, read, run_tests, write
 
 PR_SET_NO_NEW_PRIVS, PR_SET_SECCOMP, SECCOMP_MODE_FILTER = 38, 22, 2
@@ -78,18 +77,6 @@ def expect_lingerers(count):
 
 def survivors_of(owner):
     return f"WARNING: some of {owner}'s processes may still be running"
-
-
-def expect_make_safe_beside_the_script(safe, *warnings):
-    with lingering() as linger:
-        run, _ = start_working(script=f"echo script >> notes; {linger}", safe=safe,
-                               preexec_fn=refuse_kills)
-        expect_lingerers(1)
-        run.process.terminate()
-        run.expect_exit(125)
-        assert logged() == ["safe a"]
-        expect_last_events(run, survivors_of("the script"), "the line is being made safe", *warnings,
-                           "run ended: stopped by signal 15")
 
 
 def run_tests_if_possible(names):

@@ -2,21 +2,18 @@
 """The system refuses to pause or to kill one of the script's processes."""
 import os
 import signal
-from line_rig import (events, expect_last_events, expect_turns, logged, start_making_ready,
-                      start_working)
-from refusal_rig import (CANNOT_KILL, expect_lingerers, expect_make_safe_beside_the_script,
-                         lingering, refuse_both, refuse_kills, refuse_stops, run_tests_if_possible,
-                         survivors_of)
-from rig import LONG, PRELUDE, Person, Run, expect_still, expect_working, read, write
+from line_rig import expect_turns, logged, start_making_ready, start_on_line
+from refusal_rig import (CANNOT_KILL, expect_lingerers, lingering, refuse_both, refuse_kills,
+                         refuse_stops, run_tests_if_possible, survivors_of)
+from rig import (LONG, PRELUDE, events, expect_last_events, expect_still, expect_working, read,
+                 start_working, write)
 
 WORKER = "setsid -w sh -c 'echo $$ >> pids; while :; do echo script >> notes; sleep 0.02; done'"
 
 
 def test_a_script_that_cannot_be_paused_is_killed():
     write("worker", PRELUDE + 'work "$1"\n', 0o755)
-    run, bo = Run(LONG, "setsid ./worker out & wait", preexec_fn=refuse_stops), Person("bo")
-    bo.confirm()
-    expect_working("out")
+    run, bo = start_working(LONG, "setsid ./worker out & wait", preexec_fn=refuse_stops)
     bo.send("leave")
     run.expect_exit(125)
     expect_still("out")
@@ -26,9 +23,7 @@ def test_a_script_that_cannot_be_paused_is_killed():
 
 def test_the_report_says_if_a_process_could_not_be_killed():
     write("worker", PRELUDE + 'echo $$ > pid; work "$1"\n', 0o755)
-    run, bo = Run(LONG, "setsid ./worker out & wait", preexec_fn=refuse_both), Person("bo")
-    bo.confirm()
-    expect_working("out")
+    run, bo = start_working(LONG, "setsid ./worker out & wait", preexec_fn=refuse_both)
     try:
         run.process.terminate()
         run.expect_exit(-signal.SIGTERM)
@@ -40,7 +35,7 @@ def test_the_report_says_if_a_process_could_not_be_killed():
 
 
 def test_the_line_is_made_safe_once_a_script_that_cannot_be_paused_is_dead():
-    run, ann = start_working(preexec_fn=refuse_stops, safe="cp notes before; sleep 0.5")
+    run, ann = start_on_line(preexec_fn=refuse_stops, safe="cp notes before; sleep 0.5")
     ann.send("leave")
     run.expect_exit(125)
     assert "the line is safe" in run.report() and read("notes") == read("before")
@@ -48,20 +43,12 @@ def test_the_line_is_made_safe_once_a_script_that_cannot_be_paused_is_dead():
 
 def test_a_paused_script_that_cannot_be_killed_stays_paused():
     with lingering():
-        run, ann = start_working(script=WORKER, preexec_fn=refuse_kills)
+        run, ann = start_on_line(script=WORKER, preexec_fn=refuse_kills)
         ann.send("leave")
         run.reports("the line is safe")
         run.process.terminate()
         run.expect_exit(-signal.SIGTERM)
         expect_turns("script safe")
-
-
-def test_make_safe_runs_beside_a_script_that_cannot_be_killed():
-    expect_make_safe_beside_the_script("exit 0", CANNOT_KILL)
-
-
-def test_a_make_safe_that_fails_beside_it_gives_its_own_reason():
-    expect_make_safe_beside_the_script("exit 3", "WARNING: the line may not be safe: exit code 3")
 
 
 def test_make_safe_runs_beside_a_make_ready_that_cannot_be_killed():
@@ -79,7 +66,7 @@ def test_make_safe_runs_beside_a_make_ready_that_cannot_be_killed():
 
 def test_a_make_safe_that_leaves_something_running_has_not_succeeded():
     with lingering() as linger:
-        run, _ = start_working(script="echo script >> notes; exit 7", safe=f"{linger} &",
+        run, _ = start_on_line(script="echo script >> notes; exit 7", safe=f"{linger} &",
                                preexec_fn=refuse_kills)
         run.expect_exit(125)
         assert "the line may not be safe: timed out" in run.report()

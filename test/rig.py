@@ -8,6 +8,7 @@ import subprocess
 import sys
 import tempfile
 import time
+from datetime import datetime
 
 PROGRAM = os.environ["PROGRAM"]
 PATIENCE = 30  # Seconds to wait for something that should take a moment.
@@ -80,6 +81,15 @@ def write(path, text, mode=0o644):
     os.chmod(path, mode)
 
 
+def are_gone(pid_file):
+    pids = read(pid_file).split()
+    return pids and not any(read(f"/proc/{pid}/cmdline") for pid in pids)
+
+
+def parent_of(pid):
+    return int(read(f"/proc/{pid}/stat").rpartition(")")[2].split()[1])
+
+
 def clog(pipe):
     """Fills a pipe, so that whoever writes to it next gets stuck."""
     filler = os.open(f"/proc/self/fd/{pipe}", os.O_WRONLY | os.O_NONBLOCK)
@@ -94,6 +104,12 @@ def slow_report():
     with open("run/report.txt") as report:
         fcntl.flock(report, fcntl.LOCK_EX)
         yield
+
+
+def break_report(make=os.mkdir):
+    """Puts a folder, or whatever `make` makes, in the report's place."""
+    os.remove("run/report.txt")
+    make("run/report.txt")
 
 
 def expect_working(*files):
@@ -186,14 +202,51 @@ class Run:
         """Returns the watchdog's or the lookout's pid, or none while there isn't one."""
         for pid in filter(str.isdigit, os.listdir("/proc")):
             try:
-                parent = int(read(f"/proc/{pid}/stat").rpartition(")")[2].split()[1])
-                if parent == self.process.pid and name in read(f"/proc/{pid}/cmdline"):
+                if parent_of(pid) == self.process.pid and name in read(f"/proc/{pid}/cmdline"):
                     return int(pid)
             except (OSError, IndexError, UnicodeError):
                 pass  # That process has just ended.
 
     def expect_exit(self, code):
         assert self.process.wait(PATIENCE) == code, f"it exited with {self.process.returncode}"
+
+
+def start_working(plan, script="work out", **options):
+    """Returns the run and bo, once he has confirmed and the script is adding to `out`."""
+    run, bo = Run(plan, script, **options), Person("bo")
+    bo.confirm()
+    expect_working("out")
+    return run, bo
+
+
+def answer_during_a_slow_write(person, word=""):
+    person.send("leave")  # This brings a new prompt, with all of its time left.
+    code = person.code()
+    with slow_report():
+        person.send(f"{word} {code}")
+        time.sleep(3)
+    person.hear("^confirmed")
+
+
+def events(run):
+    return re.findall(r"^\S+Z  (.*)", run.report(), re.MULTILINE)
+
+
+def expect_last_events(run, *wanted):
+    assert events(run)[-len(wanted):] == list(wanted), run.report()
+
+
+def time_of(run, event):
+    return seconds(re.search(rf"^(\S+)Z  {event}", run.report(), re.MULTILINE)[1])
+
+
+def shifts(run):
+    spans = re.findall(r"(\S+)Z to (\S+)Z", run.report())
+    return [(seconds(start), seconds(end)) for start, end in spans]
+
+
+def seconds(date):
+    return datetime.fromisoformat(date + "+00:00").timestamp()
 
 
 def run_tests(names):

@@ -3,12 +3,13 @@
 import os
 import signal
 import time
-from line_rig import are_gone, expect_last_events, expect_turns, logged, parent_of, start_working
-from rig import BRIEF_TIMES, clog, eventually, expect_still, read, run_tests, slow_report
+from line_rig import expect_turns, logged, start_on_line
+from rig import (BRIEF_TIMES, are_gone, break_report, clog, eventually, expect_last_events,
+                 expect_still, parent_of, read, run_tests, slow_report)
 
 
 def test_a_leave_while_the_report_is_locked():
-    run, ann = start_working()
+    run, ann = start_on_line()
     with slow_report():
         ann.send("leave")
         expect_turns("script safe", within=1)
@@ -19,7 +20,7 @@ def test_a_leave_while_the_report_is_locked():
 
 
 def test_a_lapse_while_its_warning_is_waiting_for_the_report():
-    run, ann = start_working(times=BRIEF_TIMES)
+    run, ann = start_on_line(times=BRIEF_TIMES)
     ann.confirm()
     with slow_report():
         expect_turns("script safe", within=3)
@@ -27,7 +28,7 @@ def test_a_lapse_while_its_warning_is_waiting_for_the_report():
 
 
 def test_a_report_that_stays_locked_still_ends_the_run():
-    run, ann = start_working(script="echo $$ > pid; note script 100")
+    run, ann = start_on_line(script="echo $$ > pid; note script 100")
     with slow_report():
         ann.send("leave")
         eventually("the wrapper to give up", lambda: are_gone("pid"))
@@ -37,10 +38,9 @@ def test_a_report_that_stays_locked_still_ends_the_run():
 
 def test_a_broken_report_and_log_and_a_console_that_nobody_reads():
     _unread, console = os.pipe()
-    run, ann = start_working(stderr=console, safe="note safe 1; echo > finished")
+    run, ann = start_on_line(stderr=console, safe="note safe 1; echo > finished")
     clog(console)
-    os.remove("run/report.txt")
-    os.mkdir("run/report.txt")
+    break_report()
     os.mkfifo("run/commands.log")
     ann.send("leave")
     expect_turns("script safe", within=1)
@@ -49,7 +49,7 @@ def test_a_broken_report_and_log_and_a_console_that_nobody_reads():
 
 
 def test_a_watchdog_that_dies_does_not_cut_it_short():
-    run, ann = start_working()
+    run, ann = start_on_line()
     ann.send("leave")
     expect_turns("script safe")
     os.kill(run.helper("watchdog"), signal.SIGKILL)
@@ -58,7 +58,7 @@ def test_a_watchdog_that_dies_does_not_cut_it_short():
 
 
 def test_a_program_that_has_gone_since_the_run_began():
-    run, ann = start_working(script="stage b; note script 100")
+    run, ann = start_on_line(script="stage b; note script 100")
     os.remove("safe")
     ann.send("leave")
     run.expect_exit(125)
@@ -67,7 +67,7 @@ def test_a_program_that_has_gone_since_the_run_began():
 
 
 def test_its_limit_holds_while_the_wrapper_is_stopped():
-    run, ann = start_working(safe="note safe 100")
+    run, ann = start_on_line(safe="note safe 100")
     ann.send("leave")
     expect_turns("script safe")
     run.process.send_signal(signal.SIGSTOP)
@@ -78,7 +78,7 @@ def test_its_limit_holds_while_the_wrapper_is_stopped():
 
 
 def test_a_wrapper_that_wakes_after_the_limit_finds_that_it_succeeded():
-    run, ann = start_working(safe="setsid sleep 100 & echo $! > pid; note safe 1")
+    run, ann = start_on_line(safe="setsid sleep 100 & echo $! > pid; note safe 1")
     ann.send("leave")
     expect_turns("script safe")
     run.process.send_signal(signal.SIGSTOP)
@@ -89,7 +89,7 @@ def test_a_wrapper_that_wakes_after_the_limit_finds_that_it_succeeded():
 
 
 def expect_a_failure(reason, upset):
-    run, ann = start_working(safe="echo $PPID > minder; note safe 100")
+    run, ann = start_on_line(safe="echo $PPID > minder; note safe 100")
     ann.send("leave")
     expect_turns("script safe")
     upset(int(read("minder")))

@@ -3,7 +3,7 @@
 import os
 import subprocess
 import uuid
-from line_rig import logged, start_working
+from line_rig import logged, start_on_line
 from rig import LONG_TIMES, Person, eventually, expect_still, read, run_tests, start, started, write
 
 
@@ -12,7 +12,7 @@ def made_up_name():
 
 
 def test_a_make_safe_that_finds_no_simulator_fails():
-    run, ann = start_working(commands=f"make-safe 3s: pgrep -af {made_up_name()}\n")
+    run, ann = start_on_line(commands=f"make-safe 3s: pgrep -af {made_up_name()}\n")
     bo = Person("bo")
     ann.send("leave")
     for person in [ann, bo]:
@@ -26,7 +26,7 @@ def test_both_commands_find_the_simulator_alone():
     name = made_up_name()
     simulator = subprocess.Popen([name, "60"], executable="sleep")
     started.append(simulator)
-    run, ann = start_working(
+    run, ann = start_on_line(
         commands=f"make-safe 3s: pgrep -af {name}\nmake-ready 3s: pkill -KILL -f {name}\n")
     ann.send("leave")
     run.reports("the line is safe")
@@ -37,7 +37,7 @@ def test_both_commands_find_the_simulator_alone():
 
 
 def test_a_make_ready_that_finds_no_simulator_fails():
-    run, ann = start_working(
+    run, ann = start_on_line(
         safe="", commands=f"make-safe 3s: ./safe\nmake-ready 3s: pgrep -af {made_up_name()}\n")
     ann.send("leave")
     run.reports("the line is safe")
@@ -66,7 +66,7 @@ def test_no_word_of_the_users_is_in_a_command_line_but_the_run_line():
 
 def test_a_command_gets_all_its_words_and_no_variable_but_its_stage():
     words = [f"{n}\"\\é{'x' * 10_000}" for n in range(100)]
-    run, ann = start_working(script="env > script.env; note script 100",
+    run, ann = start_on_line(script="env > script.env; note script 100",
                              safe='env > safe.env; echo "$#"; printf "%s\\n" "$@"',
                              commands=f"make-safe 3s: ./safe {' '.join(words)}\n")
     ann.send("leave")

@@ -4,12 +4,12 @@ import os
 import resource
 import signal
 import time
-from line_rig import are_gone, expect_turns, logged, start_working
-from rig import Person, expect_working, read, run_tests, write
+from line_rig import expect_turns, logged, start_on_line
+from rig import Person, are_gone, expect_working, read, run_tests, write
 
 
 def expect_an_orderly_end(number):
-    run, ann = start_working(script="echo $$ > pid; note script 100",
+    run, ann = start_on_line(script="echo $$ > pid; note script 100",
                              safe="echo $PPID > minder; echo safe >> notes\n"
                                   "until [ -e enough ]; do sleep 0.02; done",
                              commands="make-safe 30s: ./safe\n")
@@ -42,7 +42,7 @@ def test_a_signal_that_would_not_end_the_wrapper_does_not_end_the_run():
         signal.signal(signal.SIGUSR1, signal.SIG_IGN)
         signal.signal(signal.SIGRTMAX, signal.SIG_IGN)
 
-    run, _ = start_working(preexec_fn=shield)
+    run, _ = start_on_line(preexec_fn=shield)
     for number in HARMLESS | numbers("USR1 RTMAX"):
         run.process.send_signal(number)
     time.sleep(0.5)

@@ -4,21 +4,8 @@ import os
 import re
 import signal
 import time
-from datetime import datetime
-from rig import (LONG, SHORT, Person, Run, clog, eventually, expect_still, expect_working,
-                 run_tests, slow_report)
-
-
-def start_working(plan, **options):
-    run, bo = Run(plan, "work out", **options), Person("bo")
-    bo.confirm()
-    expect_working("out")
-    return run, bo
-
-
-def time_of(run, event):
-    date = re.search(rf"^(\S+)Z .*{event}", run.report(), re.MULTILINE)[1]
-    return datetime.fromisoformat(date + "+00:00").timestamp()
+from rig import (LONG, SHORT, Person, clog, eventually, expect_still, expect_working, run_tests,
+                 slow_report, start_working, time_of)
 
 
 def test_ctrl_z_is_a_lapse():
@@ -86,7 +73,7 @@ def test_a_run_that_is_ended_during_a_stall_reports_what_happened_meanwhile():
     run.process.send_signal(signal.SIGCONT)
     run.expect_exit(-signal.SIGTERM)
     assert "LAPSE in stage warm-up: nobody is attending" in run.report(), run.report()
-    assert time_of(run, "run ended") - time_of(run, "warm-up started") >= 5
+    assert time_of(run, "run ended") - time_of(run, "stage warm-up started") >= 5
     shift_end = re.search(r"to (\S+)  bo as operator", run.report())[1]
     assert f"{shift_end}  LAPSE" in run.report()
 

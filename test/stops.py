@@ -4,7 +4,7 @@ import signal
 import subprocess
 import time
 from rig import (SHORT, SOLO, STOPPED, Person, Run, eventually, expect_still, expect_working, read,
-                 run_tests, started)
+                 run_tests, start_working, started)
 
 
 def start_with_a_child(script):
@@ -54,9 +54,7 @@ def test_nor_does_the_wrappers_pause():
 
 
 def test_nor_does_the_watchdogs():
-    run, bo = Run(SHORT, "work out"), Person("bo")
-    bo.confirm()
-    expect_working("out")
+    run, bo = start_working(SHORT)
     run.process.send_signal(signal.SIGSTOP)
     time.sleep(6.5)
     expect_still("out")

@@ -5,7 +5,8 @@ import pty
 import signal
 import socket
 import termios
-from rig import LONG, Listener, Person, Run, clog, expect_still, expect_working, read, run_tests
+from rig import (LONG, Listener, Person, Run, break_report, clog, expect_still, expect_working,
+                 read, run_tests)
 
 
 def start_then_block(console, block):
@@ -46,8 +47,7 @@ def test_a_run_whose_report_is_broken_ends_while_nobody_reads_its_pipe():
     _unread, console = os.pipe()
     run, bo = start_then_block(console, clog)
     bo.hear("ann left")
-    os.remove("run/report.txt")
-    os.mkdir("run/report.txt")
+    break_report()
     bo.send("leave")
     run.expect_exit(125)
 

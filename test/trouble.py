@@ -4,8 +4,8 @@ import os
 import subprocess
 import time
 from concurrent.futures import ThreadPoolExecutor
-from rig import (LONG, SHORT, Person, Run, eventually, expect_still, expect_working, read,
-                 run_tests, slow_report, start, started, write)
+from rig import (LONG, SHORT, Person, Run, break_report, eventually, expect_still, expect_working,
+                 read, run_tests, slow_report, start, start_working, started, write)
 
 
 def expect_refusal(code, complaint, script="true"):
@@ -96,8 +96,7 @@ def test_the_script_does_not_run_on_without_a_report():
     bo.confirm()
     Person("ann").confirm()
     expect_working("out")
-    os.remove("run/report.txt")
-    os.mkdir("run/report.txt")
+    break_report()
     bo.send("leave")
     run.expect_exit(125)
     expect_still("out")
@@ -107,17 +106,14 @@ def test_the_script_does_not_run_on_without_a_report():
 def test_what_the_report_could_not_take_is_shown_on_the_console():
     run, bo = Run(LONG, "work out"), Person("bo")
     bo.confirm()
-    os.remove("run/report.txt")
-    os.mkdir("run/report.txt")
+    break_report()
     bo.send("leave")
     run.expect_exit(125)
     assert "LAPSE" in read("console") and "bo as operator (" in read("console")
 
 
 def test_a_write_that_fails_once_loses_no_events():
-    run, bo = Run(LONG, "echo $$ > pid; work out"), Person("bo")
-    bo.confirm()
-    expect_working("out")
+    run, bo = start_working(LONG, "echo $$ > pid; work out")
     with slow_report():
         bo.send("leave")
         eventually("the wrapper to give up", lambda: not os.path.exists(f"/proc/{int(read('pid'))}"))

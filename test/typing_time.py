@@ -2,8 +2,7 @@
 """A code stays good for the plan's typing-time after its prompt has changed."""
 import signal
 import time
-from line_rig import events
-from rig import Person, Run, expect_still, expect_working, run_tests
+from rig import Person, Run, events, expect_still, expect_working, run_tests
 
 PLAN = """
 prompt-every 2s

@@ -4,8 +4,8 @@ import os
 import random
 import shlex
 import signal
-from line_rig import begin, parent_of
-from rig import eventually, read, run_tests, start_idlers, write
+from line_rig import begin
+from rig import eventually, parent_of, read, run_tests, start_idlers, write
 
 STEP = "#!/bin/bash\ntrap 'echo moved >> cleanup' EXIT\necho > begun\nwhile :; do sleep .05; done\n"
 IN_A_SESSION = "setsid -w sh -c 'timeout 30 ./step; :'"
