@@ -13,6 +13,7 @@ import ./coverage { Coverage }
 import ./crew { Post }
 import ./desk { Desk }
 import ./errand { Errand }
+import ./journal { Journal }
 import ./lines { Line }
 import ./lookout { Lookout }
 import ./plan { Job, Plan, Stage }
@@ -20,7 +21,6 @@ import ./presence
 import ./processes
 import ./replies
 import ./report { Report }
-import ./screen { Screen }
 import ./script { Script }
 import ./session { Event, Input, Session, time_to_act }
 import ./verdict { Verdict }
@@ -29,9 +29,6 @@ import ./watchdog { Watchdog }
 // The watchdog's deadline while the script is paused. It leaves room for a slow search of /proc,
 // since a watchdog that steps in needlessly may undo a restart.
 const time_to_stop_again = 1500ms
-
-// How long something else may hold the report's lock before the run fails.
-const time_to_lock = 5s
 
 const stop_warning = "warning: part of the script is stopped; it may have tried to use the terminal"
 
@@ -61,16 +58,9 @@ pub fn Outcome.describe(self) -> Text {
 type Runner {
   session: Session,
   report: Report,
+  journal: Journal,
   folder: Path,
-  report_path: Path,
-  // Lines of the report that have yet to be written.
-  news: Text = "",
-  // When they first found the report locked.
-  locked_out_at: Duration? = none,
-  // Lines that everyone has been shown, and that the report has yet to take.
-  unfiled: Text = "",
   desks: List<Desk>,
-  screen: Screen,
   script: Script? = none,
   watchdog: Watchdog? = none,
   lookout: Lookout = Lookout.new(),
@@ -84,8 +74,6 @@ type Runner {
   survivors: List<Int> = [],
   // The stage that the script is waiting to be granted.
   asked: Size? = none,
-  // Whether the report has been written to in this round of the loop.
-  has_written: Bool = false,
 }
   claim @script is none or @watchdog is not none
 
@@ -176,15 +164,14 @@ pub fn run(plan: Plan, folder: Path, command: Command, signals: sockets.SignalQu
   var runner = Runner {
     session: Session.new(plan, now),
     report: Report.new(plan, Clock.now() - now),
+    journal: Journal.open("{folder}/report.txt"),
     folder,
-    report_path: "{folder}/report.txt",
     desks: plan.people.map(person => Desk.open(folder, person.name)),
-    screen: Screen.open(),
   }
 
   words = printf.replace_control_chars(command.words().join(" "))
-  runner.announce(runner.report.line(now, "run began: {words}"))
-  runner.announce(runner.report.record(now, :requested(0)))
+  runner.journal.announce(runner.desks, runner.report.line(now, "run began: {words}"))
+  runner.journal.announce(runner.desks, runner.report.record(now, :requested(0)))
 
   outcome = runner.supervise(command, signals) catch e {
     match e {
@@ -212,7 +199,7 @@ fn Runner.finish(edit self, outcome: Outcome) {
   claim before Report.finish(_, _, _) { not is_called_for(:make_safe) }
 
   // Everyone is shown the news that's left, whether or not the report takes it.
-  claim any Runner.show(_, shown) returned _ { shown.starts_with(@news) }
+  claim any Journal.show(_, _, shown) returned _ { shown.starts_with(@journal.news) }
 
   now = boot_clock.now()
   @stop_making_ready()
@@ -228,22 +215,7 @@ fn Runner.finish(edit self, outcome: Outcome) {
   if has_survivors { @warn_of_survivors("the script") }
   _ = @decide(now, :end(is_clean: outcome is :exited(0) or not was_launched))
   @wait_for_make_safe()
-
-  // A warning doesn't wait for a report that may never take it.
-  @show(@news)
-  @unfiled += @news
-
-  ending = "{@report.finish(@session.now, outcome.describe())}\n"
-  @announce(ending) catch e {
-    // A long summary would push the warning out of the pipes, with no report to find it in.
-    (last_line, summary) = ending.cut('\n')
-    @show("{last_line}\n")
-    @screen.show(summary else "")
-    @screen.send_rest()
-    fail e
-  }
-
-  @screen.send_rest()
+  @journal.close(@desks, "{@report.finish(@session.now, outcome.describe())}\n")
 }
 
 fn Runner.supervise(edit self, command: Command, signals: sockets.SignalQueue) -> Outcome {
@@ -258,25 +230,23 @@ fn Runner.supervise(edit self, command: Command, signals: sockets.SignalQueue) -
   claim is_script_in(@session.plan.stages, @session.stage)
 
   // The script is guarded before anything that could take long, and one that's ended isn't kept.
-  claim before Runner.announce(runner, _, _) { runner.is_guarded() }
+  claim never uses Journal.announce except [Runner.publish]
+  claim before Runner.publish(runner, _) { runner.is_guarded() }
   claim before Runner.wait(runner) { runner.is_guarded() and runner.session.phase is not :ended }
 
   // The script is let go only once the news is in the report, and whatever came during that write,
   // such as a `leave` or a Ctrl-C, has been heard.
-  claim before Runner.release(runner, _) { runner.news.is_empty() and runner.has_listened() }
-  claim before Runner.grant(runner) { runner.news.is_empty() and runner.has_listened() }
+  claim before Runner.release(runner, _) { not runner.journal.has_news() and runner.has_listened() }
+  claim before Runner.grant(runner) { not runner.journal.has_news() and runner.has_listened() }
 
   // So is make-ready.
   claim before Runner.start_making_ready(runner) {
-    runner.news.is_empty() and runner.has_listened()
+    not runner.journal.has_news() and runner.has_listened()
   }
 
   // No write or wait holds up make-safe, or leaves make-ready unattended.
-  claim before Runner.announce(runner, _, _) { runner.is_tended() }
+  claim before Runner.publish(runner, _) { runner.is_tended() }
   claim before Runner.wait(runner) { runner.is_tended() }
-  claim before Runner.announce(runner, _, wait) {
-    wait == 0s or runner.session.plan.make_safe is none
-  }
 
   // The script and the commands take turns.
   claim before Runner.release(runner, _) { runner.errand is none }
@@ -304,7 +274,7 @@ fn Runner.supervise(edit self, command: Command, signals: sockets.SignalQueue) -
     invariant @remembers_request()
     invariant is_script_in(@session.plan.stages, @session.stage)
 
-    @has_written = false
+    @journal.begin_round()
     if signals.next(wait: 0s) is some(signal) {
       // Ctrl-Z would suspend the wrapper alone, so it pauses the script instead.
       if signal is not :tstp { return :signaled(signal) }
@@ -325,7 +295,7 @@ fn Runner.supervise(edit self, command: Command, signals: sockets.SignalQueue) -
       @step(:request(stage))
     }
 
-    @step(if @has_written or not @news.is_empty() { :tick } else { :caught_up })
+    @step(if @journal.has_written or @journal.has_news() { :tick } else { :caught_up })
     if @session.phase is :ended {
       return if @session.current_stage().ends_on_lapse { :lapsed } else { :make_safe_failed }
     }
@@ -333,8 +303,8 @@ fn Runner.supervise(edit self, command: Command, signals: sockets.SignalQueue) -
     if @script_outcome() is some(outcome) { return outcome }
 
     // A write may be slow, so listen again before acting on what was decided before it.
-    if @has_written { continue }
-    if not @news.is_empty() {
+    if @journal.has_written { continue }
+    if @journal.has_news() {
       _ = tasks.sleep(tick)
       continue
     }
@@ -356,7 +326,7 @@ fn Runner.supervise(edit self, command: Command, signals: sockets.SignalQueue) -
       @warn_of_stops()
     }
 
-    @screen.send_some()
+    @journal.update_screen()
     @wait()
   }
 }
@@ -371,7 +341,7 @@ fn Runner.has_stalled(self) -> Bool {
 fn Runner.hear_people(edit self) {
   claim if succeeds { @desks.is_empty() or Desk.receive called }
   claim @session.is_in_stage_of(old @session) and @asked == old @asked
-  claim @has_written or (not old @has_written and io.append_lines never returned _)
+  claim @journal.has_noted_writes(old @journal)
   claim if succeeds { Script.pause never failed }
   claim before Errand.start(job, _, _, _) { is_due_make_safe(job) }
   claim @has_only_stepped(old @session)
@@ -387,7 +357,7 @@ fn Runner.hear_people(edit self) {
     for answer in @desks[person].receive() { @step(:answer(person, answer)) }
 
     // A prompt says how things stand, so it waits a moment for a grant that's about to be sent.
-    if @session.next_crew is not none and @news.is_empty() { continue }
+    if @session.next_crew is not none and not @journal.has_news() { continue }
     if not @session.people[person].has_open_prompt(@session.now, @session.plan.timing) {
       @step(:prompt(person, Random.below(presence.digits_limit)))
     }
@@ -428,9 +398,9 @@ fn Runner.step(edit self, input: Input) {
   // The report's line for make-safe is dated as it starts.
   claim before Errand.start(_, _, _, _) { is_make_safe_dated() }
 
-  claim if succeeds and @session.plan.make_safe is none { @news.is_empty() }
+  claim if succeeds and @session.plan.make_safe is none { not @journal.has_news() }
   claim @session.is_in_stage_of(old @session) and @asked == old @asked
-  claim @has_written or (not old @has_written and io.append_lines never returned _)
+  claim @journal.has_noted_writes(old @journal)
 
   // A pause is never taken for a stop, and after it the warning can come again.
   claim if succeeds and @session.phase is not :running { @lookout.is_off_duty() }
@@ -477,7 +447,7 @@ fn Runner.record(edit self, now: Duration, input: Input) -> List<Event> {
   claim before Coverage.record(_, time, _) { time == now }
 
   events = @session.step(now, input)
-  @news += @report.record_all(now, events)
+  @journal.add(@report.record_all(now, events))
   events
 }
 
@@ -564,18 +534,13 @@ fn Runner.warn_of_stops(edit self) {
 
   // If there was no stoppage, the crew is shown a warning exactly if a lasting stop has been found.
   claim if old @lookout.stoppage is :clear {
-    Runner.show.calls.size == if (old @lookout.unweighed).has(:lasting_stop) { 1 } else { 0 }
+    Journal.show.calls.size == if (old @lookout.unweighed).has(:lasting_stop) { 1 } else { 0 }
   }
 
   // It's only a warning. It can't end the run, change attendance, or signal the script.
   claim succeeds
-  claim identical(self, Runner {
-    ..old self,
-    lookout: @lookout,
-    unfiled: @unfiled,
-    screen: @screen,
-  })
-
+  claim identical(self, Runner { ..old self, lookout: @lookout, journal: @journal })
+  claim @journal.has_same_news(old @journal)
   claim never uses ProcessControl
   claim never uses Exec.signal
 
@@ -583,17 +548,11 @@ fn Runner.warn_of_stops(edit self) {
   claim before io.open_appender(_, _, wait, _) { wait == 0s }
   claim never uses files except [io.open_appender, io.Appender.add]
 
-  warning = if @lookout.weigh() { @report.line(@session.now, stop_warning) } else { "" }
-  @unfiled += warning
-  @file_warnings() catch _ {}  // They're tried again in the next round, or go with the next event.
-  if not warning.is_empty() { @show(warning) }
-}
-
-fn Runner.file_warnings(edit self) {
-  if @unfiled.is_empty() { return }
-  var file = io.open_appender(@report_path, wait: 0s)
-  file.add(@unfiled)
-  @unfiled.clear()
+  if @lookout.weigh() {
+    @journal.warn(@desks, @report.line(@session.now, stop_warning))
+  } else {
+    @journal.try_to_write_warnings()
+  }
 }
 
 fn Runner.update_watchdogs(edit self) {
@@ -608,52 +567,21 @@ fn Runner.update_watchdogs(edit self) {
 }
 
 fn Runner.publish(edit self, events: [Event]) {
-  claim identical(self, Runner {
-    ..old self,
-    news: @news,
-    locked_out_at: @locked_out_at,
-    unfiled: @unfiled,
-    has_written: @has_written,
-    screen: @screen,
-  })
+  claim identical(self, Runner { ..old self, journal: @journal })
+  claim @journal.news == old @journal.news or io.append_lines returned _
 
-  // Lines are kept until they're in the report.
-  claim @news == old @news or io.append_lines returned _
+  // Make-safe may fall due at any moment, so then the loop tries again in place of waiting here.
+  claim before Journal.announce(_, _, _, wait) { wait == 0s or old @session.plan.make_safe is none }
 
-  if not @news.is_empty() { @file_news() }
+  @journal.publish(@desks, @session.now, can_wait: @session.plan.make_safe is none)
   for event in events {
     if event is :reply(person, reply) { @reply(person, reply) }
     if event is :aging(person, _) { @reply(person, :prompt) }
   }
 }
 
-fn Runner.file_news(edit self) {
-  // Make-safe may fall due at any moment, so then the loop tries again in place of waiting here.
-  can_wait = @session.plan.make_safe is none
-  @announce(@news, wait: if can_wait { time_to_lock } else { 0s }) catch e {
-    since = @locked_out_at else @session.now
-    if can_wait or e.reason is not :busy or @session.now - since >= time_to_lock { fail e }
-    @locked_out_at = since
-    return
-  }
-
-  (@news, @locked_out_at, @has_written) = ("", none, true)
-}
-
 fn Runner.reply(self, person: Size, reply: session.Reply) {
   @desks[person].say(replies.text(@session, @lookout.stoppage, person, reply))
-}
-
-// Puts lines in the report, and once they're on the disk, shows them to everyone.
-fn Runner.announce(edit self, news: Str, wait: Duration = time_to_lock) {
-  io.append_lines(@report_path, "{@unfiled}{news}", wait: wait)
-  @unfiled.clear()
-  @show(news)
-}
-
-fn Runner.show(edit self, news: Str) {
-  for each_desk in @desks { each_desk.say(news) }
-  @screen.show(news)
 }
 
 fn Runner.wait(self) {

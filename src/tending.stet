@@ -54,7 +54,8 @@ fn Runner.stop_errand(edit self) -> Bool {
 fn Runner.warn_of_survivors(edit self, owner: Str) {
   @has_survivors = true
   if Exec.adopted() is :ok(adopted) { @survivors = adopted }
-  @news += @report.line(@session.now, "WARNING: some of {owner}'s processes may still be running")
+  warning = "WARNING: some of {owner}'s processes may still be running"
+  @journal.add(@report.line(@session.now, warning))
 }
 
 // A pause and a kill both read the clock, so neither has come since.
@@ -74,7 +75,7 @@ fn Runner.start_making_safe(edit self) {
 
   // A stall, a pause or a kill may have taken seconds since it fell due.
   _ = @record(boot_clock.now(), :tick)
-  @news += @report.line(@session.now, report.line_status(:being_made_safe))
+  @journal.add(@report.line(@session.now, report.line_status(:being_made_safe)))
   @start_errand(:make_safe)
 }
 
@@ -100,7 +101,7 @@ fn Runner.hear_verdict(edit self) {
   claim if succeeds { Script.pause never failed }
   claim before Errand.start(job, _, _, _) { is_due_make_safe(job) }
   claim @session.is_in_stage_of(old @session) and @asked == old @asked
-  claim @has_written or (not old @has_written and io.append_lines never returned _)
+  claim @journal.has_noted_writes(old @journal)
   claim @has_only_stepped(old @session)
 
   // Once a process has outlived its kill, the line is never taken to be safe or ready. So the
@@ -130,7 +131,7 @@ fn Runner.wait_for_make_safe(edit self) {
   while @session.line == :being_made_safe {
     @step(:tick) catch _ {}
     @hear_people() catch _ {}
-    @screen.send_some()
+    @journal.update_screen()
     @wait()
     @hear_verdict() catch _ {}
   }
