@@ -30,6 +30,9 @@ pub fn Report.record(edit self, now: Duration, event: Event) -> Text {
 
 pub fn Report.record_all(edit self, now: Duration, events: [Event]) -> Text {
   claim @coverage.duty() == (old @coverage).duty().after_all(events)
+  claim if events.last() is some(:line(state)) {
+    last Report.line(_, date, message) returned _ and date == now and message == line_status(state)
+  }
 
   var lines = ""
   for event in events { lines += @record(now, event) }
@@ -57,7 +60,6 @@ fn Report.event_line(self, now: Duration, event: Event) -> Text {
       action = if @plan.stages[@coverage.stage()].ends_on_lapse { "ended" } else { "paused" }
       @line(now, "LAPSE in stage {@stage_name()}: {explain(cause)}; the script is {action}")
     }
-    :line(:being_made_safe) => ""  // Its line is added when make-safe starts, which may be later.
     :line(state) => @line(now, line_status(state))
     :ended => ""  // Its line waits for make-safe, and comes from `finish`.
     :left(person) => @line(now, "{@name(person)} left")

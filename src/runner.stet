@@ -80,7 +80,7 @@ type Runner {
   claim if @script?.last_stopped is some(at) { at <= @session.now }
 
   claim @session.next_stage is none or @session.next_stage == @asked
-  claim @session.is_line_in_step()
+  claim @session.is_settled()
   claim if @session.phase.is_attended { @session.is_covered(@session.plan.timing.lapse_after) }
   claim if @errand?.job == :make_safe { @session.calls_for(:make_safe) }
   claim if @errand?.job == :make_ready { @ready_watchdog is not none }
@@ -309,7 +309,7 @@ fn Runner.supervise(edit self, command: Command, signals: sockets.SignalQueue) -
       continue
     }
 
-    prove @is_guarded() and @session.is_line_in_step()
+    prove @is_guarded() and @session.is_settled()
     prove if @is_make_ready_due() { @session.phase is :restarting and @may_start(:make_ready) }
     if (@session.phase is :running or @is_make_ready_due()) and @is_too_late_to_start() {
       @step(:interrupt(:went_stale))
@@ -392,7 +392,7 @@ fn Runner.step(edit self, input: Input) {
   claim if succeeds { @is_guarded() and @is_tended() and Script.pause never failed }
 
   claim @is_current()
-  claim before Session.step(_, _, given) { given == input or given is :tick }
+  claim before Session.step(_, _, given) { given == input or given is :tick | :starting_make_safe }
   claim before Errand.start(job, _, _, _) { is_due_make_safe(job) }
 
   // The report's line for make-safe is dated as it starts.

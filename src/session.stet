@@ -31,6 +31,8 @@ pub type Input =
   // The script is being let into the next stage, if its crew is still there.
   | grant
   | interrupt(Cause)
+  // A stall, a pause or a kill may have taken seconds since it was called for.
+  | starting_make_safe
   | finished(Job, Verdict)
   // The run is over. That's clean if the script exited with 0, or was never launched.
   | end(is_clean: Bool)
@@ -112,7 +114,12 @@ pub spec fn Session.is_in_stage_of(self, other: Session) -> Bool {
   @plan == other.plan and @stage == other.stage
 }
 
-pub spec fn Session.is_line_in_step(self) -> Bool {
+// This holds between steps.
+pub spec fn Session.is_settled(self) -> Bool {
+  @is_line_in_step() and (@phase is :running or @next_crew is none)
+}
+
+spec fn Session.is_line_in_step(self) -> Bool {
   match @line {
     none =>
       @phase is :waiting | :running | :ended or (@phase is :paused and @plan.make_safe is none)
@@ -165,8 +172,8 @@ pub spec fn Duty.after_all(self, events: [Event]) -> Duty {
 // Moves the time on to `now`, takes one input, and returns what happened.
 pub fn Session.step(edit self, now: Duration, input: Input) -> List<Event> {
   require now >= @now
-  proved require @is_line_in_step()
-  claim @now == now and @plan == old @plan and @is_line_in_step()
+  proved require @is_settled()
+  claim @now == now and @plan == old @plan and @is_settled()
 
   // The script and make-ready run only while their stage is covered.
   claim if @phase.is_attended { @is_covered(@plan.timing.lapse_after) }
@@ -320,6 +327,11 @@ pub fn Session.step(edit self, now: Duration, input: Input) -> List<Event> {
 
   claim if old @line is some(:safe | :not_safe(_)) and not @phase.is_attended { @line == old @line }
 
+  // Make-safe's event comes as it starts.
+  claim if input is :starting_make_safe and (old self).calls_for(:make_safe) {
+    result.last() == :line(:being_made_safe)
+  }
+
   // No change of stage or crew, and no halt or restart, goes without its event.
   claim (old self).duty().after_all(result) == @duty()
 
@@ -352,12 +364,13 @@ pub fn Session.step(edit self, now: Duration, input: Input) -> List<Event> {
     :request(stage) => @request(stage, edit events)
     :grant => @enter_next_stage(edit events)
     :interrupt(cause) => if @phase.is_attended { @lapse(cause, edit events) }
+    :starting_make_safe => if was_being_made_safe { events.push(:line(:being_made_safe)) }
     :finished(:make_safe, outcome) => if was_being_made_safe { @made_safe(outcome, edit events) }
     :finished(:make_ready, outcome) => @made_ready(outcome, edit events)
     :end(is_clean) => {
       may_be_moving = @phase is :restarting or (@line is none and not is_clean)
       @end(edit events)
-      if may_be_moving { @make_safe(edit events) }
+      if may_be_moving { @call_for_make_safe() }
     }
   }
 
@@ -503,19 +516,13 @@ fn Session.lapse(edit self, cause: Cause, edit events: List<Event>) {
   claim @stage < @plan.stages.size
   claim if @current_stage().ends_on_lapse { @phase is :ended } else { @phase is :paused }
   claim self == Session { ..old self, phase: @phase, people: @people, line: @line }
-  claim if @plan.make_safe is none {
-    @line == old @line and events == old events + [:lapsed(cause)]
-  } else {
-    @line == :being_made_safe
-      and events == old events + [:lapsed(cause)] + [:line(:being_made_safe)]
-  }
-
-  claim @has_reset(old @people)
+  claim if @plan.make_safe is none { @line == old @line } else { @line == :being_made_safe }
+  claim @has_reset(old @people) and events == old events + [:lapsed(cause)]
 
   @phase = if @current_stage().ends_on_lapse { :ended } else { :paused }
   for edit person in @people { person.reset() }
   events.push(:lapsed(cause))
-  @make_safe(edit events)
+  @call_for_make_safe()
 }
 
 // Nobody has to attend after this, so no confirmation is left to draw a warning.
@@ -528,8 +535,8 @@ fn Session.end(edit self, edit events: List<Event>) {
   events.push(:ended)
 }
 
-fn Session.make_safe(edit self, edit events: List<Event>) {
-  if @plan.make_safe is not none { @set_line(:being_made_safe, edit events) }
+fn Session.call_for_make_safe(edit self) {
+  if @plan.make_safe is not none { @line = :being_made_safe }
 }
 
 fn Session.made_safe(edit self, outcome: Verdict, edit events: List<Event>) {

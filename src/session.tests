@@ -231,7 +231,8 @@ test "each confirmation gets one warning as it ages, and one when it runs out" {
 
 test "a restart is refused, and forgotten, while the line is being made safe" {
   var session = warming_up(make_safe)
-  expect session.step(1s, :interrupt(:suspended)) == [:lapsed(:suspended), :line(:being_made_safe)]
+  expect session.step(1s, :interrupt(:suspended)) == [:lapsed(:suspended)]
+  expect session.step(1s, :starting_make_safe) == [:line(:being_made_safe)]
   expect session.ask_to_restart(bo, 2s) == [:reply(bo, :confirmed), :reply(bo, :not_safe_yet)]
   expect session.step(3s, :finished(:make_safe, :succeeded)) == [:line(:safe)]
   expect session.phase is :paused
@@ -251,6 +252,7 @@ test "a make-safe that fails ends the run, and isn't tried again" {
   expect session.step(1m, :finished(:make_safe, :failed(:timed_out)))
     == [:line(:not_safe(:timed_out)), :ended]
   expect session.phase is :ended and session.step(1m, :end(false)) == [:ended]
+  expect session.line == :not_safe(:timed_out)
 }
 
 test "an end that isn't clean makes the line safe, unless this pause has" {
@@ -258,10 +260,13 @@ test "an end that isn't clean makes the line safe, unless this pause has" {
   var cut_short = warming_up(make_safe)
   var paused = warming_up(make_safe)
   expect clean.step(1s, :end(true)) == [:ended]
-  expect cut_short.step(1s, :end(false)) == [:ended, :line(:being_made_safe)]
+  expect clean.step(1s, :starting_make_safe) == [] and clean.line is none
+  expect cut_short.step(1s, :end(false)) == [:ended]
+  expect cut_short.step(1s, :starting_make_safe) == [:line(:being_made_safe)]
   _ = paused.step(1m, :tick)
   _ = paused.step(1m, each(Input.tick, :finished(:make_safe, :succeeded)))
-  expect paused.step(1m, :end(false)) == [:ended]
+  line = paused.line
+  expect paused.step(1m, :end(false)) == [:ended] and paused.line == line
 }
 
 // Bo restarted warm-up at 1m.
@@ -302,7 +307,8 @@ test "whatever halts a restarting stage makes the line safe again" {
     (61s, Input.end(true)),
   )
 
-  expect session.step(now, input).last() == :line(:being_made_safe)
+  _ = session.step(now, input)
+  expect session.step(now, :starting_make_safe) == [:line(:being_made_safe)]
   expect not session.phase.is_attended
 }
 

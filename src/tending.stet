@@ -73,9 +73,7 @@ fn Runner.start_making_safe(edit self) {
   claim @is_tended() and if (old self).is_guarded() { @is_guarded() }
   claim before Errand.start(job, _, _, _) { is_due_make_safe(job) and is_make_safe_dated() }
 
-  // A stall, a pause or a kill may have taken seconds since it fell due.
-  _ = @record(boot_clock.now(), :tick)
-  @journal.add(@report.line(@session.now, report.line_status(:being_made_safe)))
+  _ = @record(boot_clock.now(), :starting_make_safe)
   @start_errand(:make_safe)
 }
 
