@@ -4,9 +4,10 @@ import error
 import exec
 import tasks
 import ./lines { Inbox }
-import ./processes { Pid, Stop }
+import ./processes { Pid }
 import ./script { new_pipe }
 import ./stoppage { Finding, Stoppage }
+import ./stops { Stop }
 
 // From the end of one look to the start of the next, so no shorter stop is found by both.
 const rest = 500ms
@@ -91,8 +92,8 @@ pub fn look_out(keeper: Pid) {
 
   var earlier = Set<Stop>()
   while tasks.sleep(rest) is :woke {
-    stops = processes.stops_below(keeper) catch _ { continue }  // The next look may do better.
-    latest = Set.of(stops)
+    found = stops.find_below(keeper) catch _ { continue }  // The next look may do better.
+    latest = Set.of(found)
     if Net.write(findings, "{stoppage.compare(earlier, latest).name}\n") is not :sent { return }
     earlier = latest
   }

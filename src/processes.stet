@@ -14,9 +14,9 @@ const patience = 500ms
 // How many more looks it then takes before it fails. A time limit would fail on a slow machine.
 const max_late_looks = 10
 
-type State = active | stopped | zombie | other
+pub type State = active | stopped | zombie | other
 
-table state_of(letter: u8) -> State {
+pub table state_of(letter: u8) -> State {
   'R' or 'S' => :active
   'T' or 't' => :stopped
   'Z'        => :zombie
@@ -24,7 +24,7 @@ table state_of(letter: u8) -> State {
 }
 
 // With its start time, a pid can't be taken for a later process's.
-type Entry {
+pub data Entry {
   pid: Pid,
   parent: Int,
   start_time: Int,
@@ -55,11 +55,11 @@ fn parse_stat(pid: Pid, stat: [u8]) -> Entry? {
 }
 
 // Whether a read failed because its process has gone, or the system hides it.
-fn is_out_of_sight(path: Path, failure: io.Error) -> Bool {
+pub fn is_out_of_sight(path: Path, failure: io.Error) -> Bool {
   failure.reason is :missing | :denied or not io.exists(path)
 }
 
-fn read_file(path: Path) -> List<u8>? {
+pub fn read_file(path: Path) -> List<u8>? {
   io.read(path) catch e {
     if is_out_of_sight(path, e) { return none }
     fail e
@@ -105,7 +105,7 @@ fn list_all() -> List<Entry> {
   all
 }
 
-fn list_below(root: Pid) -> List<Entry> { descendants(root, list_all()) }
+pub fn list_below(root: Pid) -> List<Entry> { descendants(root, list_all()) }
 
 // The other processes that this one's parent has started since this one. Start times may tie.
 pub fn younger_siblings() -> List<Pid> {
@@ -116,55 +116,9 @@ pub fn younger_siblings() -> List<Pid> {
   siblings.filter(entry => entry.start_time >= own.start_time).map(entry => entry.pid)
 }
 
-// One unbroken stop of one process. Each time that it stops, it gives up its CPU once more, so two
-// looks that find equal Stops show that it never ran between them.
-pub data Stop { pid: Pid, start_time: Int, switches: Int }
-
-pub fn stops_below(root: Pid) -> List<Stop> {
-  var stops = List<Stop>()
-  for entry in list_below(root) {
-    if find_stop(entry) is some(stop) { stops.push(stop) }
-  }
-
-  stops
-}
-
-fn find_stop(entry: Entry) -> Stop? {
-  if entry.state is :active | :other { return none }
-
-  // A process whose first thread has ended looks like a zombie, so go by one that's still alive.
-  folder: Path = "/proc/{entry.pid}/task"
-  threads = io.list_names(folder) catch e {
-    if is_out_of_sight(folder, e) { return none }
-    fail e
-  }
-
-  for thread in ["{entry.pid}"] + threads {
-    status = read_file("{folder}/{thread}/status") else continue
-    state = state_of(try (try field_of(status, "State")).first())
-    if state is :zombie { continue }
-    if state is not :stopped { return none }
-    switches = try (try field_of(status, "voluntary_ctxt_switches")).to_int()
-    return Stop { pid: entry.pid, start_time: entry.start_time, switches }
-  }
-
-  none
-}
-
 // Reads a line of /proc/PID/status. The process's name is on the first, with any newline escaped.
-fn field_of(status: [u8], name: Str) -> [u8]? {
+pub fn field_of(status: [u8], name: Str) -> [u8]? {
   (try status.cut_bytes("\n{name}:").1).words().first()
-}
-
-// The signals that this process is known to ignore.
-pub fn own_ignored_signals() -> List<unix.SignalKind> {
-  status = io.read("/proc/self/status") catch _ { return [] }
-  mask = field_of(status, "SigIgn") else return []
-  unix.SignalKind.all.filter(signal => has_bit(mask, signal.number - 1))
-}
-
-fn has_bit(hex: [u8], bit: Int) -> Bool {
-  hex.get(hex.size - 1 - bit / 4)?.to_digit(16) is some(digit) and ((digit >> (bit % 4)) & 1) == 1
 }
 
 // Each signal so far has reached its process, unless that had already ended.

@@ -1,5 +1,5 @@
-import system { FakeDisk }
 import unix { FakeProcess }
+import ./fake_proc { keeper, proc_folder, stat_file }
 
 test "a process's name can't pass for its other fields" {
   stat = "77 (a) S 1 (b) S 42 77 9 0 -1 4194304 76 134 1 0 0 0 0 0 20 0 1 0 50302 2654208 389\n"
@@ -16,21 +16,6 @@ fn pids_below(root: Pid, parents: [(Pid, Int)]) -> List<Int> {
 
 test "descendants are found parents first, whatever their pids" {
   expect pids_below(50, [(3, 7), (7, 60), (40, 1), (50, 40), (55, 40), (60, 50)]) == [60, 7, 3]
-}
-
-const keeper: Pid = 50
-
-// The script is 60, and has started 61 and 62. 70 is someone else's.
-const family: List<(Int, Int)> = [(50, 1), (60, 50), (61, 60), (62, 60), (70, 1)]
-
-fn stat_file(pid: Int, parent: Int, child_faults: Int = 0) -> List<u8> {
-  concat(["{pid} (sh) T {parent} 0 0 0 0 0 0 {child_faults} 0 0 0 0 0 0 0 0 0 0 {pid * 100}\n"])
-}
-
-fn proc_folder() -> FakeDisk {
-  var disk = FakeDisk.new()
-  for (pid, parent) in family { disk.files["/proc/{pid}/stat"] = stat_file(pid, parent) }
-  disk
 }
 
 with Fs, Disk, FileInfo, FileControl = proc_folder(), Process, ProcessControl = FakeProcess.new()
@@ -161,29 +146,6 @@ test "the newcomers that are stopped are the script's, and aren't threads" {
   answer_signals(List.filled(3, :done))
   stop_newcomers(keeper, list_below(keeper), 100, 0s)
   expect pids_sent(:stop) == [101, 104, 105]
-}
-
-fn show_thread(pid: Int, thread: Int, state: Str, switches: Int) {
-  Fs.write_file(
-    "/proc/{pid}/task/{thread}/status",
-    "Name:\tState: T\nState:\t{state} (a word)\nvoluntary_ctxt_switches:\t{switches}\n"
-      + "nonvoluntary_ctxt_switches:\t99\n",
-  )
-}
-
-test "only the script's stops are found, and not one that has just ended or been continued" {
-  show_thread(60, 60, "S", 1)
-  show_thread(62, 62, each("T", "t"), 2)
-  show_thread(70, 70, "T", 3)
-  expect stops_below(keeper) == [Stop { pid: 62, start_time: 6200, switches: 2 }]
-}
-
-test "a zombie is stopped only if it has another thread that is" {
-  Fs.write_file("/proc/61/stat", stat_file(61, 60).replace(" T ", " Z "))
-  show_thread(61, 61, "Z", 1)
-  expect stops_below(keeper) == []
-  show_thread(61, 63, "T", 2)
-  expect stops_below(keeper) == [Stop { pid: 61, start_time: 6100, switches: 2 }]
 }
 
 test "younger siblings leave out older ones, and other parents' children" {

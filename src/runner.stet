@@ -18,11 +18,11 @@ import ./lines { Line }
 import ./lookout { Lookout }
 import ./plan { Job, Plan, Stage }
 import ./presence
-import ./processes
 import ./replies
 import ./report { Report }
 import ./script { Script }
 import ./session { Event, Input, Session, time_to_act }
+import ./stops
 import ./verdict { Verdict }
 import ./watchdog { Watchdog }
 
@@ -261,7 +261,7 @@ fn Runner.supervise(edit self, command: Command, signals: sockets.SignalQueue) -
   claim never uses Net.write except [Net.write_some]
 
   // Nor can a search for stopped processes, which is left to the lookout.
-  claim never uses processes.stops_below
+  claim never uses stops.find_below
 
   // Whenever the loop waits, it has acted on all that it has received from the lookout.
   claim before Runner.wait(runner) { runner.lookout.unweighed.is_empty() }

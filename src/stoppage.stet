@@ -1,5 +1,5 @@
 // Decides whether part of the script is stopped, from a series of looks at its processes.
-import ./processes { Stop }
+import ./stops { Stop }
 
 // What a look shows, beside the one before it. A new stop may yet turn out to be a brief one.
 pub type Finding = lasting_stop | new_stop | all_moved
