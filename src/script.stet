@@ -7,10 +7,8 @@ import tasks
 import unix
 import ./boot_clock
 import ./lines { Inbox, Line }
+import ./pausing { stop_again_every }
 import ./processes { Pid }
-
-// How often a paused script is stopped again, in case something else has continued it.
-pub const stop_again_every = 250ms
 
 // How long the script's processes get to die, once they've been killed.
 const time_to_die = 2s
@@ -85,11 +83,11 @@ pub fn Script.pause(edit self, now: Duration) {
   claim @is_paused() and @keeper == old @keeper
   claim @last_stopped == now or @last_stopped == old @last_stopped
   claim before Exec.signal(_, signal, _) { signal is :stop }
-  claim if succeeds { processes.stop_below never failed }
+  claim if succeeds { pausing.stop_below never failed }
 
   // It's only taken to be paused already if it was stopped a moment ago.
   claim if succeeds and @keeper is some(root) {
-    processes.stop_below(root) returned _
+    pausing.stop_below(root) returned _
       or (old @last_stopped is some(at) and now - at < stop_again_every)
   }
 
@@ -99,13 +97,13 @@ pub fn Script.pause(edit self, now: Duration) {
 
   // This stops most scripts at once. The search that follows reports any failure.
   _ = Exec.signal(@child, :stop, true)
-  if @keeper is some(root) { processes.stop_below(root, awaits_blocked: is_first) }
+  if @keeper is some(root) { pausing.stop_below(root, awaits_blocked: is_first) }
 }
 
 pub fn Script.resume(edit self) {
   claim not @is_paused() and @keeper == old @keeper
 
-  if @last_stopped.take() is not none and @keeper is some(root) { processes.continue_below(root) }
+  if @last_stopped.take() is not none and @keeper is some(root) { pausing.continue_below(root) }
 }
 
 pub fn Script.kill(self, survivors: [Int]) -> Bool { kill_tree(@child, @bystanders + survivors) }
@@ -144,7 +142,7 @@ fn halt_and_kill_below(child: exec.Child) {
   if Exec.has_ended(child) { return }  // Then that wasn't its keeper.
 
   _ = Exec.signal(child, :stop, true)
-  processes.stop_below(keeper) catch _ {}
+  pausing.stop_below(keeper) catch _ {}
   processes.kill_below(keeper, spared: Exec.pid(child))
 }
 

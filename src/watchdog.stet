@@ -9,8 +9,9 @@ import net
 import tasks
 import ./boot_clock
 import ./lines { Splitter }
+import ./pausing { stop_again_every }
 import ./processes { Pid }
-import ./script { new_pipe, stop_again_every }
+import ./script { new_pipe }
 
 // How long the wrapper has to deal with a deadline itself.
 const margin = 500ms
@@ -110,8 +111,8 @@ pub fn watch() {
 
 fn step_in(keeper: Pid, alarms: net.ConnId) {
   // It never says that it has stopped the script unless it has.
-  claim before Net.write_some(_, _) { last processes.stop_below(keeper) returned _ }
+  claim before Net.write_some(_, _) { last pausing.stop_below(keeper) returned _ }
 
-  processes.stop_below(keeper)
+  pausing.stop_below(keeper)
   _ = Net.write_some(alarms, "!")  // If the pipe is full, there are alarms enough.
 }
