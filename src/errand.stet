@@ -3,10 +3,10 @@ import exec
 import json
 import net
 import ./boot_clock
+import ./killing
 import ./minder { Order }
 import ./plan { Job, LineCommand }
 import ./processes { Pid }
-import ./script
 import ./verdict { Verdict }
 
 // How long after the command's limit the wrapper gives up on a minder that has got stuck.
@@ -62,7 +62,7 @@ fn send_all(input: net.ConnId, order: [u8]) -> Bool {
   false
 }
 
-pub fn Errand.find_keeper(self) -> Pid? { script.find_keeper((try @minder).child) }
+pub fn Errand.find_keeper(self) -> Pid? { processes.find_keeper((try @minder).child) }
 
 // Returns none while the command is still at work.
 pub fn Errand.verdict(self) -> Verdict? {
@@ -94,5 +94,5 @@ pub fn Errand.update_bystanders(edit self) {
 // Returns whether all its processes were seen to end.
 pub fn Errand.kill(self, survivors: [Int]) -> Bool {
   minder = @minder else return true
-  script.kill_tree(minder.child, minder.bystanders + survivors)
+  killing.kill_tree(minder.child, minder.bystanders + survivors)
 }

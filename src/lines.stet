@@ -1,4 +1,6 @@
-// Reads lines from a pipe without ever waiting, and without letting the writer use up memory.
+// Makes pipes, and reads lines from them without ever waiting or letting the writer use up memory.
+import error
+import exec
 import net
 
 pub type Line = whole(List<u8>) | too_long
@@ -25,6 +27,13 @@ pub fn Splitter.add(edit self, bytes: [u8]) -> List<Line> {
   }
 
   lines
+}
+
+pub fn new_pipe() -> (net.Conn, net.Conn) {
+  match Exec.pipe() {
+    :ok(read_end, write_end) => (read_end, write_end)
+    :failed(reason) => fail error.other("can't make a pipe: {reason}")
+  }
 }
 
 pub type Inbox {

@@ -3,9 +3,8 @@
 import error
 import exec
 import tasks
-import ./lines { Inbox }
+import ./lines { Inbox, new_pipe }
 import ./processes { Pid }
-import ./script { new_pipe }
 import ./stoppage { Finding, Stoppage }
 import ./stops { Stop }
 

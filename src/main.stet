@@ -9,6 +9,7 @@ import system
 import unix
 import ./console
 import ./errand { Errand }
+import ./killing
 import ./lookout
 import ./minder
 import ./plan { Job, Plan }
@@ -40,7 +41,7 @@ claim before Script.grant(_, _) { runner.has_fresh_crew() or runner.stays_in_its
 
 // There's no other way to continue it.
 claim never uses ProcessControl.signal except [ProcessControl.signal_exact]
-claim never uses Exec.signal except [Script.pause, script.kill_tree]
+claim never uses Exec.signal except [Script.pause, killing.kill_tree]
 
 // It's granted only the stage that's in force, and only if that's the one that it last asked for.
 claim before Script.grant(_, name) {

@@ -1,5 +1,6 @@
-// Finds processes in /proc, and signals or kills those that it has found.
+// Finds processes in /proc, and signals those that it has found.
 import error
+import exec
 import io
 import unix
 
@@ -63,7 +64,18 @@ pub fn look_up(pid: Pid) -> Entry? {
   parse_stat(pid, stat) else fail error.other("can't understand {path.display()}")
 }
 
-pub fn parent_of(pid: Pid) -> Pid? { Pid.of((try look_up(pid)).parent) }
+fn parent_of(pid: Pid) -> Pid? { Pid.of((try look_up(pid)).parent) }
+
+// A child's parent is its keeper. It's none if the child has already ended.
+pub fn find_keeper(child: exec.Child) -> Pid? {
+  pid = try Pid.of(Exec.pid(child))
+  keeper = parent_of(pid)
+  if keeper is none and Process.is_alive(pid) {
+    fail error.other("/proc hides the script's process, so it couldn't be paused")
+  }
+
+  keeper
+}
 
 // This grows whenever the process reaps a child, since none gets by without a page fault.
 pub fn reaped_by(pid: Pid) -> Int? { look_up(pid)?.child_faults }
@@ -75,7 +87,7 @@ pub fn newest_pid() -> Int {
 }
 
 // Each parent comes before its children.
-fn descendants(root: Int, all: [Entry]) -> List<Entry> {
+pub fn descendants(root: Int, all: [Entry]) -> List<Entry> {
   var children = all.group_by(entry => entry.parent)
   var found = children.swap_remove(root) else [], visited = 0
   while visited < found.size {
@@ -86,7 +98,7 @@ fn descendants(root: Int, all: [Entry]) -> List<Entry> {
   found
 }
 
-fn list_all() -> List<Entry> {
+pub fn list_all() -> List<Entry> {
   var all = List<Entry>()
   for name in io.list_names("/proc") {
     pid = Pid.of(name.to_int() else continue) else continue
@@ -125,61 +137,4 @@ pub fn send(entry: Entry, signal: unix.SignalKind) {
   if sent is :failed(reason) and reason is not :missing {
     fail error.other("can't signal the script's process {entry.pid}: {reason}")
   }
-}
-
-// `spared` is the keeper's own child, at whose death it would kill the rest from the top down.
-pub fn kill_below(keeper: Pid, spared: Int) {
-  kill_each(killing_order(keeper, list_below(keeper)).filter(entry => entry.pid != spared))
-}
-
-// Kills these children of this process, and all that's below them.
-pub fn kill_families(children: [Int]) {
-  own_pid = Process.pid()
-  all = list_all().filter(entry => entry.parent != own_pid or children.has(entry.pid))
-  kill_each(killing_order(own_pid, descendants(own_pid, all)))
-}
-
-// One that hasn't been stopped is left to the caller, since its parent would see it die and move
-// on. The caller also finds out whether any has survived.
-fn kill_each(doomed: [Entry]) {
-  for entry in doomed {
-    if entry.state is not :active {
-      send(entry, :kill) catch _ {}
-    }
-  }
-}
-
-// Linux sends SIGHUP and SIGCONT to a stopped group that loses its last anchor, which is a member
-// whose parent is in another group of its session. It does the same to a session's leader when its
-// terminal is closed. In this order, each process comes before any whose death could wake it.
-fn killing_order(root: Int, found: [Entry]) -> List<Entry> {
-  by_pid = Map.of(found, entry => (Int(entry.pid), entry))
-  var anchors = Map<Int, Int>()
-  for entry in found {
-    parent = by_pid.get(entry.parent) else continue
-    if parent.session == entry.session and parent.group != entry.group {
-      anchors[entry.group] = entry.pid
-    }
-  }
-
-  // Children come before parents, and an orphan counts as a child of its group's anchor.
-  family = descendants(root, found.map(entry => {
-    if by_pid.get(entry.parent)?.session == entry.session { return entry }
-    Entry { ..entry, parent: anchors.get(entry.group) else entry.parent }
-  }))
-
-  // Anyone may be holding a terminal open, so what's on one comes first, the newest before the
-  // rest.
-  var terminal_since = Map<Int, Int>()
-  for entry in family {
-    own = if by_pid.get(entry.session) is some(leader) and leader.has_terminal {
-      leader.start_time
-    } else {
-      0
-    }
-
-    terminal_since[entry.pid] = max(own, terminal_since.get(entry.parent) else 0)
-  }
-
-  family.sorted_by(entry => terminal_since[entry.pid]).reversed()
 }

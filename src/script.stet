@@ -3,15 +3,11 @@
 import error
 import exec
 import net
-import tasks
 import unix
-import ./boot_clock
-import ./lines { Inbox, Line }
+import ./killing { kill_tree }
+import ./lines { Inbox, Line, new_pipe }
 import ./pausing { stop_again_every }
-import ./processes { Pid }
-
-// How long the script's processes get to die, once they've been killed.
-const time_to_die = 2s
+import ./processes { Pid, find_keeper }
 
 pub type Script {
   child: exec.Child,
@@ -60,23 +56,6 @@ pub fn Script.start(command: Command) -> Script {
   }
 }
 
-pub fn find_keeper(child: exec.Child) -> Pid? {
-  pid = try Pid.of(Exec.pid(child))
-  keeper = processes.parent_of(pid)
-  if keeper is none and Process.is_alive(pid) {
-    fail error.other("/proc hides the script's process, so it couldn't be paused")
-  }
-
-  keeper
-}
-
-pub fn new_pipe() -> (net.Conn, net.Conn) {
-  match Exec.pipe() {
-    :ok(read_end, write_end) => (read_end, write_end)
-    :failed(reason) => fail error.other("can't make a pipe: {reason}")
-  }
-}
-
 pub fn Script.is_paused(self) -> Bool { @last_stopped is not none }
 
 pub fn Script.pause(edit self, now: Duration) {
@@ -107,44 +86,6 @@ pub fn Script.resume(edit self) {
 }
 
 pub fn Script.kill(self, survivors: [Int]) -> Bool { kill_tree(@child, @bystanders + survivors) }
-
-// Returns whether all its processes were seen to end. There's no grace period, since a cleanup
-// handler would run with nobody watching.
-pub fn kill_tree(child: exec.Child, bystanders: [Int]) -> Bool {
-  halt_and_kill_below(child) catch _ {}  // The rest of this needs no search.
-
-  // `exec.stop` would also continue a paused process that can't be killed.
-  _ = Exec.signal(child, :kill, true)
-  has_ended = tasks.limit_waits(time_to_die, () => exec.wait_for_end(child)) is not :timed_out
-  deadline = boot_clock.now() + time_to_die
-  if list_strays(bystanders) is some(strays) and not strays.is_empty() {
-    processes.kill_families(strays) catch _ {}
-  }
-
-  while list_strays(bystanders) is some(strays) and boot_clock.now() < deadline {
-    if strays.is_empty() { return has_ended }
-    for pid in strays { _ = Exec.signal_adopted(pid, :kill) }
-    if tasks.sleep(1ms) is not :woke { break }
-  }
-
-  false
-}
-
-// What has passed to this program, from a keeper that was killed or has given up.
-fn list_strays(bystanders: [Int]) -> List<Int>? {
-  :ok(adopted) = Exec.adopted() else return none
-  adopted.filter(pid => not bystanders.has(pid))
-}
-
-// Left to itself, a keeper kills from the top down, and that lets some processes take another step.
-fn halt_and_kill_below(child: exec.Child) {
-  keeper = find_keeper(child) else return
-  if Exec.has_ended(child) { return }  // Then that wasn't its keeper.
-
-  _ = Exec.signal(child, :stop, true)
-  pausing.stop_below(keeper) catch _ {}
-  processes.kill_below(keeper, spared: Exec.pid(child))
-}
 
 pub fn Script.ending(self) -> exec.StopResult? {
   if Exec.has_ended(@child) { exec.wait_for_end(@child) } else { none }

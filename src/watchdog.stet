@@ -8,10 +8,9 @@ import exec
 import net
 import tasks
 import ./boot_clock
-import ./lines { Splitter }
+import ./lines { Splitter, new_pipe }
 import ./pausing { stop_again_every }
 import ./processes { Pid }
-import ./script { new_pipe }
 
 // How long the wrapper has to deal with a deadline itself.
 const margin = 500ms
