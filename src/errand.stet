@@ -3,7 +3,7 @@ import exec
 import json
 import net
 import ./boot_clock
-import ./killing
+import ./killing { Survivors }
 import ./minder { Order }
 import ./plan { Job, LineCommand }
 import ./processes { Pid }
@@ -92,7 +92,7 @@ pub fn Errand.update_bystanders(edit self) {
 }
 
 // Returns whether all its processes were seen to end.
-pub fn Errand.kill(self, survivors: [Int]) -> Bool {
+pub fn Errand.kill(self, survivors: Survivors) -> Bool {
   minder = @minder else return true
-  killing.kill_tree(minder.child, minder.bystanders + survivors)
+  killing.kill_tree(minder.child, minder.bystanders, survivors)
 }

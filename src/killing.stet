@@ -1,4 +1,11 @@
 // Kills the script or a command, with all that it has started, in an order that wakes none of them.
+//
+// When a keeper is killed, or gives up on a kill, the wrapper adopts what it leaves. So the wrapper
+// can have three kinds of children that it didn't start itself:
+// - A bystander is someone else's, since it was there before the script or the command began. The
+//   tee in `2> >(tee log)` is one. It's left alone.
+// - A survivor has outlived an earlier kill. A later one neither waits for it nor counts it.
+// - A stray is any other. It's taken to come from what's being killed, and is killed too.
 import exec
 import tasks
 import unix
@@ -9,20 +16,35 @@ import ./processes { Entry, Pid, descendants, find_keeper, list_all, list_below,
 // How long processes get to die, once they've been killed.
 const time_to_die = 2s
 
+pub type Survivors {
+  // Whether any kill has gone unfinished. The list can't tell that, since a survivor may still be
+  // below its keeper, or may have ended since.
+  pub readonly have_been_left: Bool = false,
+  // What the wrapper had adopted by the latest such kill.
+  adopted: List<Int> = [],
+}
+
+pub fn Survivors.new() -> Survivors { Survivors {} }
+
+pub fn Survivors.note_unfinished_kill(edit self) {
+  @have_been_left = true
+  if Exec.adopted() is :ok(adopted) { @adopted = adopted }
+}
+
 // Returns whether all its processes were seen to end. There's no grace period, since a cleanup
 // handler would run with nobody watching.
-pub fn kill_tree(child: exec.Child, bystanders: [Int]) -> Bool {
+pub fn kill_tree(child: exec.Child, bystanders: [Int], survivors: Survivors) -> Bool {
   halt_and_kill_below(child) catch _ {}  // The rest of this needs no search.
 
   // `exec.stop` would also continue a paused process that can't be killed.
   _ = Exec.signal(child, :kill, true)
   has_ended = tasks.limit_waits(time_to_die, () => exec.wait_for_end(child)) is not :timed_out
   deadline = boot_clock.now() + time_to_die
-  if list_strays(bystanders) is some(strays) and not strays.is_empty() {
+  if list_strays(bystanders, survivors) is some(strays) and not strays.is_empty() {
     kill_families(strays) catch _ {}
   }
 
-  while list_strays(bystanders) is some(strays) and boot_clock.now() < deadline {
+  while list_strays(bystanders, survivors) is some(strays) and boot_clock.now() < deadline {
     if strays.is_empty() { return has_ended }
     for pid in strays { _ = Exec.signal_adopted(pid, :kill) }
     if tasks.sleep(1ms) is not :woke { break }
@@ -31,10 +53,9 @@ pub fn kill_tree(child: exec.Child, bystanders: [Int]) -> Bool {
   false
 }
 
-// What has passed to this program, from a keeper that was killed or has given up.
-fn list_strays(bystanders: [Int]) -> List<Int>? {
+fn list_strays(bystanders: [Int], survivors: Survivors) -> List<Int>? {
   :ok(adopted) = Exec.adopted() else return none
-  adopted.filter(pid => not bystanders.has(pid))
+  adopted.filter(pid => not bystanders.has(pid) and not survivors.adopted.has(pid))
 }
 
 // Left to itself, a keeper kills from the top down, and that lets some processes take another step.

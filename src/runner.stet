@@ -14,6 +14,7 @@ import ./crew { Post }
 import ./desk { Desk }
 import ./errand { Errand }
 import ./journal { Journal }
+import ./killing { Survivors }
 import ./lines { Line }
 import ./lookout { Lookout }
 import ./plan { Job, Plan, Stage }
@@ -68,10 +69,8 @@ type Runner {
   errand: Errand? = none,
   // Make-ready has its own, since the script's has to keep that paused meanwhile.
   ready_watchdog: Watchdog? = none,
-  // Whether a process has outlived its kill. Only make-safe may be started beside it.
-  has_survivors: Bool = false,
-  // Those that have passed to this program. A later kill neither waits for them nor counts them.
-  survivors: List<Int> = [],
+  // Only make-safe may be started beside these.
+  survivors: Survivors = Survivors.new(),
   // The stage that the script is waiting to be granted.
   asked: Size? = none,
 }
@@ -203,7 +202,7 @@ fn Runner.finish(edit self, outcome: Outcome) {
 
   now = boot_clock.now()
   @stop_making_ready()
-  has_survivors = @script is some(started) and not started.kill(@survivors)
+  is_gone = @script?.kill(@survivors) else true
 
   // A launch begins with the watchdog, and may fail after the script has begun to run.
   was_launched = @watchdog is not none and outcome is not :cannot_start(_)
@@ -212,7 +211,7 @@ fn Runner.finish(edit self, outcome: Outcome) {
   has_stalled = @has_stalled() catch _ { false }
   (@script, @watchdog, @ready_watchdog) = (none, none, none)
   _ = @decide(now, if has_stalled { :interrupt(:stalled) } else { :tick })
-  if has_survivors { @warn_of_survivors("the script") }
+  if not is_gone { @warn_of_survivors("the script") }
   _ = @decide(now, :end(is_clean: outcome is :exited(0) or not was_launched))
   @wait_for_make_safe()
   @journal.close(@desks, "{@report.finish(@session.now, outcome.describe())}\n")

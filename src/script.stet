@@ -4,7 +4,7 @@ import error
 import exec
 import net
 import unix
-import ./killing { kill_tree }
+import ./killing { Survivors, kill_tree }
 import ./lines { Inbox, Line, new_pipe }
 import ./pausing { stop_again_every }
 import ./processes { Pid, find_keeper }
@@ -14,7 +14,6 @@ pub type Script {
   // The script's parent, a helper of std's that also adopts its orphans. It's none if the script
   // ended before it could be looked up.
   pub readonly keeper: Pid?,
-  // Children that this program had before the script, such as the tee in `2> >(tee log)`.
   bystanders: List<Int>,
   requests: Inbox,
   replies: net.Conn,
@@ -85,7 +84,7 @@ pub fn Script.resume(edit self) {
   if @last_stopped.take() is not none and @keeper is some(root) { pausing.continue_below(root) }
 }
 
-pub fn Script.kill(self, survivors: [Int]) -> Bool { kill_tree(@child, @bystanders + survivors) }
+pub fn Script.kill(self, survivors: Survivors) -> Bool { kill_tree(@child, @bystanders, survivors) }
 
 pub fn Script.ending(self) -> exec.StopResult? {
   if Exec.has_ended(@child) { exec.wait_for_end(@child) } else { none }

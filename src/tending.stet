@@ -52,8 +52,7 @@ fn Runner.stop_errand(edit self) -> Bool {
 }
 
 fn Runner.warn_of_survivors(edit self, owner: Str) {
-  @has_survivors = true
-  if Exec.adopted() is :ok(adopted) { @survivors = adopted }
+  @survivors.note_unfinished_kill()
   warning = "WARNING: some of {owner}'s processes may still be running"
   @journal.add(@report.line(@session.now, warning))
 }
@@ -105,16 +104,18 @@ fn Runner.hear_verdict(edit self) {
   // Once a process has outlived its kill, the line is never taken to be safe or ready. So the
   // session calls for neither make-ready nor the script again.
   claim before Runner.step(_, input) {
-    if input is :finished(_, :succeeded) { not old @has_survivors and Errand.kill returned true }
+    if input is :finished(_, :succeeded) {
+      not old @survivors.have_been_left and Errand.kill returned true
+    }
   }
 
-  if @has_survivors and edit @errand is some(working) { working.update_bystanders() }
+  if @survivors.have_been_left and edit @errand is some(working) { working.update_bystanders() }
   current = @errand else return
   (job, found) = (current.job, current.verdict() else return)
   is_gone = @stop_errand()
   outcome: Verdict = match found {
     :succeeded if not is_gone => :failed(:timed_out)
-    :succeeded if @has_survivors => :failed(:cannot_kill)
+    :succeeded if @survivors.have_been_left => :failed(:cannot_kill)
     else => found
   }
 
