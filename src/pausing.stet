@@ -4,7 +4,7 @@ import error
 import tasks
 import unix
 import ./boot_clock
-import ./processes { Entry, Pid, State, list_below, look_up, no_signal_was_refused, send }
+import ./processes { Entry, Pid, list_below, look_up, no_signal_was_refused, send }
 
 // How often a paused script is stopped again, in case something else has continued it.
 pub const stop_again_every = 250ms
@@ -15,9 +15,23 @@ const patience = 500ms
 // How many more looks it then takes before it fails. A time limit would fail on a slow machine.
 const max_late_looks = 10
 
+// What one look at the processes shows. An incomplete one may have missed some.
+type Look = incomplete | moving | still
+
+table is_last_look(look: Look, was_refused: Bool, late_looks: Int) -> Bool {
+  :still      | _     | _ => true
+  :moving     | true  | _ => true
+  :moving     | false | _ => late_looks > 0
+  // A process that can't be stopped might go on starting others forever.
+  :incomplete | true  | _ => late_looks > 0
+  :incomplete | false | _ => late_looks >= max_late_looks
+}
+
 // Parents stop first and continue last, so that a shell never sees its job stopped and moves on.
 // If one can't be stopped, the rest are before this fails, since the watchdog can do no more.
-// One that's blocked in the system may be forking, or may stay blocked for good, as on a hung disk.
+//
+// With `awaits_blocked` it waits for a blocked process too, in case that's forking. But one may
+// stay blocked for good, as on a hung disk, and then the call takes all of its patience.
 pub fn stop_below(root: Pid, awaits_blocked: Bool = false) {
   // It succeeds only if each process that it found at its last look has been stopped, or has ended.
   claim if succeeds {
@@ -28,12 +42,12 @@ pub fn stop_below(root: Pid, awaits_blocked: Bool = false) {
 
   // A process may start or continue another before its signal comes, so look until nothing changes.
   var signaled = Set<(Int, Int)>(), refusal: error.Error? = none
-  var earlier = List<Entry>(), late_looks = 0
+  var earlier = List<Entry>(), look = Look.incomplete, late_looks = 0
   deadline = boot_clock.now() + patience
   loop {
     invariant refusal is not none or no_signal_was_refused()
 
-    is_late = boot_clock.now() >= deadline
+    began = boot_clock.now()
     (known, reaped, newest) = (signaled.size, processes.reaped_by(root), processes.newest_pid())
     found = list_below(root)
     for at, entry in found {
@@ -49,24 +63,27 @@ pub fn stop_below(root: Pid, awaits_blocked: Bool = false) {
 
     // One that ended before the look got to it may have started another, which the look missed.
     is_complete = signaled.size == known and processes.reaped_by(root) == reaped
+    is_still = found == earlier and not found.any(entry => may_be_forking(entry, awaits_blocked))
+    look = if not is_complete { :incomplete } else if is_still { :still } else { :moving }
 
-    // So may one that hadn't yet stopped when the look began, since a signal waits for a fork.
-    unsettled: List<State> = if awaits_blocked { [:active, :other] } else { [:active] }
-    is_still = found == earlier and not found.any(entry => unsettled.has(entry.state))
-    if is_complete and (is_still or is_late or refusal is not none) { break }
-
-    // One that can't be stopped might go on starting others forever.
-    if refusal is not none and boot_clock.now() >= deadline { break }
-    if is_late { late_looks += 1 }
-    if late_looks == max_late_looks {
-      fail error.other("the script starts processes faster than they can be paused")
-    }
+    // A look only shows what had stopped when it began. After a refusal that no longer matters.
+    time = if refusal is none { began } else { boot_clock.now() }
+    if time >= deadline { late_looks += 1 }
+    if is_last_look(look, refusal is not none, late_looks) { break }
 
     stop_newcomers(root, found, newest, deadline) catch error.Error(e) { refusal = e }
     earlier = found
   }
 
   if refusal is some(failure) { fail failure }
+  if look is :incomplete {
+    fail error.other("the script starts processes faster than they can be paused")
+  }
+}
+
+// A signal waits for a fork, so a process that has yet to stop may still start another.
+fn may_be_forking(entry: Entry, awaits_blocked: Bool) -> Bool {
+  entry.state is :active or (awaits_blocked and entry.state is :blocked)
 }
 
 // A step that keeps relaunching itself is quicker than a search. But pids are given out in order,

@@ -6,13 +6,14 @@ import unix
 
 pub type Pid = Int where it > 1
 
-pub type State = active | stopped | zombie | other
+// One that's blocked is inside the system, as in a fork or on a disk, where a stop has to wait.
+pub type State = active | stopped | zombie | blocked
 
 pub table state_of(letter: u8) -> State {
   'R' or 'S' => :active
   'T' or 't' => :stopped
   'Z'        => :zombie
-  else       => :other
+  else       => :blocked
 }
 
 // With its start time, a pid can't be taken for a later process's.

@@ -75,6 +75,9 @@ pub fn Script.pause(edit self, now: Duration) {
 
   // This stops most scripts at once. The search that follows reports any failure.
   _ = Exec.signal(@child, :stop, true)
+
+  // A fork has to be over before anyone is told of the pause, so the first stop waits for a blocked
+  // process. If the repeats did too, one that stayed blocked would hold up the wrapper throughout.
   if @keeper is some(root) { pausing.stop_below(root, awaits_blocked: is_first) }
 }
 

@@ -16,7 +16,7 @@ pub fn find_below(root: Pid) -> List<Stop> {
 }
 
 fn find_stop(entry: Entry) -> Stop? {
-  if entry.state is :active | :other { return none }
+  if entry.state is :active | :blocked { return none }
 
   // A process whose first thread has ended looks like a zombie, so go by one that's still alive.
   folder: Path = "/proc/{entry.pid}/task"
