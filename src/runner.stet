@@ -210,9 +210,9 @@ fn Runner.finish(edit self, outcome: Outcome) {
   // The watchdogs go too, since a keeper's pid may now pass to another process.
   has_stalled = @has_stalled() catch _ { false }
   (@script, @watchdog, @ready_watchdog) = (none, none, none)
-  _ = @decide(now, if has_stalled { :interrupt(:stalled) } else { :tick })
+  _ = @step_through_expiries(now, if has_stalled { :interrupt(:stalled) } else { :tick })
   if not is_gone { @warn_of_survivors("the script") }
-  _ = @decide(now, :end(is_clean: outcome is :exited(0) or not was_launched))
+  _ = @step_through_expiries(now, :end(is_clean: outcome is :exited(0) or not was_launched))
   @wait_for_make_safe()
   @journal.close(@desks, "{@report.finish(@session.now, outcome.describe())}\n")
 }
@@ -277,12 +277,12 @@ fn Runner.supervise(edit self, command: Command, signals: sockets.SignalQueue) -
     if signals.next(wait: 0s) is some(signal) {
       // Ctrl-Z would suspend the wrapper alone, so it pauses the script instead.
       if signal is not :tstp { return :signaled(signal) }
-      @step(:interrupt(:suspended))
+      @act_on(:interrupt(:suspended))
     }
 
     // This comes before the watchdog's alarms are read, so that its pause isn't taken for a stop.
     @lookout.receive()
-    if @has_stalled() { @step(:interrupt(:stalled)) }
+    if @has_stalled() { @act_on(:interrupt(:stalled)) }
 
     // In this order, a restart that was sent too early isn't saved by the wrapper's being slow.
     @hear_people()
@@ -291,10 +291,10 @@ fn Runner.supervise(edit self, command: Command, signals: sockets.SignalQueue) -
       name = stage_name(line)
       stage = @session.plan.find_stage(name) else return :unknown_stage(name)
       @asked = stage
-      @step(:request(stage))
+      @act_on(:request(stage))
     }
 
-    @step(if @journal.has_written or @journal.has_news() { :tick } else { :caught_up })
+    @act_on(if @journal.has_written or @journal.has_news() { :tick } else { :caught_up })
     if @session.phase is :ended {
       return if @session.current_stage().ends_on_lapse { :lapsed } else { :make_safe_failed }
     }
@@ -311,7 +311,7 @@ fn Runner.supervise(edit self, command: Command, signals: sockets.SignalQueue) -
     prove @is_guarded() and @session.is_settled()
     prove if @is_make_ready_due() { @session.phase is :restarting and @may_start(:make_ready) }
     if (@session.phase is :running or @is_make_ready_due()) and @is_too_late_to_start() {
-      @step(:interrupt(:went_stale))
+      @act_on(:interrupt(:went_stale))
       continue
     }
 
@@ -346,19 +346,19 @@ fn Runner.hear_people(edit self) {
   claim @has_only_stepped(old @session)
 
   // A prompt doesn't change early, so each typing time is over before the next begins.
-  claim before Runner.step(runner, input) {
+  claim before Runner.act_on(runner, input) {
     if input is :prompt(person, _) and runner.session.people.get(person)?.prompt is some(open) {
       runner.session.now - open.issued >= runner.session.plan.timing.prompt_every
     }
   }
 
   for person in 0..@desks.size {
-    for answer in @desks[person].receive() { @step(:answer(person, answer)) }
+    for answer in @desks[person].receive() { @act_on(:answer(person, answer)) }
 
     // A prompt says how things stand, so it waits a moment for a grant that's about to be sent.
     if @session.next_crew is not none and not @journal.has_news() { continue }
     if not @session.people[person].has_open_prompt(@session.now, @session.plan.timing) {
-      @step(:prompt(person, Random.below(presence.digits_limit)))
+      @act_on(:prompt(person, Random.below(presence.digits_limit)))
     }
   }
 }
@@ -386,7 +386,9 @@ fn Runner.script_outcome(self) -> Outcome? {
   }
 }
 
-fn Runner.step(edit self, input: Input) {
+// Tells the session, and then does what can't wait: it halts whatever may not run, starts a
+// make-safe that's due, and publishes the events. It never lets anything else go.
+fn Runner.act_on(edit self, input: Input) {
   proved require @can_take(input) and input is not :grant
   claim if succeeds { @is_guarded() and @is_tended() and Script.pause never failed }
 
@@ -409,7 +411,7 @@ fn Runner.step(edit self, input: Input) {
 
   // The events are recorded at once, so that the report has them even if what follows fails.
   now = boot_clock.now()
-  events = @decide(now, input)
+  events = @step_through_expiries(now, input)
 
   // These come before anything is written, since a write may be slow or fail. Even while the script
   // runs on, a new crew may have less time left than the old one.
@@ -427,21 +429,25 @@ fn Runner.step(edit self, input: Input) {
   @publish(events)
 }
 
-// Tells the session, and adds what happened to the news. It acts on none of it.
-fn Runner.decide(edit self, now: Duration, input: Input) -> List<Event> {
+// Brings the session up to `now`, and gives it the input. It acts on none of the events.
+fn Runner.step_through_expiries(edit self, now: Duration, input: Input) -> List<Event> {
   proved require @can_take(input) and input is not :grant
   claim @is_current() and @session.now == now and @session.is_in_stage_of(old @session)
   claim before Session.step(_, _, given) { given == input or given is :tick }
 
   // Each expiry is dealt with at its own time, so a late look doesn't add to anyone's coverage.
-  claim before Runner.record(runner, time, _) { runner.session.crew_lasts_until(time) }
+  claim before Runner.step_once(runner, time, _) { runner.session.crew_lasts_until(time) }
 
   var events = List<Event>()
-  while @session.next_expiry() is some(expiry) and expiry < now { events += @record(expiry, :tick) }
-  events + @record(now, input)
+  while @session.next_expiry() is some(expiry) and expiry < now {
+    events += @step_once(expiry, :tick)
+  }
+
+  events + @step_once(now, input)
 }
 
-fn Runner.record(edit self, now: Duration, input: Input) -> List<Event> {
+// The only call of `Session.step`, so every event reaches the report and the journal.
+fn Runner.step_once(edit self, now: Duration, input: Input) -> List<Event> {
   proved require @can_take(input)
   claim before Coverage.record(_, time, _) { time == now }
 
@@ -517,7 +523,7 @@ fn Runner.grant(edit self) {
   if @session.next_crew is none and @asked != @session.stage { return }
   deadline = @session.first_expiry(@session.both_crews())
   if edit @watchdog is some(watching) { watching.set_deadline(deadline) }
-  _ = @record(@session.now, :grant)
+  _ = @step_once(@session.now, :grant)
   if @asked == @session.stage {
     edit started = @script else panic("only a script can ask for a stage")
     started.grant(@session.current_stage().name)

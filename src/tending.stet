@@ -72,7 +72,7 @@ fn Runner.start_making_safe(edit self) {
   claim @is_tended() and if (old self).is_guarded() { @is_guarded() }
   claim before Errand.start(job, _, _, _) { is_due_make_safe(job) and is_make_safe_dated() }
 
-  _ = @record(boot_clock.now(), :starting_make_safe)
+  _ = @step_once(boot_clock.now(), :starting_make_safe)
   @start_errand(:make_safe)
 }
 
@@ -103,7 +103,7 @@ fn Runner.hear_verdict(edit self) {
 
   // Once a process has outlived its kill, the line is never taken to be safe or ready. So the
   // session calls for neither make-ready nor the script again.
-  claim before Runner.step(_, input) {
+  claim before Runner.act_on(_, input) {
     if input is :finished(_, :succeeded) {
       not old @survivors.have_been_left and Errand.kill returned true
     }
@@ -119,7 +119,7 @@ fn Runner.hear_verdict(edit self) {
     else => found
   }
 
-  @step(:finished(job, outcome))
+  @act_on(:finished(job, outcome))
 }
 
 // No signal or failure cuts this short. Lines that can't be written are kept for the final write.
@@ -128,7 +128,7 @@ fn Runner.wait_for_make_safe(edit self) {
   claim @session.is_in_stage_of(old @session)
 
   while @session.line == :being_made_safe {
-    @step(:tick) catch _ {}
+    @act_on(:tick) catch _ {}
     @hear_people() catch _ {}
     @journal.update_screen()
     @wait()
