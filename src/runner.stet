@@ -99,11 +99,15 @@ spec fn is_due_make_safe(job: Job) -> Bool {
   job is :make_safe and is_called_for(job) and Script.pause never failed
 }
 
-pub spec fn has_fresh_crew() -> Bool {
-  last Session.step(decided, _, _) returned _ and every post in decided.crew {
+spec fn is_crew_fresh(decided: Session) -> Bool {
+  every post in decided.crew {
     decided.people.get(post.person)?.confirmed is some(at)
       and decided.now - at < decided.plan.timing.fresh_for + time_to_act
   }
+}
+
+pub spec fn has_fresh_crew() -> Bool {
+  last Session.step(decided, _, _) returned _ and is_crew_fresh(decided)
 }
 
 // The script is launched in the first stage, and after that it's in the one that it was last
@@ -119,11 +123,11 @@ pub spec fn stays_in_its_stage() -> Bool {
 
 // Signals, answers and the time have all been looked at since the report was last waited for.
 spec fn Runner.has_listened(self) -> Bool {
-  after io.append_lines(_, _, _, _) returned _ {
-    Session.step called
-      and sockets.SignalQueue.next called
-      and (@desks.is_empty() or Desk.receive called)
-  }
+  after io.append_lines(_, _, _, _) returned _ { Session.step called and @has_looked_for_input() }
+}
+
+spec fn Runner.has_looked_for_input(self) -> Bool {
+  sockets.SignalQueue.next called and (@desks.is_empty() or Desk.receive called)
 }
 
 // The session is as its latest step left it.
@@ -217,6 +221,8 @@ fn Runner.finish(edit self, outcome: Outcome) {
   @journal.close(@desks, "{@report.finish(@session.now, outcome.describe())}\n")
 }
 
+// Each round listens, decides, and then lets go of what may run. Halting doesn't wait for its turn,
+// since `act_on` does it at every input.
 fn Runner.supervise(edit self, command: Command, signals: sockets.SignalQueue) -> Outcome {
   proved require @asked is none and @session.stage == 0 and @session.next_stage is none
 
@@ -274,59 +280,84 @@ fn Runner.supervise(edit self, command: Command, signals: sockets.SignalQueue) -
     invariant is_script_in(@session.plan.stages, @session.stage)
 
     @journal.begin_round()
-    if signals.next(wait: 0s) is some(signal) {
-      // Ctrl-Z would suspend the wrapper alone, so it pauses the script instead.
-      if signal is not :tstp { return :signaled(signal) }
-      @act_on(:interrupt(:suspended))
-    }
-
-    // This comes before the watchdog's alarms are read, so that its pause isn't taken for a stop.
-    @lookout.receive()
-    if @has_stalled() { @act_on(:interrupt(:stalled)) }
-
-    // In this order, a restart that was sent too early isn't saved by the wrapper's being slow.
-    @hear_people()
-    @hear_verdict()
-    if @next_request() is some(line) {
-      name = stage_name(line)
-      stage = @session.plan.find_stage(name) else return :unknown_stage(name)
-      @asked = stage
-      @act_on(:request(stage))
-    }
-
-    @act_on(if @journal.has_written or @journal.has_news() { :tick } else { :caught_up })
-    if @session.phase is :ended {
-      return if @session.current_stage().ends_on_lapse { :lapsed } else { :make_safe_failed }
-    }
-
-    if @script_outcome() is some(outcome) { return outcome }
+    if @listen(signals) is some(outcome) { return outcome }
+    if @decide() is some(outcome) { return outcome }
 
     // A write may be slow, so listen again before acting on what was decided before it.
     if @journal.has_written { continue }
     if @journal.has_news() {
-      _ = tasks.sleep(tick)
+      _ = tasks.sleep(tick)  // The report is locked.
       continue
     }
 
     prove @is_guarded() and @session.is_settled()
-    prove if @is_make_ready_due() { @session.phase is :restarting and @may_start(:make_ready) }
-    if (@session.phase is :running or @is_make_ready_due()) and @is_too_late_to_start() {
+    if @is_about_to_start() and @has_gone_stale() {
       @act_on(:interrupt(:went_stale))
       continue
     }
 
-    if @is_make_ready_due() {
-      prove @may_start(:make_ready)
-      @start_making_ready()
-    } else if @session.phase is :running {
-      @release(command)
-      @grant()
-      if @script?.keeper is some(keeper) { @lookout.keep_looking(keeper, @session.now) }
-      @warn_of_stops()
-    }
-
+    prove if @is_about_to_start() { has_fresh_crew() }
+    @let_go(command)
     @journal.update_screen()
     @wait()
+  }
+}
+
+// Gives the session all that has come since the last round. Returns an outcome if a signal or a
+// request ends the run.
+fn Runner.listen(edit self, signals: sockets.SignalQueue) -> Outcome? {
+  claim if succeeds { Script.pause never failed }
+  claim @session.is_in_stage_of(old @session)
+  claim @journal.has_noted_writes(old @journal)
+  claim before Errand.start(job, _, _, _) { is_due_make_safe(job) }
+  claim if succeeds and result is none { @has_looked_for_input() }
+  claim if succeeds and result is none {
+    @remembers_request() or (@asked == old @asked and Plan.find_stage never called)
+  }
+
+  if signals.next(wait: 0s) is some(signal) {
+    // Ctrl-Z would suspend the wrapper alone, so it pauses the script instead.
+    if signal is not :tstp { return :signaled(signal) }
+    @act_on(:interrupt(:suspended))
+  }
+
+  // This comes before the watchdog's alarms are read, so that its pause isn't taken for a stop.
+  @lookout.receive()
+  if @has_stalled() { @act_on(:interrupt(:stalled)) }
+
+  // In this order, a restart that was sent too early isn't saved by the wrapper's being slow.
+  @hear_people()
+  @hear_verdict()
+  if @next_request() is some(line) {
+    name = stage_name(line)
+    stage = @session.plan.find_stage(name) else return :unknown_stage(name)
+    @asked = stage
+    @act_on(:request(stage))
+  }
+
+  none
+}
+
+// Has the session decide what may run now. Returns an outcome if the run is over.
+fn Runner.decide(edit self) -> Outcome? {
+  claim @is_current()
+
+  @act_on(if @journal.has_written or @journal.has_news() { :tick } else { :caught_up })
+  if @session.phase is not :ended { return @script_outcome() }
+  if @session.current_stage().ends_on_lapse { :lapsed } else { :make_safe_failed }
+}
+
+// Starts make-ready, or lets the script go on, if that's what was decided.
+fn Runner.let_go(edit self, command: Command) {
+  proved require @is_guarded()
+
+  if @is_make_ready_due() {
+    @start_making_ready()
+  } else if @session.phase is :running {
+    @release(command)
+    @grant()
+    if @script?.keeper is some(keeper) { @lookout.keep_looking(keeper, @session.now) }
+    @warn_of_stops()
   }
 }
 
@@ -456,11 +487,16 @@ fn Runner.step_once(edit self, now: Duration, input: Input) -> List<Event> {
   events
 }
 
-// Whether the script has yet to be launched or continued, and its crew is no longer fresh.
-fn Runner.is_too_late_to_start(self) -> Bool {
+// Whether the script is about to be launched or continued, or make-ready to be started.
+fn Runner.is_about_to_start(self) -> Bool {
   is_under_way = @script is some(started) and not started.is_paused()
-  age = @session.plan.timing.fresh_for + time_to_act
-  not is_under_way and not @session.are_confirmed_within(@session.crew, age)
+  (@session.phase is :running or @is_make_ready_due()) and not is_under_way
+}
+
+fn Runner.has_gone_stale(self) -> Bool {
+  claim result or is_crew_fresh(@session)
+
+  not @session.are_confirmed_within(@session.crew, @session.plan.timing.fresh_for + time_to_act)
 }
 
 spec fn has_armed_watchdog(decided: Session, posts: [Post]) -> Bool {
@@ -475,6 +511,12 @@ fn Runner.release(edit self, command: Command) {
   // script is let go in any way.
   claim before Script.start(_) { has_armed_watchdog(old @session, old @session.crew) }
   claim before Script.resume(_) { has_armed_watchdog(old @session, old @session.crew) }
+
+  // A script that's already under way is left alone.
+  claim before Script.start(_) { old @script is none and Session.step never called }
+  claim before ProcessControl.signal_exact(_, _, _) {
+    (old self).is_about_to_start() and Session.step never called
+  }
 
   if @watchdog is none { @watchdog = Watchdog.start() }
   @update_watchdogs()
