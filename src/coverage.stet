@@ -15,14 +15,15 @@ pub type Coverage {
   pub readonly changes: List<Change> = [],
   // The latest crew. It's kept through a pause, since a role may change hands across one.
   crew: List<Post> = [],
-  is_running: Bool = false,
+  // Whether the stage is running or restarting.
+  is_attended: Bool = false,
 }
-  // The shifts that are still open are those of the running crew, in the latest visit.
+  // The shifts that are still open are those of the attending crew, in the latest visit.
   claim every number, visit in @visits {
-    visit.has_on_duty(if @is_running and number == @visits.size - 1 { @crew } else { [] })
+    visit.has_on_duty(if @is_attended and number == @visits.size - 1 { @crew } else { [] })
   }
 
-  claim if @is_running { not @visits.is_empty() }
+  claim if @is_attended { not @visits.is_empty() }
 
 spec fn Visit.has_on_duty(self, posts: [Post]) -> Bool {
   (every shift in @shifts {
@@ -47,12 +48,12 @@ spec fn Visit.continues(self, earlier: Visit, now: Duration) -> Bool {
 }
 
 pub spec fn Coverage.duty(self) -> Duty {
-  Duty { stage: @visits.last()?.stage else 0, crew: @crew, is_running: @is_running }
+  Duty { stage: @visits.last()?.stage else 0, crew: @crew, is_attended: @is_attended }
 }
 
 pub fn Coverage.new() -> Coverage {
   claim result.visits.is_empty() and result.changes.is_empty()
-  claim result.duty() == Duty { stage: 0, crew: [], is_running: false }
+  claim result.duty() == Duty { stage: 0, crew: [], is_attended: false }
 
   Coverage {}
 }
@@ -99,7 +100,7 @@ pub fn Coverage.record(edit self, now: Duration, event: Event) {
 
 fn Coverage.end_shifts(edit self, now: Duration) {
   if not @visits.is_empty() { @visits[@visits.size - 1].staff(now, []) }
-  @is_running = false
+  @is_attended = false
 }
 
 fn Coverage.take_over(edit self, now: Duration, posts: [Post]) {
@@ -107,7 +108,7 @@ fn Coverage.take_over(edit self, now: Duration, posts: [Post]) {
   @visits[@visits.size - 1].staff(now, posts)
   @changes += crew.handovers(@crew, posts).map(handover => Change { time: now, stage, handover })
   @crew = copy posts
-  @is_running = true
+  @is_attended = true
 }
 
 // Ends and begins shifts, so that just these posts are on duty.

@@ -84,7 +84,7 @@ type Runner {
   claim if @errand?.job == :make_safe { @session.calls_for(:make_safe) }
   claim if @errand?.job == :make_ready { @ready_watchdog is not none }
 
-  // The report always has the session's stage and crew, and knows whether the script may run.
+  // The report always has the session's stage and crew, and knows whether that crew is attending.
   claim @report.coverage.duty() == @session.duty()
 
 pub spec fn may_run() -> Bool {

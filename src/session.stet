@@ -141,19 +141,19 @@ spec fn Session.owes(self, job: Job) -> Bool {
   }
 }
 
-// What a report has to know. The crew is the latest one, even while the script isn't running.
-pub spec data Duty { stage: Size, crew: List<Post>, is_running: Bool }
+// What a report has to know. The crew is the latest one, even while nobody is attending.
+pub spec data Duty { stage: Size, crew: List<Post>, is_attended: Bool }
 
 pub spec fn Session.duty(self) -> Duty {
-  Duty { stage: @stage, crew: @crew, is_running: @phase.is_attended }
+  Duty { stage: @stage, crew: @crew, is_attended: @phase.is_attended }
 }
 
 // What an event tells its reader.
 pub spec fn Duty.after(self, event: Event) -> Duty {
   match event {
-    :entered(stage, posts) => Duty { stage, crew: posts, is_running: true }
-    :handed_over(posts) | :restarted(_, posts) => Duty { ..self, crew: posts, is_running: true }
-    :lapsed(_) | :ended => Duty { ..self, is_running: false }
+    :entered(stage, posts) => Duty { stage, crew: posts, is_attended: true }
+    :handed_over(posts) | :restarted(_, posts) => Duty { ..self, crew: posts, is_attended: true }
+    :lapsed(_) | :ended => Duty { ..self, is_attended: false }
     :requested(_)
       | :started(_, _)
       | :line(_)
