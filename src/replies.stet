@@ -38,7 +38,7 @@ fn prompt(run: Session, stoppage: Stoppage, person: Size) -> Text {
   })
 
   if run.phase.is_attended {
-    if run.next_stage is some(next) { parts.push("{run.plan.stages[next].name} is waiting") }
+    if run.next is some(next) { parts.push("{run.plan.stages[next.stage].name} is waiting") }
     if run.crew.first_where(post => post.person == person) is some(post) {
       parts.push("you are {post.role}")
     }

@@ -78,7 +78,7 @@ type Runner {
 
   claim if @script?.last_stopped is some(at) { at <= @session.now }
 
-  claim @session.next_stage is none or @session.next_stage == @asked
+  claim @session.next is none or @session.next?.stage == @asked
   claim @session.is_settled()
   claim if @session.phase.is_attended { @session.is_covered(@session.plan.timing.lapse_after) }
   claim if @errand?.job == :make_safe { @session.calls_for(:make_safe) }
@@ -224,7 +224,7 @@ fn Runner.finish(edit self, outcome: Outcome) {
 // Each round listens, decides, and then lets go of what may run. Halting doesn't wait for its turn,
 // since `act_on` does it at every input.
 fn Runner.supervise(edit self, command: Command, signals: sockets.SignalQueue) -> Outcome {
-  proved require @asked is none and @session.stage == 0 and @session.next_stage is none
+  proved require @asked is none and @session.stage == 0 and @session.next is none
 
   // The session is in the stage that the script was last granted, however this ends. No step
   // changes that, so each lapse and each command goes by it.
@@ -387,7 +387,7 @@ fn Runner.hear_people(edit self) {
     for answer in @desks[person].receive() { @act_on(:answer(person, answer)) }
 
     // A prompt says how things stand, so it waits a moment for a grant that's about to be sent.
-    if @session.next_crew is not none and not @journal.has_news() { continue }
+    if @session.next?.crew is not none and not @journal.has_news() { continue }
     if not @session.people[person].has_open_prompt(@session.now, @session.plan.timing) {
       @act_on(:prompt(person, Random.below(presence.digits_limit)))
     }
@@ -404,7 +404,7 @@ fn stage_name(line: Line) -> Text {
 fn Runner.takes_requests(self) -> Bool { @session.phase is :running and @asked is none }
 
 fn Runner.next_request(edit self) -> Line? {
-  claim if result is not none { @asked is none and @session.next_stage is none }
+  claim if result is not none { @asked is none and @session.next is none }
 
   if @takes_requests() and edit @script is some(started) { started.next_request() } else { none }
 }
@@ -562,7 +562,7 @@ fn Runner.grant(edit self) {
     or (last Script.grant(_, name) returned _
       and @session.plan.stages.get(@session.stage)?.name == name)
 
-  if @session.next_crew is none and @asked != @session.stage { return }
+  if @session.next?.crew is none and @asked != @session.stage { return }
   deadline = @session.first_expiry(@session.both_crews())
   if edit @watchdog is some(watching) { watching.set_deadline(deadline) }
   _ = @step_once(@session.now, :grant)

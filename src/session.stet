@@ -65,6 +65,13 @@ pub type Reply =
   | already_restarting
   | restart_short_of(roles: List<Text>)
 
+// A stage that's waiting to be granted. The current one stays in force meanwhile.
+pub data NextStage {
+  stage: Size,
+  // It has a crew once the report has been told of its start.
+  crew: List<Post>? = none,
+}
+
 pub type Session {
   pub readonly plan: Plan,
   pub readonly people: List<Presence>,
@@ -72,22 +79,17 @@ pub type Session {
   pub readonly phase: Phase = :waiting,
   pub readonly stage: Size = 0,
   pub readonly crew: List<Post> = [],
-  // The stage that's waiting to be granted. The current one stays in force meanwhile.
-  pub readonly next_stage: Size? = none,
-  // Its crew, once the report has been told of its start.
-  pub readonly next_crew: List<Post>? = none,
+  pub readonly next: NextStage? = none,
   // It's none while the line is left to the script, and so always if the plan has no make-safe.
   pub readonly line: LineState? = none,
 }
-  claim @next_stage != @stage
-  claim if @next_crew is some(posts) {
-    @next_stage is some(next)
-      and next < @plan.stages.size
-      and is_crew(posts, @plan.stages[next].roles, @plan.people)
+  claim @next?.stage != @stage
+  claim if @next is some(next) and next.crew is some(posts) {
+    next.stage < @plan.stages.size and is_crew(posts, @plan.stages[next.stage].roles, @plan.people)
   }
 
 pub fn Session.new(take plan: Plan, now: Duration) -> Session {
-  claim result.phase is :waiting and result.stage == 0 and result.next_stage is none
+  claim result.phase is :waiting and result.stage == 0 and result.next is none
   claim result.crew.is_empty() and result.line is none
   claim every person in result.people { person.confirmed is none and person.prompt is none }
 
@@ -116,7 +118,7 @@ pub spec fn Session.is_in_stage_of(self, other: Session) -> Bool {
 
 // This holds between steps.
 pub spec fn Session.is_settled(self) -> Bool {
-  @is_line_in_step() and (@phase is :running or @next_crew is none)
+  @is_line_in_step() and (@phase is :running or @next?.crew is none)
 }
 
 spec fn Session.is_line_in_step(self) -> Bool {
@@ -180,21 +182,18 @@ pub fn Session.step(edit self, now: Duration, input: Input) -> List<Event> {
 
   // A stage starts only when its whole crew is fresh.
   claim if @phase is :running and old @phase is not :running { @is_covered(@plan.timing.fresh_for) }
-  claim if @next_crew is some(posts)
-      and (@next_crew != old @next_crew or @next_stage != old @next_stage) {
-    @are_fresh(posts)
-  }
+  claim if @next?.crew is some(posts) and @next != old @next { @are_fresh(posts) }
 
   // The stage changes only at a grant, to the one that was asked for and the crew that started it.
   claim if @stage != old @stage {
     input is :grant
       and @phase is :running
-      and old @next_stage == @stage
-      and old @next_crew == @crew
+      and (old @next)?.stage == @stage
+      and (old @next)?.crew == @crew
       and @is_covered(@plan.timing.fresh_for + time_to_act)
   }
 
-  claim if @next_stage is some(next) { input == :request(next) or old @next_stage == next }
+  claim if @next?.stage is some(next) { input == :request(next) or (old @next)?.stage == next }
 
   // Only a restart resumes a paused script. It has to have a code that's still good, and come from
   // someone who can fill one of the stage's roles.
@@ -431,7 +430,7 @@ pub fn Session.next_expiry(self) -> Duration? {
   @first_expiry(@crew)
 }
 
-pub fn Session.both_crews(self) -> List<Post> { @crew + (@next_crew else []) }
+pub fn Session.both_crews(self) -> List<Post> { @crew + (@next?.crew else []) }
 
 pub fn Session.first_expiry(self, posts: [Post]) -> Duration? {
   claim @is_first_expiry(posts, result)
@@ -618,7 +617,7 @@ fn Session.refusal_to_restart(self, person: Size) -> Reply? {
 // The script is launched in the first stage, so asking for the current one changes nothing.
 fn Session.request(edit self, stage: Size, edit events: List<Event>) {
   if stage == @stage { return }
-  (@next_stage, @next_crew) = (stage, none)
+  @next = NextStage { stage }
   events.push(:requested(stage))
 }
 
@@ -637,26 +636,26 @@ fn Session.can_take_over(self, posts: [Post]) -> Bool {
 
 // The next stage starts once it has a fresh crew, and goes back to waiting if they can't take over.
 fn Session.update_next_crew(edit self, edit events: List<Event>) {
-  claim identical(self, Session { ..old self, next_crew: @next_crew })
+  claim identical(self, Session { ..old self, next: @next }) and @next?.stage == (old @next)?.stage
   claim every duty: Duty { duty.after_all(events) == duty.after_all(old events) }
-  claim if @next_crew is some(posts) and @next_crew != old @next_crew { @are_fresh(posts) }
+  claim if @next?.crew is some(posts) and @next != old @next { @are_fresh(posts) }
 
-  stage = @next_stage else return
-  if @next_crew is some(posts) {
+  stage = @next?.stage else return
+  if @next?.crew is some(posts) {
     if @can_take_over(posts) { return }
-    @next_crew = none
+    @next = NextStage { stage }
     events.push(:requested(stage))
   }
 
   if @phase is :running and @staff(stage, @plan.timing.fresh_for) is :complete(found) {
-    @next_crew = found
+    @next = NextStage { stage, crew: found }
     events.push(:started(stage, found))
   }
 }
 
 fn Session.enter_next_stage(edit self, edit events: List<Event>) {
-  (some(stage), some(posts)) = (@next_stage, @next_crew) else return
+  some(NextStage { stage, crew: some(posts) }) = @next else return
   if not @can_take_over(posts) { return }
-  (@stage, @crew, @next_stage, @next_crew) = (stage, copy posts, none, none)
-  events.push(:entered(stage, posts))
+  (@stage, @crew, @next) = (stage, copy posts, none)
+  events.push(:entered(stage, @crew))
 }

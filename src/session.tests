@@ -85,7 +85,7 @@ test "a new crew that breaks up or goes stale before the grant is no lapse" {
   (now, input) = each((2s, Input.answer(ann, :leave)), (20500ms, Input.grant))
   expect session.step(now, input).last() == :requested(spin)
   expect session.step(now, :grant).is_empty()
-  expect session.phase is :running and session.stage == 0 and session.next_stage == spin
+  expect session.phase is :running and session.stage == 0 and session.next?.stage == spin
 }
 
 test "a lapse comes exactly when the confirmation runs out" {
@@ -510,7 +510,7 @@ test "a session agrees with a model that looks at every second" (actions: List<A
     }
 
     _ = session.step(now, :caught_up)
-    model.named = (session.next_crew else []).map(post => post.person)
+    model.named = (session.next?.crew else []).map(post => post.person)
     expect session.phase == model.phase and session.stage == model.stage
     expect session.people.map(person => person.confirmed?.seconds()) == model.seen_at
   }
