@@ -143,6 +143,11 @@ spec fn Session.owes(self, job: Job) -> Bool {
   }
 }
 
+// The stage was attended, and no longer is. That's a lapse, unless the run has been ended.
+spec fn Session.has_halted_since(self, earlier: Session) -> Bool {
+  earlier.phase.is_attended and not @phase.is_attended
+}
+
 // What a report has to know. The crew is the latest one, even while nobody is attending.
 pub spec data Duty { stage: Size, crew: List<Post>, is_attended: Bool }
 
@@ -177,6 +182,8 @@ pub fn Session.step(edit self, now: Duration, input: Input) -> List<Event> {
   proved require @is_settled()
   claim @now == now and @plan == old @plan and @is_settled()
 
+  // ---- Stages and crews
+
   // The script and make-ready run only while their stage is covered.
   claim if @phase.is_attended { @is_covered(@plan.timing.lapse_after) }
 
@@ -193,43 +200,21 @@ pub fn Session.step(edit self, now: Duration, input: Input) -> List<Event> {
       and @is_covered(@plan.timing.fresh_for + time_to_act)
   }
 
+  // Only a request makes a stage wait.
   claim if @next?.stage is some(next) { input == :request(next) or (old @next)?.stage == next }
 
-  // Only a restart resumes a paused script. It has to have a code that's still good, and come from
-  // someone who can fill one of the stage's roles.
-  claim if old @phase is :paused and @phase is not :paused | :ended {
-    @phase.is_attended
-      and input is :answer(person, :restart(code))
-      and (old @people)[person].good_since(code, now, @plan.timing) is not none
-      and any role in @plan.people[person].roles { @plan.stages[old @stage].roles.has(role) }
-  }
+  // No change of stage or crew, and no halt or restart, goes without its event.
+  claim (old self).duty().after_all(result) == @duty()
 
-  claim if old @phase is :ended { @phase is :ended }
-  claim if old @phase is :waiting { @phase is :waiting | :running or input is :end(_) }
-  claim if old @phase is :running { @phase is not :restarting }
-  claim if input is :end(_) { @phase is :ended }
-  claim if old @phase is :paused and @phase is :ended {
-    input is :end(_) | :finished(:make_safe, :failed(_))
-  }
+  // ---- Lapses
 
   // A lapse ends the script if its stage says so, and otherwise pauses it.
-  claim if (old @phase).is_attended and not @phase.is_attended and input is not :end(_) {
+  claim if @has_halted_since(old self) and input is not :end(_) {
     if @plan.stages[old @stage].ends_on_lapse { @phase is :ended } else { @phase is :paused }
   }
 
-  // A lapse wipes every confirmation, and every code that was shown before it.
-  claim if (old @phase).is_attended and not @phase.is_attended {
-    every index, person in @people {
-      person.confirmed is none and person.has_spent_all((old @people)[index], @plan.timing)
-    }
-  }
-
-  // An interruption always halts the script, and someone who leaves stops counting at once.
+  // An interruption always halts the script.
   claim if (old @phase).is_attended and input is :interrupt(_) { not @phase.is_attended }
-  claim if input is :answer(person, :leave) {
-    @people[person].confirmed is none
-      and @people[person].has_spent_all((old @people)[person], @plan.timing)
-  }
 
   // No input hides a lapse. If the script runs on, earlier answers covered it until now.
   claim if (old @phase).is_attended and @phase.is_attended {
@@ -240,19 +225,41 @@ pub fn Session.step(edit self, now: Duration, input: Input) -> List<Event> {
 
   // A crew that's still confirming is never halted, unless one of them leaves, it's interrupted,
   // make-ready fails or the run ends.
-  claim if (old @phase).is_attended and not @phase.is_attended {
+  claim if @has_halted_since(old self) {
     input is :interrupt(_) | :end(_)
       or (old @phase is :restarting and input is :finished(:make_ready, :failed(_)))
       or (input is :answer(person, :leave) and any post in old @crew { post.person == person })
       or not Session { ..old self, now }.is_covered(@plan.timing.lapse_after)
   }
 
+  // ---- Restarts, and the end of the run
+
+  // Only a restart resumes a paused script. It has to have a code that's still good, and come from
+  // someone who can fill one of the stage's roles.
+  claim if old @phase is :paused and @phase is not :paused | :ended {
+    @phase.is_attended
+      and input is :answer(person, :restart(code))
+      and (old @people)[person].good_since(code, now, @plan.timing) is not none
+      and any role in @plan.people[person].roles { @plan.stages[old @stage].roles.has(role) }
+  }
+
+  // An end is final, and nothing is paused before it has run, or restarted before it's paused.
+  claim if old @phase is :ended { @phase is :ended }
+  claim if old @phase is :waiting { @phase is :waiting | :running or input is :end(_) }
+  claim if old @phase is :running { @phase is not :restarting }
+  claim if input is :end(_) { @phase is :ended }
+  claim if old @phase is :paused and @phase is :ended {
+    input is :end(_) | :finished(:make_safe, :failed(_))
+  }
+
+  // ---- Codes and confirmations
+
   // A right answer in time does count, unless a lapse has come first, or its prompt has been
   // replaced and they have a newer confirmation.
   claim if input is :answer(person, :confirm(code)) | :answer(person, :restart(code))
       and (old @people)[person].good_since(code, now, @plan.timing) is some(issued) {
     @people[person].confirmed == issued
-      or ((old @phase).is_attended and not @phase.is_attended)
+      or @has_halted_since(old self)
       or ((old @people)[person].prompt?.code != code
         and @people[person].confirmed is some(at)
         and at > issued)
@@ -270,6 +277,26 @@ pub fn Session.step(edit self, now: Duration, input: Input) -> List<Event> {
         and person.is_spent(code, @plan.timing))
   }
 
+  // A lapse wipes every confirmation, and every code that was shown before it.
+  claim if @has_halted_since(old self) {
+    every index, person in @people {
+      person.confirmed is none and person.has_spent_all((old @people)[index], @plan.timing)
+    }
+  }
+
+  // Someone who leaves stops counting at once, and so do their codes.
+  claim if input is :answer(person, :leave) {
+    @people[person].confirmed is none
+      and @people[person].has_spent_all((old @people)[person], @plan.timing)
+  }
+
+  // A spent code is never good again.
+  claim every index, person in @people {
+    every code: Code {
+      if (old @people)[index].is_spent(code, @plan.timing) { person.is_spent(code, @plan.timing) }
+    }
+  }
+
   // A prompt is never given more time. A new one dates from now, and without a typing time it
   // spends the one before it.
   claim every index, person in @people {
@@ -284,16 +311,11 @@ pub fn Session.step(edit self, now: Duration, input: Input) -> List<Event> {
   // Nor is a code that was shown earlier given more time, or a newer date.
   claim every index, person in @people { person.renews_no_code((old @people)[index], @plan.timing) }
 
-  // A spent code is never good again.
-  claim every index, person in @people {
-    every code: Code {
-      if (old @people)[index].is_spent(code, @plan.timing) { person.is_spent(code, @plan.timing) }
-    }
-  }
+  // ---- Make-safe and make-ready
 
   // After a lapse, the plan's commands are owed. Only a command's success, while it's called for,
   // pays that off. Make-ready waits for make-safe, and the script waits for both.
-  claim if (old @phase).is_attended and not @phase.is_attended and input is not :end(_) {
+  claim if @has_halted_since(old self) and input is not :end(_) {
     (@plan.make_safe is none or @calls_for(:make_safe))
       and every job: Job { @owes(job) == (@plan.command(job) is not none) }
   }
@@ -314,6 +336,11 @@ pub fn Session.step(edit self, now: Duration, input: Input) -> List<Event> {
     }
   }
 
+  // Make-safe's event comes as it starts.
+  claim if input is :starting_make_safe and (old self).calls_for(:make_safe) {
+    result.last() == :line(:being_made_safe)
+  }
+
   // Only its verdict ends make-safe, which isn't repeated in one pause. A failure is never
   // forgotten.
   claim if (old self).calls_for(:make_safe) {
@@ -326,17 +353,12 @@ pub fn Session.step(edit self, now: Duration, input: Input) -> List<Event> {
 
   claim if old @line is some(:safe | :not_safe(_)) and not @phase.is_attended { @line == old @line }
 
-  // Make-safe's event comes as it starts.
-  claim if input is :starting_make_safe and (old self).calls_for(:make_safe) {
-    result.last() == :line(:being_made_safe)
-  }
-
-  // No change of stage or crew, and no halt or restart, goes without its event.
-  claim (old self).duty().after_all(result) == @duty()
+  // Moving the time on may bring a lapse, and so call for make-safe. An input that came before that
+  // lapse can't be about this make-safe, so it mustn't count as its start or its verdict.
+  was_being_made_safe = @line == :being_made_safe
 
   // The time comes first, so that an answer that's too late can't hide a lapse.
   var events = @warnings_until(now)
-  was_being_made_safe = @line == :being_made_safe
   @now = now
   @keep_covered(edit events)
 
