@@ -1,10 +1,9 @@
 // One run of make-safe or make-ready, as the wrapper sees it. The work is a minder process's.
 import exec
 import json
-import net
 import ./boot_clock
 import ./killing { Survivors }
-import ./minder { Order }
+import ./minder
 import ./plan { Job, LineCommand }
 import ./processes { Pid }
 import ./verdict { Verdict }
@@ -26,40 +25,8 @@ pub fn Errand.start(job: Job, command: LineCommand, stage: Str, folder: Path) ->
 fn start_minder(command: LineCommand, stage: Str, folder: Path) -> Minder? {
   :done = Exec.adopt_orphans() else return none
   :ok(bystanders) = Exec.adopted() else return none
-  LineCommand { limit, program, arguments } = command
-  order = Order { program, arguments, micros: limit.micros(), stage }
-  options = exec.Start {
-    input: :pipe,
-    output: :pipe,
-    settings: [exec.any_env("ATTENDED_FOLDER", exec.path_argument(folder))],
-    input_permit: exec.any_input(),
-    // Whatever the command starts is killed when the minder ends, or when this program does.
-    group: :tree(0s),
-  }
-
-  :started(child) = exec.start("/proc/self/exe minder", options) else return none
-  input = Exec.stream(child, :input) else panic("the input is a pipe")
-  if not send_all(input, json.encode(order)) { return none }
-  Net.close(input)
-  Minder { child, bystanders, overdue_at: boot_clock.now() + limit + margin }
-}
-
-// A very long order doesn't fit in the pipe. Returns false if the minder stops reading it.
-fn send_all(input: net.ConnId, order: [u8]) -> Bool {
-  var unsent = order, last_sent = boot_clock.now()
-  while Net.write_some(input, unsent) is :sent(count) {
-    unsent = unsent[count..]
-    if unsent.is_empty() { return true }
-    if count > 0 {
-      last_sent = boot_clock.now()
-    } else if boot_clock.now() - last_sent > margin {
-      break
-    }
-
-    boot_clock.wait_for_any([:writable(input)], boot_clock.tick)
-  }
-
-  false
+  child = try minder.start(command, stage, folder)
+  Minder { child, bystanders, overdue_at: boot_clock.now() + command.limit + margin }
 }
 
 pub fn Errand.find_keeper(self) -> Pid? { processes.find_keeper((try @minder).child) }

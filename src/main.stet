@@ -1,8 +1,6 @@
 import cli
-import error
 import exec
 import io
-import json
 import printf
 import sockets
 import system
@@ -156,13 +154,6 @@ fn run_script(plan_path: Path, folder: Path, command: Command) -> u8 {
   exit_code(outcome)
 }
 
-fn follow_order() {
-  order = json.decode<minder.Order>(io.read_stdin().utf8_lossy())
-  folder = Env.get("ATTENDED_FOLDER") else fail error.other("the minder has no folder")
-  command = exec.any_program(order.program, order.arguments)
-  minder.mind(command, 1us * order.micros, order.stage, "{folder}")
-}
-
 fn main() -> u8 {
   command = cli.read<Attended>("attended") catch e { return cli.report(e) }
   match command {
@@ -183,7 +174,10 @@ fn main() -> u8 {
       0
     }
     :minder => {
-      follow_order() catch e { return complain(run_failed, "{e}") }
+      minder.follow_order(order => exec.any_program(order.program, order.arguments)) catch e {
+        return complain(run_failed, "{e}")
+      }
+
       0
     }
   }

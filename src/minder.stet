@@ -1,5 +1,6 @@
 // A process that runs make-safe or make-ready once, logs its output, and prints the verdict. So the
 // command keeps to its limit, and is judged fairly, even while the wrapper is stopped or stuck.
+import error
 import exec
 import io
 import json
@@ -8,19 +9,69 @@ import sockets
 import tasks
 import unix
 import ./boot_clock { tick }
+import ./plan { LineCommand }
 import ./signals
 import ./verdict { Verdict }
 
-// A minder gets its order on standard input, and the run's folder in ATTENDED_FOLDER. As arguments,
-// they'd be found by a command that searches command lines, as `pkill -f` does.
+// A minder gets its order on standard input, and the run's folder in this variable. As arguments,
+// they'd be found by a command that searches command lines, as `pkill -f` does. The folder can't be
+// in the order, since package.stet has to name where it comes from.
+const folder_variable = "ATTENDED_FOLDER"
+
 pub data Order { program: Text, arguments: List<Text>, micros: Int, stage: Text }
 
-pub Order is json.Json
+Order is json.Json
 
-pub fn mind(command: Command, limit: Duration, stage: Str, folder: Path) {
+// How long a minder may go without reading any more of its order.
+const time_to_read = 1s
+
+// Starts a minder, and gives it its order.
+pub fn start(command: LineCommand, stage: Str, folder: Path) -> exec.Child? {
+  LineCommand { limit, program, arguments } = command
+  order = Order { program, arguments, micros: limit.micros(), stage }
+  options = exec.Start {
+    input: :pipe,
+    output: :pipe,
+    settings: [exec.any_env(folder_variable, exec.path_argument(folder))],
+    input_permit: exec.any_input(),
+    // Whatever the command starts is killed when the minder ends, or when this program does.
+    group: :tree(0s),
+  }
+
+  :started(child) = exec.start("/proc/self/exe minder", options) else return none
+  input = Exec.stream(child, :input) else panic("the input is a pipe")
+  if not send_all(input, json.encode(order)) { return none }
+  Net.close(input)
+  child
+}
+
+// A very long order doesn't fit in the pipe. Returns false if the minder stops reading it.
+fn send_all(input: net.ConnId, order: [u8]) -> Bool {
+  var unsent = order, last_sent = boot_clock.now()
+  while Net.write_some(input, unsent) is :sent(count) {
+    unsent = unsent[count..]
+    if unsent.is_empty() { return true }
+    if count > 0 {
+      last_sent = boot_clock.now()
+    } else if boot_clock.now() - last_sent > time_to_read {
+      break
+    }
+
+    boot_clock.wait_for_any([:writable(input)], boot_clock.tick)
+  }
+
+  false
+}
+
+// The minder's own work. Only main may turn the plan's words into a command.
+pub fn follow_order(command_for: fn(Order) -> Command) {
+  order = json.decode<Order>(io.read_stdin().utf8_lossy())
+  folder = Env.get(folder_variable) else fail error.other("the minder has no folder")
+  command = command_for(order)
+
   // A signal that's meant for the wrapper may come here too, as from `kill $(pidof main)`.
   outcome = sockets.receive_signals(signals.deadly(), _ => {
-    run(command, limit, stage, "{folder}/commands.log")
+    run(command, 1us * order.micros, order.stage, "{folder}/commands.log")
   })
 
   Console.print(json.encode(outcome))
@@ -32,7 +83,7 @@ fn run(command: Command, limit: Duration, stage: Str, log: Path) -> Verdict {
     output: :pipe,
     error: :same_as_output,
     env: [exec.Variable { name: "ATTENDED_STAGE", value: stage }],
-    settings: [exec.unset("ATTENDED_FOLDER")],
+    settings: [exec.unset(folder_variable)],
     group: :new_session,
   }
 
