@@ -1,3 +1,14 @@
+// A run is the work of several processes. All but the keepers are this program.
+//
+// - The wrapper is the `run` command (runner.stet). It prompts the people, writes the report, and
+//   starts, pauses and kills the rest, as its Session decides (session.stet).
+// - A keeper is std's `stet-exec`. It's the parent of the script, or of a minder, and adopts that
+//   one's orphans. So whatever they start can be found below it (processes.stet).
+// - A watchdog pauses the script, or make-ready, if the wrapper misses a deadline (watchdog.stet).
+// - The lookout tells the wrapper if part of the script stays stopped (lookout.stet).
+// - A minder runs make-safe or make-ready once, and holds it to its time limit (minder.stet).
+//
+// An errand isn't a process. It's the wrapper's record of one minder and its job (errand.stet).
 import cli
 import exec
 import io
@@ -22,6 +33,8 @@ import ./watchdog
 // The script is launched, continued or granted a stage only if the latest step left it running.
 claim before Script.start(_) { runner.may_run() }
 
+// It's continued by a signal. SIGSTOP and SIGKILL are let off, here and below, because they only
+// halt it, and that has to be possible whoever is attending.
 claim before ProcessControl.signal_exact(_, _, signal) {
   signal is :stop | :kill or runner.may_run()
 }
@@ -35,13 +48,16 @@ claim before ProcessControl.signal_exact(_, _, signal) {
   signal is :stop | :kill or runner.has_fresh_crew()
 }
 
+// A script may ask for the stage that it's already in. That starts nothing, so it's granted on
+// confirmations that still count, even if they're no longer fresh.
 claim before Script.grant(_, _) { runner.has_fresh_crew() or runner.stays_in_its_stage() }
 
-// There's no other way to continue it.
+// There's no other way to continue it. A pause and a kill use `Exec.signal`, but only to halt it.
 claim never uses ProcessControl.signal except [ProcessControl.signal_exact]
 claim never uses Exec.signal except [Script.pause, killing.kill_tree]
 
-// It's granted only the stage that's in force, and only if that's the one that it last asked for.
+// It's granted only the stage that's in force, and only if that's in the request that was last
+// read. Requests are read one at a time, so the script may have sent another since.
 claim before Script.grant(_, name) {
   (last Session.step(run, _, _) returned _ and run.plan.stages.get(run.stage)?.name == name)
     and (last Plan.find_stage(_, asked) returned _ and asked == name)

@@ -11,8 +11,7 @@ import ./processes { Pid, find_keeper }
 
 pub type Script {
   child: exec.Child,
-  // The script's parent, a helper of std's that also adopts its orphans. It's none if the script
-  // ended before it could be looked up.
+  // It's none if the script ended before it could be looked up.
   pub readonly keeper: Pid?,
   bystanders: List<Int>,
   requests: Inbox,
