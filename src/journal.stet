@@ -26,6 +26,7 @@ pub type Journal {
   // so what the wrapper heard before it may be out of date.
   pub readonly has_written: Bool = false,
 }
+  claim every method { identical(@path, old @path) }
 
 // No write since `earlier` has gone unnoted in `has_written`, and no earlier one is forgotten. So
 // while that's false, the loop knows that nothing has held it up since it listened.
